@@ -1,0 +1,18 @@
+# Notes
+
+## Open questions
+- **How recent is "recent"?** The spec gives no number. A go lasts 2 seconds unless the server is started with another lifetime. Someone who knows the foundry should choose it.
+- **Can a pour need fewer than three stations?** The spec speaks of "every required station", and also says that all three must agree. Every poll requires all three.
+- **Can two pours be polled at once?** There's one furnace, one mold and one crane, so there's one poll at a time, and opening a poll ends the one before it.
+- **Should a late hold override a newer go?** The spec only forbids the reverse. The server can't tell a late hold from a new one without trusting the station, so every hold counts. A late one takes ready away until that station's next go gets through.
+- **Who may speak for a station?** The spec doesn't say, and anyone can forge a UDP sender. So each party has a key, and signs what it sends.
+- **Should a poll survive a restart?** It doesn't. The supervisor has to open another.
+
+## Rules that must always hold
+1. Ready shows only while the furnace, the mold and the crane have each last voted go, and recently. A station that falls silent takes it away.
+2. A go that's delayed or comes twice is no fresher for it, whatever the station's clock says.
+3. A go never overrides a vote that its station sent later.
+4. An abort from any station ends that poll for good, whatever arrives afterward, and even if the server restarts.
+5. A new poll starts with no approvals, and a go for an old poll never counts in it.
+6. A delayed or repeated answer never keeps a display on ready after the approvals behind it have run out.
+7. Only a station can cast its own vote, and only the supervisor can open a poll.
