@@ -9,6 +9,8 @@ import io
 import net
 import serving
 import tasks
+import ./commands
+import ./polls { Board }
 import ./protocol
 
 const max_datagram_size = 512
@@ -21,18 +23,25 @@ data Options is cli.Cli {
 }
 
 // Returns the reply, or none if the datagram isn't a request.
-fn answer(datagram: [u8]) -> Text? {
+fn answer(edit board: Board, datagram: [u8]) -> Text? {
   request = try protocol.parse_request(try datagram.utf8())
-  protocol.format_reply(request.tag, if request.command is none { :malformed } else { :ok })
+  previous = board.id
+  outcome = commands.run(edit board, request)
+  if board.id != previous and board.pour is some(pour) {
+    Log.line("poll {board.id.number} opened for {pour}")
+  }
+
+  protocol.format_reply(request.tag, outcome, board)
 }
 
 // Answers datagrams one at a time, until it's canceled or the socket fails.
 fn serve(socket: net.Socket) {
+  var board = Board.new(Random.below(Int.max_value()))
   loop {
     var datagram = List<u8>()
     match Udp.receive(socket, edit datagram, max_datagram_size) {
       :ok(_, peer) => {
-        reply = answer(datagram) else continue
+        reply = answer(edit board, datagram) else continue
 
         // Clients ask again when a reply is lost.
         _ = tasks.limit_waits(reply_timeout, () => Udp.reply(socket, peer, "{reply}\n"))

@@ -1,5 +1,5 @@
 // These tests run the real main on a simulated network and clock.
-import server/scenarios { checkpoint, send_sigterm, udp_connect_to, write_bytes }
+import server/scenarios { checkpoint, kill, send_sigterm, start, udp_connect_to, write_bytes }
 
 with scenarios
 
@@ -24,15 +24,71 @@ fn send(sender: Str, command: Str) -> Text {
   reply.trim().strip_prefix("server t1 ") else panic("not a reply: {reply}")
 }
 
+fn field(reply: Str, name: Str) -> Text {
+  reply.words().filter_map(word => word.strip_prefix("{name}=")).first()
+    else panic("no {name} in {reply}")
+}
+
+fn shown(name: Str) -> Text { field(send("display", "ask"), name) }
+
+// Returns the new poll's id.
+fn open_poll(pour: Str) -> Text {
+  reply = send("supervisor", "open {shown("poll")} {pour}")
+  expect reply.starts_with("ok ")
+  field(reply, "poll")
+}
+
 test "anyone may ask, and there's no poll at first" {
   with_server(() => {
-    for sender in senders { expect send(sender, "ask") == "ok state=no_poll" }
+    for sender in senders {
+      expect send(sender, "ask") == "ok poll={shown("poll")} state=no_poll"
+    }
+  })
+}
+
+test "the supervisor opens a poll, and nobody else can" {
+  with_server(() => {
+    since = checkpoint()
+    poll = open_poll("heat-42")
+    expect since.was_logged("poll 1 opened for heat-42")
+    for sender in senders[1..] {
+      expect send(sender, "open {poll} heat-43").starts_with("forbidden ")
+    }
+
+    expect send("display", "ask").starts_with("ok poll={poll} pour=heat-42 state=waiting")
+  })
+}
+
+test "a repeated or late request to open a poll changes nothing" {
+  with_server(() => {
+    before = shown("poll")
+    first = open_poll("heat-42")
+    expect send("supervisor", "open {before} heat-42").starts_with("ok poll={first} ")
+    expect send("supervisor", "open {before} heat-41").starts_with("wrong_poll poll={first} ")
+
+    second = open_poll("heat-42")
+    expect second != first
+    expect send("supervisor", "open {before} heat-42").starts_with("wrong_poll poll={second} ")
+  })
+}
+
+test "a request from before a restart can't open a poll after it" {
+  with_server(() => {
+    before = shown("poll")
+    first = open_poll("heat-42")
+    kill()
+    start([])
+    expect send("supervisor", "open {before} heat-42").starts_with("wrong_poll ")
+    expect shown("state") == "no_poll"
+    expect open_poll("heat-42") != first
   })
 }
 
 test "a command that can't be read is reported" {
   with_server(() => {
-    for command in ["", "pour", "ASK", "ask twice"] {
+    for command in [
+      "", "pour", "ASK", "ask twice", "open", "open 1-0", "open 1 heat", "open 1-0 é",
+    ] {
       expect send("display", command).starts_with("malformed ")
     }
   })
