@@ -1,0 +1,117 @@
+// One station's part in one poll: its latest vote, and the challenges that it may still answer.
+//
+// A go proves that it's recent by quoting a challenge, which is a random token from the server. The
+// station can't have sent the go before the token existed, so the go's age is counted from then, on
+// the server's clock. Delaying or repeating it can't make it any younger.
+
+// How long a go lasts, counted from when its challenge was issued.
+pub type Lifetime = Duration where 500ms <= it <= 1m
+
+// A station that asks more often than this gets the same challenge again. That bounds the list
+// without letting a burst of duplicates push out the challenge that the station is answering.
+const challenge_interval = 100ms
+
+pub data Challenge { token: Text, issued: MonotonicTime }
+
+pub type LatestVote = silent | hold | go(since: MonotonicTime)
+
+pub type Ballot {
+  pub readonly latest: LatestVote = :silent,
+  pub readonly challenges: List<Challenge> = [],  // in the order that they were issued
+}
+
+pub fn Ballot.new() -> Ballot { Ballot {} }
+
+// The claims' own definition of "recent".
+pub spec fn is_recent(time: MonotonicTime, now: MonotonicTime, lifetime: Lifetime) -> Bool {
+  0 <= (now - time).micros() < lifetime.micros()
+}
+
+// Returns none once something that dates from `since` has run out.
+fn time_left(since: MonotonicTime, now: MonotonicTime, lifetime: Lifetime) -> Duration? {
+  age = now - since
+  if 0s <= age < lifetime { lifetime - age } else { none }
+}
+
+// Returns how much longer the station's approval lasts, or none if it has none now.
+pub fn Ballot.approval_left(self, now: MonotonicTime, lifetime: Lifetime) -> Duration? {
+  claim (result is not none) == (@latest is :go(since) and is_recent(since, now, lifetime))
+  claim if result is some(left) and @latest is :go(since) { left == lifetime - (now - since) }
+
+  :go(since) = @latest else return none
+  time_left(since, now, lifetime)
+}
+
+// Returns the token for the station's next go. `unused_token` has to be new and unpredictable.
+pub fn Ballot.issue_challenge(
+  edit self,
+  unused_token: Str,
+  now: MonotonicTime,
+  lifetime: Lifetime,
+) -> Text {
+  claim @latest == old @latest
+
+  // No challenge is renewed or brought back, and none is withdrawn while it's recent.
+  claim every challenge in @challenges {
+    (old @challenges).has(challenge)
+      or (challenge.token == unused_token and challenge.issued == now)
+  }
+
+  claim every challenge in old @challenges {
+    if is_recent(challenge.issued, now, lifetime) { @challenges.has(challenge) }
+  }
+
+  // The station can use the token that it's given.
+  claim any challenge in @challenges {
+    challenge.token == result and is_recent(challenge.issued, now, lifetime)
+  }
+
+  @challenges.retain(challenge => time_left(challenge.issued, now, lifetime) is not none)
+  if @challenges.last() is some(newest) and now - newest.issued < challenge_interval {
+    return newest.token
+  }
+
+  @challenges.push(Challenge { token: unused_token, issued: now })
+  unused_token
+}
+
+// Counts a go, if its challenge is recent and still open. That uses up the challenge, and all that
+// were issued before it.
+pub fn Ballot.go(edit self, token: Str, now: MonotonicTime, lifetime: Lifetime) -> Bool {
+  claim result == any challenge in old @challenges {
+    challenge.token == token and is_recent(challenge.issued, now, lifetime)
+  }
+
+  claim if not result { identical(self, old self) }
+
+  // The go is as old as its challenge, whenever it arrives.
+  claim if result {
+    @latest is :go(since) and is_recent(since, now, lifetime) and any challenge in old @challenges {
+      challenge.token == token and challenge.issued == since
+    }
+  }
+
+  // A second copy finds nothing to answer.
+  claim every challenge in @challenges { (old @challenges).has(challenge) }
+  claim every challenge in @challenges {
+    challenge.token != token or not is_recent(challenge.issued, now, lifetime)
+  }
+
+  index = @challenges.find_last_where(challenge => {
+    challenge.token == token and time_left(challenge.issued, now, lifetime) is not none
+  }) else return false
+
+  @latest = :go(@challenges[index].issued)
+  @challenges.remove_range(0, index + 1)
+  true
+}
+
+// A hold needs no proof of its age, since it's always safe to wait. It withdraws every challenge,
+// so the next go that counts has to answer one that's issued after the hold arrived. That go must
+// have been sent after the hold, in whatever order the network delivers them.
+pub fn Ballot.hold(edit self) {
+  claim @latest is :hold and @challenges.is_empty()
+
+  @latest = :hold
+  @challenges.clear()
+}
