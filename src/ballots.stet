@@ -15,6 +15,10 @@ pub data Challenge { token: Text, issued: MonotonicTime }
 
 pub type LatestVote = silent | hold | go(since: MonotonicTime)
 
+// What a display is told about a station. It has lapsed if its latest vote is a go that has run
+// out.
+pub type Standing = silent | hold | go | lapsed
+
 pub type Ballot {
   pub readonly latest: LatestVote = :silent,
   pub readonly challenges: List<Challenge> = [],  // in the order that they were issued
@@ -40,6 +44,14 @@ pub fn Ballot.approval_left(self, now: MonotonicTime, lifetime: Lifetime) -> Dur
 
   :go(since) = @latest else return none
   time_left(since, now, lifetime)
+}
+
+pub fn Ballot.standing(self, now: MonotonicTime, lifetime: Lifetime) -> Standing {
+  match @latest {
+    :silent => :silent
+    :hold => :hold
+    :go(_) => if @approval_left(now, lifetime) is none { :lapsed } else { :go }
+  }
 }
 
 // Returns the token for the station's next go. `unused_token` has to be new and unpredictable.

@@ -1,20 +1,60 @@
 // Decides who may do what, and carries out each request.
-import ./polls { Board }
-import ./protocol { Outcome, Request }
+import ./polls { Board, Station }
+import ./protocol { Outcome, Reply, Request }
 
-pub fn run(edit board: Board, request: Request) -> Outcome {
+// `unused_token` becomes the sender's next challenge, if it needs a new one.
+pub fn run(edit board: Board, request: Request, unused_token: Str, now: MonotonicTime) -> Reply {
+  // The reply tells how things stand after the request.
+  claim result.status == board.status(now) and result.poll == board.id and result.pour == board.pour
+
   // Only the supervisor can open a poll, and a display can't change anything.
   claim if request.sender is not :supervisor { board.id == old board.id }
   claim if request.sender is :display { identical(board, old board) }
 
+  // Nothing but a station's own go for this very poll can give it an approval, or renew one.
+  claim every station: Station {
+    if board.ballot(station).latest is :go(_) {
+      (board.id == old board.id
+          and board.ballot(station).latest == (old board).ballot(station).latest)
+        or (request.sender == :station(station)
+          and request.command is some(:go(poll, _))
+          and poll == board.id)
+    }
+  }
+
+  // A hold always takes ready away.
+  claim if request.sender is :station(_) and request.command is some(:hold) {
+    result.status is not :ready(_)
+  }
+
+  outcome = apply(edit board, request, now) catch refusal { :refused(refusal) }
+  challenge = match request.sender {
+    :station(station) => board.issue_challenge(station, unused_token, now)
+    :supervisor | :display => none
+  }
+
+  Reply {
+    tag: request.tag,
+    outcome,
+    poll: board.id,
+    pour: board.pour,
+    status: board.status(now),
+    standings: Station.all.map(
+      station => (station, board.ballot(station).standing(now, board.lifetime))
+    ),
+    challenge,
+  }
+}
+
+fn apply(edit board: Board, request: Request, now: MonotonicTime) -> Outcome {
   command = request.command else return :malformed
   match (request.sender, command) {
-    (_, :ask) => :ok
-    (:supervisor, :open(replaced, pour)) => if board.open(replaced, pour) {
-      :ok
-    } else {
-      :wrong_poll
-    }
-    (_, :open(_, _)) => :forbidden
+    (_, :ask) => {}
+    (:supervisor, :open(replaced, pour)) => board.open(replaced, pour)
+    (:station(station), :go(poll, token)) => board.go(station, poll, token, now)
+    (:station(station), :hold) => board.hold(station)
+    else => return :forbidden
   }
+
+  :ok
 }

@@ -1,9 +1,13 @@
 // These tests run the real main on a simulated network and clock.
-import server/scenarios { checkpoint, kill, send_sigterm, start, udp_connect_to, write_bytes }
+import tasks
+import server/scenarios {
+  checkpoint, kill, move_clock, send_sigterm, start, udp_connect_to, wait, write_bytes,
+}
 
 with scenarios
 
 const senders: List<Text> = ["supervisor", "display", "furnace", "mold", "crane"]
+const stations: List<Text> = ["furnace", "mold", "crane"]
 
 fn with_server(scenario: fn()) {
   scenarios.run(main, settings: ["--listen", "127.0.0.1:8090"], () => {
@@ -36,6 +40,23 @@ fn open_poll(pour: Str) -> Text {
   reply = send("supervisor", "open {shown("poll")} {pour}")
   expect reply.starts_with("ok ")
   field(reply, "poll")
+}
+
+// Fetches a challenge, and returns a go that answers it.
+fn new_go(station: Str, poll: Str) -> Text {
+  "go {poll} {field(send(station, "ask"), "challenge")}"
+}
+
+fn approve(station: Str, poll: Str) {
+  expect send(station, new_go(station, poll)).starts_with("ok ")
+}
+
+fn ready_poll() -> Text {
+  poll = open_poll("heat-42")
+  for station in stations { approve(station, poll) }
+
+  expect shown("state") == "ready"
+  poll
 }
 
 test "anyone may ask, and there's no poll at first" {
@@ -84,10 +105,109 @@ test "a request from before a restart can't open a poll after it" {
   })
 }
 
+test "ready takes a go from every station" {
+  with_server(() => {
+    poll = open_poll("heat-42")
+    last = each("furnace", "mold", "crane")
+    for station in stations {
+      if station != last { approve(station, poll) }
+    }
+
+    expect shown("state") == "waiting" and shown(last) == "silent"
+    approve(last, poll)
+    reply = send("display", "ask")
+    left = field(reply, "for_ms")
+    expect reply
+      == "ok poll={poll} pour=heat-42 state=ready for_ms={left} furnace=go mold=go crane=go"
+  })
+}
+
+test "a station that falls silent takes ready away, however often its last go is repeated" {
+  with_server(() => {
+    poll = ready_poll()
+    last_go = new_go("crane", poll)
+    expect send("crane", last_go).starts_with("ok ")
+    move_clock(-1h)  // The date plays no part.
+    for _ in 0..4 {
+      wait(500ms)
+      approve("furnace", poll)
+      approve("mold", poll)
+      expect send("crane", last_go).starts_with("stale ")
+    }
+
+    expect send("display", "ask").ends_with("state=waiting furnace=go mold=go crane=lapsed")
+    approve("crane", poll)
+    expect shown("state") == "ready"
+  })
+}
+
+test "a go that's delayed for its whole lifetime is refused" {
+  with_server(() => {
+    delayed = new_go("mold", open_poll("heat-42"))
+    wait(2s)
+    expect send("mold", delayed).starts_with("stale ")
+    expect shown("mold") == "silent"
+  })
+}
+
+test "a go that a hold overtook doesn't count" {
+  with_server(() => {
+    poll = ready_poll()
+    overtaken = new_go("mold", poll)
+    reply = send("mold", "hold")
+    expect field(reply, "state") == "waiting"
+    expect send("mold", overtaken).starts_with("stale ")
+    expect shown("mold") == "hold"
+    expect field(send("mold", "go {poll} {field(reply, "challenge")}"), "state") == "ready"
+  })
+}
+
+test "a hold wins a race with the go before it, while the others vote" {
+  with_server(() => {
+    poll = open_poll("heat-42")
+    udp_connect_to("detour", 8090)
+    go = new_go("crane", poll)
+    simulate(only: [], () => {
+      _ = tasks.all(
+        () => exchange("detour", "crane t0 {go}"),
+        () => send("crane", "hold"),
+        () => approve("furnace", poll),
+        () => approve("mold", poll),
+      )
+    })
+
+    expect send("display", "ask").ends_with("state=waiting furnace=go mold=go crane=hold")
+  })
+}
+
+test "no approval carries into a new poll" {
+  with_server(() => {
+    first = ready_poll()
+    old_token = field(send("crane", "ask"), "challenge")
+    second = open_poll("heat-42")
+    expect send("crane", "go {first} {old_token}").starts_with("wrong_poll ")
+    expect send("crane", "go {second} {old_token}").starts_with("stale ")
+    expect send("crane", new_go("crane", first)).starts_with("wrong_poll ")
+    expect send("display", "ask").ends_with("state=waiting furnace=silent mold=silent crane=silent")
+  })
+}
+
+test "a challenge is for one station, and only stations vote" {
+  with_server(() => {
+    go = new_go("crane", open_poll("heat-42"))
+    expect send("mold", go).starts_with("stale ")
+    for sender in ["supervisor", "display"] {
+      expect send(sender, go).starts_with("forbidden ")
+      expect send(sender, "hold").starts_with("forbidden ")
+    }
+  })
+}
+
 test "a command that can't be read is reported" {
   with_server(() => {
     for command in [
-      "", "pour", "ASK", "ask twice", "open", "open 1-0", "open 1 heat", "open 1-0 é",
+      "", "pour", "ASK", "ask twice", "open", "open 1-0", "open 1 heat", "open 1-0 é", "go 1-0",
+      "hold on",
     ] {
       expect send("display", command).starts_with("malformed ")
     }

@@ -1,4 +1,5 @@
 // The current poll, and the rules for changing it.
+import ./ballots { Ballot, Lifetime }
 
 pub type Station = furnace | mold | crane
 
@@ -9,9 +10,18 @@ pub type Pour = Text where 1 <= it.size <= 64 and it.bytes.all(byte => byte is '
 // can't name a poll from after it. `number` counts the polls that this run has opened.
 pub data PollId { run: Int, number: Int }
 
+pub type Status = no_poll | waiting | ready(left: Duration)
+
+// Why a request didn't count.
+pub type Refusal =
+  | wrong_poll  // It doesn't name the current poll.
+  | stale       // The go's challenge has run out, been used or been withdrawn.
+
 pub type Board {
+  pub readonly lifetime: Lifetime,
   pub readonly id: PollId,
-  pub readonly pour: Pour? = none,  // none until the first poll is opened
+  pub readonly pour: Pour? = none,                      // none until the first poll is opened
+  pub readonly ballots: [Ballot; 3] = blank_ballots(),  // by station
 }
   // An id is never used for a second poll.
   claim every method {
@@ -20,25 +30,106 @@ pub type Board {
       and (@id != old @id or @pour == old @pour)
   }
 
-pub fn Board.new(run: Int) -> Board { Board { id: PollId { run, number: 0 } } }
+fn blank_ballots() -> [Ballot; 3] { [Ballot.new(), Ballot.new(), Ballot.new()] }
+
+pub fn Board.new(run: Int, lifetime: Lifetime) -> Board {
+  Board { lifetime, id: PollId { run, number: 0 } }
+}
+
+pub fn Board.ballot(self, station: Station) -> read Ballot { @ballots[Int(station)] }
+
+pub fn Board.is_open(self) -> Bool { @pour is not none }
+
+pub spec fn Board.has_recent_go(self, station: Station, now: MonotonicTime) -> Bool {
+  @ballot(station).latest is :go(since) and ballots.is_recent(since, now, @lifetime)
+}
+
+pub spec fn Board.all_approve(self, now: MonotonicTime) -> Bool {
+  @has_recent_go(:furnace, now) and @has_recent_go(:mold, now) and @has_recent_go(:crane, now)
+}
+
+pub fn Board.status(self, now: MonotonicTime) -> Status {
+  claim (result is :ready(_)) == (@is_open() and @all_approve(now))
+
+  // A display that trusts the answer for as long as it says never outlasts an approval.
+  claim if result is :ready(left) {
+    0s < left <= @lifetime and every later: MonotonicTime {
+      if now <= later and later - now < left { @all_approve(later) }
+    }
+  }
+
+  if @pour is none { return :no_poll }
+  var shortest: Duration = @lifetime
+  for ballot in @ballots {
+    left = ballot.approval_left(now, @lifetime) else return :waiting
+    shortest = min(shortest, left)
+  }
+
+  :ready(shortest)
+}
 
 // Opens a poll in place of the current one, which the supervisor has to name. That's what stops a
-// late or repeated request from replacing a newer poll. Returns whether the poll that was asked for
-// is now the current one, which is also true of a repeat.
-pub fn Board.open(edit self, replaced: PollId, pour: Pour) -> Bool {
+// late or repeated request from replacing a newer poll.
+pub fn Board.open(edit self, replaced: PollId, pour: Pour) {
   claim if replaced == old @id {
-    result and @id.number == old @id.number + 1 and @pour == pour
+    succeeds and @id.number == old @id.number + 1 and @pour == pour
   } else {
     identical(self, old self)
+  }
+
+  // Nothing carries over.
+  claim if @id != old @id {
+    every ballot in @ballots { ballot.latest is :silent and ballot.challenges.is_empty() }
   }
 
   if replaced == @id {
     @id.number += 1
     @pour = pour
+    @ballots = blank_ballots()
   }
 
-  replaced.run == @id.run
+  // A repeat of the request that opened the current poll succeeds too.
+  is_current = replaced.run == @id.run
     and replaced.number < @id.number
     and replaced.number + 1 == @id.number
     and @pour == pour
+  if not is_current { fail Refusal.wrong_poll }
+}
+
+// Returns the token for a station's next go, or none if there's nothing to vote on.
+pub fn Board.issue_challenge(
+  edit self,
+  station: Station,
+  unused_token: Str,
+  now: MonotonicTime,
+) -> Text? {
+  claim (result is not none) == @is_open()
+  claim every other: Station { @ballot(other).latest == (old self).ballot(other).latest }
+
+  if not @is_open() { return none }
+  @ballots[Int(station)].issue_challenge(unused_token, now, @lifetime)
+}
+
+// A go names the poll that the crew approved. A challenge alone wouldn't do, since a station that
+// keeps answering them would carry its crew's approval into the next poll.
+pub fn Board.go(edit self, station: Station, poll: PollId, token: Str, now: MonotonicTime) {
+  claim succeeds
+    == (poll == old @id
+      and (old self).is_open()
+      and any challenge in (old self).ballot(station).challenges {
+        challenge.token == token and ballots.is_recent(challenge.issued, now, @lifetime)
+      })
+
+  claim if succeeds { @has_recent_go(station, now) } else { identical(self, old self) }
+
+  if poll != @id or not @is_open() { fail Refusal.wrong_poll }
+  if not @ballots[Int(station)].go(token, now, @lifetime) { fail Refusal.stale }
+}
+
+// A hold names no poll, so that a station can stop a pour even if it has lost track of them.
+pub fn Board.hold(edit self, station: Station) {
+  claim @ballot(station).latest is :hold and @ballot(station).challenges.is_empty()
+  claim every now: MonotonicTime { @status(now) is not :ready(_) }
+
+  @ballots[Int(station)].hold()
 }

@@ -1,12 +1,13 @@
 // The text of requests and replies. Each is one line of ASCII words.
-import ./polls { Board, PollId, Pour, Station }
+import ./ballots { Standing }
+import ./polls { PollId, Pour, Refusal, Station, Status }
 
 pub type Sender = supervisor | display | station(Station)
 
 // A word that the sender chooses and the reply repeats, so that a late reply can be told apart.
 pub type Tag = Text where 1 <= it.size <= 64 and it.bytes.all(byte => byte is '!'..='~')
 
-pub type Command = ask | open(replaced: PollId, pour: Pour)
+pub type Command = ask | open(replaced: PollId, pour: Pour) | go(poll: PollId, token: Text) | hold
 
 pub data Request {
   sender: Sender,
@@ -14,7 +15,17 @@ pub data Request {
   command: Command?,  // none if it's malformed
 }
 
-pub type Outcome = ok | wrong_poll | forbidden | malformed
+pub type Outcome = ok | refused(Refusal) | forbidden | malformed
+
+pub data Reply {
+  tag: Tag,
+  outcome: Outcome,
+  poll: PollId,
+  pour: Pour?,
+  status: Status,
+  standings: List<(Station, Standing)>,
+  challenge: Text?,  // for a station, while a poll is open
+}
 
 fn parse_sender(word: Str) -> Sender? {
   match word {
@@ -35,6 +46,8 @@ fn parse_command(words: [Str]) -> Command? {
   match words {
     ["ask"] => :ask
     ["open", replaced, pour] => :open(try parse_poll_id(replaced), try Pour.of(pour))
+    ["go", poll, token] => :go(try parse_poll_id(poll), token)
+    ["hold"] => :hold
     else => none
   }
 }
@@ -51,8 +64,31 @@ pub fn parse_request(line: Str) -> Request? {
   }
 }
 
-pub fn format_reply(tag: Tag, outcome: Outcome, board: Board) -> Text {
-  start = "server {tag} {outcome.name} poll={format_poll_id(board.id)}"
-  pour = board.pour else return "{start} state=no_poll"
-  "{start} pour={pour} state=waiting"
+fn format_outcome(outcome: Outcome) -> Str {
+  match outcome {
+    :ok => "ok"
+    :refused(refusal) => refusal.name
+    :forbidden => "forbidden"
+    :malformed => "malformed"
+  }
+}
+
+fn format_status(status: Status) -> Text {
+  match status {
+    :no_poll => "state=no_poll"
+    :waiting => "state=waiting"
+    :ready(left) => "state=ready for_ms={left.ms()}"  // This rounds down.
+  }
+}
+
+pub fn format_reply(reply: Reply) -> Text {
+  var line = "server {reply.tag} {format_outcome(reply.outcome)} poll={format_poll_id(reply.poll)}"
+  if reply.pour is some(pour) { line.add(" pour={pour}") }
+  line.add(" {format_status(reply.status)}")
+  if reply.status is :waiting | :ready(_) {
+    for (station, standing) in reply.standings { line.add(" {station.name}={standing.name}") }
+  }
+
+  if reply.challenge is some(token) { line.add(" challenge={token}") }
+  line
 }
