@@ -22,10 +22,19 @@ pub fn run(edit board: Board, request: Request, unused_token: Str, now: Monotoni
     }
   }
 
-  // A hold always takes ready away.
-  claim if request.sender is :station(_) and request.command is some(:hold) {
+  // A hold or an abort always takes ready away, and leaves no earlier challenge for a go to answer.
+  claim if request.sender is :station(station) and request.command is some(:hold | :abort(_)) {
     result.status is not :ready(_)
+      and board.ballot(station).latest is :hold
+      and every challenge in board.ballot(station).challenges { challenge.token == unused_token }
   }
+
+  // A poll shows as aborted exactly when a station has aborted it, whatever has arrived since.
+  spec aborts_it = request.sender is :station(_)
+    and request.command == some(:abort(old board.id))
+    and old board.pour is not none
+  claim (result.status is :aborted(_))
+    == (aborts_it or (board.id == old board.id and old board.aborted_by is not none))
 
   outcome = apply(edit board, request, now) catch refusal { :refused(refusal) }
   challenge = match request.sender {
@@ -53,6 +62,7 @@ fn apply(edit board: Board, request: Request, now: MonotonicTime) -> Outcome {
     (:supervisor, :open(replaced, pour)) => board.open(replaced, pour)
     (:station(station), :go(poll, token)) => board.go(station, poll, token, now)
     (:station(station), :hold) => board.hold(station)
+    (:station(station), :abort(poll)) => board.abort(station, poll)
     else => return :forbidden
   }
 

@@ -29,9 +29,14 @@ data Options is cli.Cli {
 fn answer(edit board: Board, datagram: [u8]) -> Text? {
   request = try protocol.parse_request(try datagram.utf8())
   previous = board.id
+  was_open = board.is_open()
   reply = commands.run(edit board, request, codec.hex(Random.bytes(16)), Clock.monotonic())
   if board.id != previous and board.pour is some(pour) {
     Log.line("poll {board.id.number} opened for {pour}")
+  }
+
+  if was_open and board.aborted_by is some(station) {
+    Log.line("poll {board.id.number} aborted by {station.name}")
   }
 
   protocol.format_reply(reply)

@@ -192,6 +192,63 @@ test "no approval carries into a new poll" {
   })
 }
 
+test "an abort from any station ends the poll, whatever arrives afterward" {
+  with_server(() => {
+    aborter = each("furnace", "mold", "crane")
+    before = shown("poll")
+    poll = ready_poll()
+    gos = stations.map(station => new_go(station, poll))
+    since = checkpoint()
+    aborted = "poll={poll} pour=heat-42 state=aborted by={aborter}"
+    expect send(aborter, "abort {poll}") == "ok {aborted}"
+    for index, station in stations {
+      expect send(station, gos[index]) == "ended {aborted}"
+      expect send(station, "hold") == "ok {aborted}"
+      expect send(station, "abort {poll}") == "ok {aborted}"
+    }
+
+    expect send("supervisor", "open {before} heat-42") == "ok {aborted}"
+    wait(1h)
+    expect send("display", "ask") == "ok {aborted}"
+    expect since.log_lines().count(line => line.contains("poll 1 aborted by {aborter}")) == 1
+    _ = ready_poll()
+  })
+}
+
+test "an abort for an earlier poll is only a hold in this one" {
+  with_server(() => {
+    first = open_poll("heat-41")
+    second = ready_poll()
+    expect send("mold", "abort {first}").starts_with("wrong_poll poll={second} ")
+    expect shown("state") == "waiting" and shown("mold") == "hold"
+    approve("mold", second)
+    expect shown("state") == "ready"
+  })
+}
+
+test "there's nothing to vote on before the first poll" {
+  with_server(() => {
+    poll = shown("poll")
+    expect send("mold", "abort {poll}") == "wrong_poll poll={poll} state=no_poll"
+    expect send("mold", "go {poll} 00") == "wrong_poll poll={poll} state=no_poll"
+    _ = ready_poll()
+  })
+}
+
+test "a restart doesn't bring back an aborted poll or its approvals" {
+  with_server(() => {
+    poll = ready_poll()
+    gos = stations.map(station => new_go(station, poll))
+    _ = send("crane", "abort {poll}")
+    kill()
+    start([])
+    expect open_poll("heat-42") != poll
+    for index, station in stations { expect send(station, gos[index]).starts_with("wrong_poll ") }
+
+    expect send("display", "ask").ends_with("state=waiting furnace=silent mold=silent crane=silent")
+  })
+}
+
 test "a challenge is for one station, and only stations vote" {
   with_server(() => {
     go = new_go("crane", open_poll("heat-42"))
@@ -199,6 +256,7 @@ test "a challenge is for one station, and only stations vote" {
     for sender in ["supervisor", "display"] {
       expect send(sender, go).starts_with("forbidden ")
       expect send(sender, "hold").starts_with("forbidden ")
+      expect send(sender, "abort {shown("poll")}").starts_with("forbidden ")
     }
   })
 }
@@ -207,7 +265,7 @@ test "a command that can't be read is reported" {
   with_server(() => {
     for command in [
       "", "pour", "ASK", "ask twice", "open", "open 1-0", "open 1 heat", "open 1-0 é", "go 1-0",
-      "hold on",
+      "hold on", "abort",
     ] {
       expect send("display", command).starts_with("malformed ")
     }

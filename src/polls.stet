@@ -10,11 +10,12 @@ pub type Pour = Text where 1 <= it.size <= 64 and it.bytes.all(byte => byte is '
 // can't name a poll from after it. `number` counts the polls that this run has opened.
 pub data PollId { run: Int, number: Int }
 
-pub type Status = no_poll | waiting | ready(left: Duration)
+pub type Status = no_poll | waiting | ready(left: Duration) | aborted(by: Station)
 
 // Why a request didn't count.
 pub type Refusal =
   | wrong_poll  // It doesn't name the current poll.
+  | ended       // The poll has been aborted.
   | stale       // The go's challenge has run out, been used or been withdrawn.
 
 pub type Board {
@@ -22,12 +23,18 @@ pub type Board {
   pub readonly id: PollId,
   pub readonly pour: Pour? = none,                      // none until the first poll is opened
   pub readonly ballots: [Ballot; 3] = blank_ballots(),  // by station
+  pub readonly aborted_by: Station? = none,
 }
   // An id is never used for a second poll.
   claim every method {
     @id.run == old @id.run
       and @id.number >= old @id.number
       and (@id != old @id or @pour == old @pour)
+  }
+
+  // An abort lasts as long as its poll does.
+  claim every method {
+    if @id == old @id and old @aborted_by is not none { @aborted_by == old @aborted_by }
   }
 
 fn blank_ballots() -> [Ballot; 3] { [Ballot.new(), Ballot.new(), Ballot.new()] }
@@ -38,7 +45,7 @@ pub fn Board.new(run: Int, lifetime: Lifetime) -> Board {
 
 pub fn Board.ballot(self, station: Station) -> read Ballot { @ballots[Int(station)] }
 
-pub fn Board.is_open(self) -> Bool { @pour is not none }
+pub fn Board.is_open(self) -> Bool { @pour is not none and @aborted_by is none }
 
 pub spec fn Board.has_recent_go(self, station: Station, now: MonotonicTime) -> Bool {
   @ballot(station).latest is :go(since) and ballots.is_recent(since, now, @lifetime)
@@ -50,6 +57,7 @@ pub spec fn Board.all_approve(self, now: MonotonicTime) -> Bool {
 
 pub fn Board.status(self, now: MonotonicTime) -> Status {
   claim (result is :ready(_)) == (@is_open() and @all_approve(now))
+  claim if @aborted_by is some(station) { result == :aborted(station) }
 
   // A display that trusts the answer for as long as it says never outlasts an approval.
   claim if result is :ready(left) {
@@ -58,6 +66,7 @@ pub fn Board.status(self, now: MonotonicTime) -> Status {
     }
   }
 
+  if @aborted_by is some(station) { return :aborted(station) }
   if @pour is none { return :no_poll }
   var shortest: Duration = @lifetime
   for ballot in @ballots {
@@ -79,13 +88,15 @@ pub fn Board.open(edit self, replaced: PollId, pour: Pour) {
 
   // Nothing carries over.
   claim if @id != old @id {
-    every ballot in @ballots { ballot.latest is :silent and ballot.challenges.is_empty() }
+    @is_open()
+      and every ballot in @ballots { ballot.latest is :silent and ballot.challenges.is_empty() }
   }
 
   if replaced == @id {
     @id.number += 1
     @pour = pour
     @ballots = blank_ballots()
+    @aborted_by = none
   }
 
   // A repeat of the request that opened the current poll succeeds too.
@@ -110,6 +121,10 @@ pub fn Board.issue_challenge(
   @ballots[Int(station)].issue_challenge(unused_token, now, @lifetime)
 }
 
+fn Board.check_is_current(self, poll: PollId) {
+  if poll != @id or @pour is none { fail Refusal.wrong_poll }
+}
+
 // A go names the poll that the crew approved. A challenge alone wouldn't do, since a station that
 // keeps answering them would carry its crew's approval into the next poll.
 pub fn Board.go(edit self, station: Station, poll: PollId, token: Str, now: MonotonicTime) {
@@ -122,7 +137,8 @@ pub fn Board.go(edit self, station: Station, poll: PollId, token: Str, now: Mono
 
   claim if succeeds { @has_recent_go(station, now) } else { identical(self, old self) }
 
-  if poll != @id or not @is_open() { fail Refusal.wrong_poll }
+  @check_is_current(poll)
+  if @aborted_by is not none { fail Refusal.ended }
   if not @ballots[Int(station)].go(token, now, @lifetime) { fail Refusal.stale }
 }
 
@@ -132,4 +148,15 @@ pub fn Board.hold(edit self, station: Station) {
   claim every now: MonotonicTime { @status(now) is not :ready(_) }
 
   @ballots[Int(station)].hold()
+}
+
+// An abort counts however late it is. One that names another poll may be an old copy, so it doesn't
+// end this one. But the station may also have missed the change of poll, so it's taken as a hold.
+pub fn Board.abort(edit self, station: Station, poll: PollId) {
+  claim succeeds == (poll == old @id and old @pour is not none)
+  claim @aborted_by == if succeeds { (old @aborted_by) else station } else { old @aborted_by }
+
+  @hold(station)
+  @check_is_current(poll)
+  if @aborted_by is none { @aborted_by = station }
 }

@@ -7,7 +7,12 @@ pub type Sender = supervisor | display | station(Station)
 // A word that the sender chooses and the reply repeats, so that a late reply can be told apart.
 pub type Tag = Text where 1 <= it.size <= 64 and it.bytes.all(byte => byte is '!'..='~')
 
-pub type Command = ask | open(replaced: PollId, pour: Pour) | go(poll: PollId, token: Text) | hold
+pub type Command =
+  | ask
+  | open(replaced: PollId, pour: Pour)
+  | go(poll: PollId, token: Text)
+  | hold
+  | abort(poll: PollId)
 
 pub data Request {
   sender: Sender,
@@ -48,6 +53,7 @@ fn parse_command(words: [Str]) -> Command? {
     ["open", replaced, pour] => :open(try parse_poll_id(replaced), try Pour.of(pour))
     ["go", poll, token] => :go(try parse_poll_id(poll), token)
     ["hold"] => :hold
+    ["abort", poll] => :abort(try parse_poll_id(poll))
     else => none
   }
 }
@@ -78,6 +84,7 @@ fn format_status(status: Status) -> Text {
     :no_poll => "state=no_poll"
     :waiting => "state=waiting"
     :ready(left) => "state=ready for_ms={left.ms()}"  // This rounds down.
+    :aborted(station) => "state=aborted by={station.name}"
   }
 }
 
