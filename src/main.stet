@@ -1,58 +1,85 @@
 // pour-poll --listen HOST:PORT [--lifetime 2s]
 //
 // A UDP server that collects the votes of a foundry's stations, and says whether a pour is ready.
-// README.md has the protocol.
+// README.md has the protocol, and the environment variables that hold the keys.
 must only panic explicitly
 
 import cli
 import codec
-import io
+import error
+import keys
 import net
 import serving
 import tasks
 import ./ballots { Lifetime }
 import ./commands
 import ./polls { Board }
-import ./protocol
+import ./protocol { Reply, Request }
+import ./signing { Keyring }
+
+// A request is carried out only if it's the one whose signature was just checked.
+claim before commands.run(_, request, _, _) { last Keyring.verified_request returned request }
 
 const max_datagram_size = 512
 
 // A reply that can't be sent at once is dropped, so that it doesn't hold up the next request.
 const reply_timeout = 10ms
 
+// Strangers can send any number of bad signatures, so they're logged at most this often.
+const warning_interval = 10s
+
 data Options is cli.Cli {
   listen: net.Address,      // where to listen
-  lifetime: Lifetime = 2s,  // how long a go lasts, from 500ms to 1m
+  lifetime: Lifetime = 2s,  // how long a go lasts
 }
 
-// Returns the reply, or none if the datagram isn't a request.
-fn answer(edit board: Board, datagram: [u8]) -> Text? {
-  request = try protocol.parse_request(try datagram.utf8())
-  previous = board.id
-  was_open = board.is_open()
-  reply = commands.run(edit board, request, codec.hex(Random.bytes(16)), Clock.monotonic())
-  if board.id != previous and board.pour is some(pour) {
-    Log.line("poll {board.id.number} opened for {pour}")
+type Server {
+  keyring: Keyring,
+  board: Board,
+  next_warning: MonotonicTime = MonotonicTime.distant_past(),
+}
+
+fn Server.carry_out(edit self, request: Request) -> Reply {
+  previous = @board.id
+  was_open = @board.is_open()
+  reply = commands.run(edit @board, request, codec.hex(Random.bytes(16)), Clock.monotonic())
+  if @board.id != previous and @board.pour is some(pour) {
+    Log.line("poll {@board.id.number} opened for {pour}")
   }
 
-  if was_open and board.aborted_by is some(station) {
-    Log.line("poll {board.id.number} aborted by {station.name}")
+  if was_open and @board.aborted_by is some(station) {
+    Log.line("poll {@board.id.number} aborted by {station.name}")
   }
 
-  protocol.format_reply(reply)
+  reply
+}
+
+// Returns the reply, or none if the datagram isn't a signed request.
+fn Server.answer(edit self, datagram: [u8]) -> Text? {
+  request = @keyring.verified_request(datagram) catch signing.Rejection(rejection) {
+    if rejection is :bad_signature(sender) and Clock.monotonic() >= @next_warning {
+      Log.line("ignored a request with a bad signature, in the name of the {sender.name()}")
+      @next_warning = Clock.monotonic() + warning_interval
+    }
+
+    return none
+  }
+
+  reply = @carry_out(request)
+  @keyring.signed(request.sender, protocol.format_reply(reply))
 }
 
 // Answers datagrams one at a time, until it's canceled or the socket fails.
-fn serve(socket: net.Socket, lifetime: Lifetime) {
-  var board = Board.new(Random.below(Int.max_value()), lifetime)
+fn Server.serve(edit self, socket: net.Socket) {
   loop {
     var datagram = List<u8>()
     match Udp.receive(socket, edit datagram, max_datagram_size) {
       :ok(_, peer) => {
-        reply = answer(edit board, datagram) else continue
+        answer = @answer(datagram) catch keys.CheckError(:canceled) { return }
+        reply = answer else continue
 
         // Clients ask again when a reply is lost.
-        _ = tasks.limit_waits(reply_timeout, () => Udp.reply(socket, peer, "{reply}\n"))
+        _ = tasks.limit_waits(reply_timeout, () => Udp.reply(socket, peer, reply))
       }
       :refused | :timed_out => {}
       :closed | :canceled | :malformed => return
@@ -61,20 +88,21 @@ fn serve(socket: net.Socket, lifetime: Lifetime) {
 }
 
 // The exit code is 0 after a stop signal, 2 for a bad setting, and 1 for any other failure.
-fn main() -> u8 {
-  Options { listen, lifetime } = cli.read<Options>("pour-poll") catch e { return cli.report(e) }
-  _serving = serving.begin()
-  socket = net.listen_udp(listen.host, listen.port) catch e {
-    return io.report(1, "pour-poll: {e}")
+fn main() {
+  Options { listen, lifetime } = cli.read<Options>("pour-poll")
+  var server = Server {
+    keyring: Keyring.from_env(),
+    board: Board.new(Random.below(Int.max_value()), lifetime),
   }
 
+  _serving = serving.begin()
+  socket = net.listen_udp(listen.host, listen.port)
   Console.line("listening on {listen}")
-  was_told_to_stop = tasks.cancel_when(
+  tasks.cancel_when(
     () => {
-      serve(socket, lifetime)
-      tasks.is_canceled()
+      server.serve(socket)
+      if not tasks.is_canceled() { fail error.other("the socket failed") }
     },
     () => { _ = Signal.wait_for_term() },
   )
-  if was_told_to_stop { 0 } else { io.report(1, "pour-poll: the socket failed") }
 }

@@ -1,4 +1,5 @@
 // These tests run the real main on a simulated network and clock.
+import sha256
 import tasks
 import server/scenarios {
   checkpoint, kill, move_clock, send_sigterm, start, udp_connect_to, wait, write_bytes,
@@ -9,12 +10,20 @@ with scenarios
 const senders: List<Text> = ["supervisor", "display", "furnace", "mold", "crane"]
 const stations: List<Text> = ["furnace", "mold", "crane"]
 
+fn key_of(sender: Str) -> Text { "the test key of the {sender}" }
+
 fn with_server(scenario: fn()) {
-  scenarios.run(main, settings: ["--listen", "127.0.0.1:8090"], () => {
+  variables = senders.map(sender => "{sender.upper_ascii()}_KEY={key_of(sender)}")
+  settings = ["--listen", "127.0.0.1:8090"] + variables.map(variable => variable[..])
+  scenarios.run(main, settings: settings, () => {
     for sender in senders { udp_connect_to(sender, 8090) }
 
     scenario()
   })
+}
+
+fn signed_by(sender: Str, line: Str) -> Text {
+  "{line} {codec.hex(sha256.hmac_bytes(key_of(sender), line))}\n"
 }
 
 // Sends one datagram from the named client, and returns the reply, which is empty if none came.
@@ -22,10 +31,12 @@ fn exchange(client: Str, datagram: [u8]) -> Text {
   write_bytes(client, datagram, 100ms).bytes().utf8_lossy()
 }
 
-// Sends a command, and returns what the reply has after its tag.
+// Sends a command, and returns what the reply has between its tag and its signature.
 fn send(sender: Str, command: Str) -> Text {
-  reply = exchange(sender, "{sender} t1 {command}")
-  reply.trim().strip_prefix("server t1 ") else panic("not a reply: {reply}")
+  reply = exchange(sender, signed_by(sender, "{sender} t1 {command}"))
+  (line, _) = reply.cut_last(' ')
+  expect reply == signed_by(sender, line)
+  line.strip_prefix("server t1 ") else panic("not a reply: {reply}")
 }
 
 fn field(reply: Str, name: Str) -> Text {
@@ -169,7 +180,7 @@ test "a hold wins a race with the go before it, while the others vote" {
     go = new_go("crane", poll)
     simulate(only: [], () => {
       _ = tasks.all(
-        () => exchange("detour", "crane t0 {go}"),
+        () => exchange("detour", signed_by("crane", "crane t0 {go}")),
         () => send("crane", "hold"),
         () => approve("furnace", poll),
         () => approve("mold", poll),
@@ -261,6 +272,55 @@ test "a challenge is for one station, and only stations vote" {
   })
 }
 
+test "nobody can speak for anyone else" {
+  with_server(() => {
+    poll = open_poll("heat-42")
+    for sender in senders {
+      command = match sender {
+        "supervisor" => "open {poll} heat-43"
+        "display" => "ask"
+        else => "abort {poll}"
+      }
+
+      for signer in senders + ["stranger"] {
+        if signer == sender { continue }
+        expect exchange(sender, signed_by(signer, "{sender} t1 {command}")) == ""
+      }
+    }
+
+    expect shown("poll") == poll and shown("state") == "waiting"
+  })
+}
+
+test "a request that's unsigned or altered is ignored, and doesn't flood the log" {
+  with_server(() => {
+    line = "crane t1 {new_go("crane", open_poll("heat-42"))}"
+    signed = signed_by("crane", line)
+    since = checkpoint()
+    for datagram in [
+      line,
+      "{line} ",
+      signed.replace("t1", "t2"),
+      signed.first_bytes(signed.size - 3),
+    ] {
+      expect exchange("crane", datagram) == ""
+    }
+
+    expect shown("crane") == "silent"
+    expect since.log_lines().count(logged => logged.contains("bad signature")) == 1
+    expect exchange("crane", signed).starts_with("server t1 ok ")
+  })
+}
+
+test "the server won't start without every key" {
+  with_server(() => {
+    kill()
+    since = checkpoint()
+    start(["MOLD_KEY="])
+    expect since.exit_codes() == [2] and since.was_logged("MOLD_KEY")
+  })
+}
+
 test "a command that can't be read is reported" {
   with_server(() => {
     for command in [
@@ -275,11 +335,11 @@ test "a command that can't be read is reported" {
 test "a datagram that isn't a request gets no reply" {
   with_server(() => {
     for line in ["display", "ladle t1 ask", "server t1 ok", "display {"t".repeat(65)} ask"] {
-      expect exchange("display", line) == ""
+      expect exchange("display", signed_by("display", line)) == ""
     }
 
     expect exchange("display", [0xff, 0]) == ""
-    expect exchange("display", "display t1 ask{" ".repeat(600)}") == ""
+    expect exchange("display", signed_by("display", "display t1 ask{" ".repeat(600)}")) == ""
     expect send("display", "ask").starts_with("ok ")
   })
 }

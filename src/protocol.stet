@@ -32,6 +32,14 @@ pub data Reply {
   challenge: Text?,  // for a station, while a poll is open
 }
 
+pub fn Sender.name(self) -> Str {
+  match self {
+    :supervisor => "supervisor"
+    :display => "display"
+    :station(station) => station.name
+  }
+}
+
 fn parse_sender(word: Str) -> Sender? {
   match word {
     "supervisor" => :supervisor

@@ -1,0 +1,57 @@
+// Anyone can forge a datagram's address, so each party shares a key with the server. A request and
+// its reply both end with a space and the HMAC-SHA-256 of all that comes before it, in hex.
+import codec
+import keys { Key }
+import settings
+import ./protocol { Request, Sender }
+
+pub type Keyring { supervisor: Key, display: Key, furnace: Key, mold: Key, crane: Key }
+
+pub type Rejection = not_a_request | bad_signature(Sender)
+
+fn unset(name: Literal) -> settings.Invalid { settings.invalid(name, "it isn't set") }
+
+// The runtime itself refuses a key of under 16 bytes.
+pub fn Keyring.from_env() -> Keyring {
+  Keyring {
+    supervisor: Keys.get_signing_key("SUPERVISOR_KEY") else fail unset("SUPERVISOR_KEY"),
+    display: Keys.get_signing_key("DISPLAY_KEY") else fail unset("DISPLAY_KEY"),
+    furnace: Keys.get_signing_key("FURNACE_KEY") else fail unset("FURNACE_KEY"),
+    mold: Keys.get_signing_key("MOLD_KEY") else fail unset("MOLD_KEY"),
+    crane: Keys.get_signing_key("CRANE_KEY") else fail unset("CRANE_KEY"),
+  }
+}
+
+fn Keyring.key_of(self, sender: Sender) -> read Key {
+  match sender {
+    :supervisor => @supervisor
+    :display => @display
+    :station(:furnace) => @furnace
+    :station(:mold) => @mold
+    :station(:crane) => @crane
+  }
+}
+
+// Returns the datagram's request, if the sender that it names has signed it.
+pub fn Keyring.verified_request(self, datagram: [u8]) -> Request {
+  text = datagram.utf8() else fail Rejection.not_a_request
+  (line, last_word) = text.trim_end().cut_last(' ')
+  request = protocol.parse_request(line) else fail Rejection.not_a_request
+  hex = last_word else fail Rejection.not_a_request
+  signature = codec.from_hex(hex) else fail Rejection.bad_signature(request.sender)
+  if keys.verify(@key_of(request.sender), line, signature) is none {
+    fail Rejection.bad_signature(request.sender)
+  }
+
+  request
+}
+
+// Returns the datagram that carries a line to `receiver`.
+pub fn Keyring.signed(self, receiver: Sender, line: Str) -> Text fails keys.CheckError {
+  match Keys.sign(@key_of(receiver), line) {
+    :ok(signature) => "{line} {codec.hex(signature)}\n"
+    :timed_out => fail :timed_out
+    :canceled => fail :canceled
+    :refused | :malformed => fail :refused
+  }
+}
