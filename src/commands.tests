@@ -1,0 +1,169 @@
+// Runs the protocol over a network that loses, repeats, delays and reorders datagrams in both
+// directions. Each answer is judged by what the crews really sent and when, which the server can't
+// see. The judging knows nothing of challenges, and calls none of the server's rules.
+import random
+
+const lifetime = 2s
+const stations: List<Text> = ["furnace", "mold", "crane"]
+
+data Sent { sender: Text, command: Text, at: Duration }
+
+// A request's tag is its position in `sent`.
+type Datagram = request(tag: Int) | reply(tag: Int, line: Text)
+
+// What a client has last been told. These clients believe any reply, however old.
+data Heard { poll: Text = "0-0", challenge: Text = "none" }
+
+type Foundry {
+  rng: random.Rng,
+  board: Board = Board.new(1, lifetime),
+  now: Duration = 0s,
+  tokens_made: Int = 0,
+  sent: List<Sent> = [],
+  in_flight: List<Datagram> = [],
+  delivered: Set<Int> = Set(),  // the tags of the requests that have reached the server
+  heard: Map<Text, Heard> = Map(),
+  ready_until: Duration = 0s,  // what the display shows
+  ready_poll: Text = "",
+  ready_answers: Int = 0,
+}
+
+fn field(line: Str, name: Str) -> Text? {
+  try line.words().filter_map(word => word.strip_prefix("{name}=")).first()
+}
+
+fn Foundry.heard_by(self, sender: Str) -> Heard { @heard.get(sender) else Heard {} }
+
+fn Foundry.send(edit self, sender: Str, command: Str) {
+  @in_flight.push(:request(@sent.size))
+  @sent.push(Sent { sender, command, at: @now })
+}
+
+fn Foundry.send_go(edit self, station: Str) {
+  heard = @heard_by(station)
+  @send(station, "go {heard.poll} {heard.challenge}")
+}
+
+fn Foundry.is_recent_go(self, sent: Sent, poll: Str) -> Bool {
+  sent.command.starts_with("go {poll} ") and @now - sent.at < lifetime
+}
+
+// Whether a recent go has arrived, and no hold or abort that the station sent after it has.
+fn Foundry.really_approves(self, station: Str, poll: Str) -> Bool {
+  for tag, sent in reverse @sent {
+    if sent.sender != station or not @delivered.has(tag) { continue }
+    if not sent.command.starts_with("go ") { return false }
+    if @is_recent_go(sent, poll) { return true }
+  }
+
+  false
+}
+
+// Returns the reply, once it has been judged.
+fn Foundry.serve(edit self, tag: Int) -> Text {
+  line = "{@sent[tag].sender} {tag} {@sent[tag].command}"
+  request = protocol.parse_request(line) else panic("not a request: {line}")
+  @tokens_made += 1
+  now = MonotonicTime.distant_past() + @now
+  reply = protocol.format_reply(run(edit @board, request, "token{@tokens_made}", now))
+  @delivered.add(tag)
+
+  poll = field(reply, "poll") else panic("no poll in {reply}")
+  was_aborted = field(reply, "pour") is not none
+    and @delivered.any(other => @sent[other].command == "abort {poll}")
+  expect (field(reply, "state") == "aborted") == was_aborted
+  if field(reply, "state") == "ready" {
+    expect stations.all(station => @really_approves(station, poll))
+    @ready_answers += 1
+  }
+
+  reply
+}
+
+fn Foundry.deliver(edit self, datagram: Datagram) {
+  match datagram {
+    :request(tag) => {
+      reply = @serve(tag)
+      @in_flight.push(:reply(tag, reply))
+    }
+    :reply(tag, line) => {
+      request = copy @sent[tag]
+      poll = field(line, "poll") else panic("no poll in {line}")
+      @heard[request.sender] = Heard { poll, challenge: field(line, "challenge") else "none" }
+      if request.sender == "display" and field(line, "for_ms")?.to_int() is some(ms) {
+        @ready_until = request.at + 1ms * ms
+        @ready_poll = poll
+      }
+    }
+  }
+}
+
+fn Foundry.step(edit self) {
+  station = stations[@rng.below(3)]
+  match @rng.below(400) {
+    0 => @send(station, "abort {@heard_by(station).poll}")
+    1..=3 => @send("supervisor", "open {@heard_by("supervisor").poll} heat")
+    4..=7 => @send(station, "hold")
+    8..=89 => @send_go(station)
+    90..=109 => @send("display", "ask")
+    110..=139 => @now += 50ms * @rng.below(8)
+    140..=141 => @now += 50ms * @rng.below(45)
+    else => {
+      if @in_flight.is_empty() { return }
+
+      // Most deliveries are of a recent datagram. What isn't removed may come again, much later.
+      reach = if @rng.below(8) == 0 { @in_flight.size } else { min(3, @in_flight.size) }
+      index = @in_flight.size - 1 - @rng.below(reach)
+      datagram = if @rng.below(5) == 0 { copy @in_flight[index] } else { @in_flight.remove(index) }
+      if @rng.below(10) > 0 { @deliver(datagram) }
+    }
+  }
+
+  if @now < @ready_until {
+    expect stations.all(
+      name => @sent.any(sent => sent.sender == name and @is_recent_go(sent, @ready_poll))
+    )
+  }
+}
+
+// Delivers the latest request and then its reply, which it returns.
+fn Foundry.round_trip(edit self) -> Text {
+  reply = @serve(@sent.size - 1)
+  @deliver(:reply(@sent.size - 1, reply))
+  reply
+}
+
+// Once the network behaves, a poll can be opened and becomes ready.
+fn Foundry.expect_recovery(edit self) {
+  @send("supervisor", "ask")
+  _ = @round_trip()
+  @send("supervisor", "open {@heard_by("supervisor").poll} heat")
+  _ = @round_trip()
+  for station in stations {
+    @send(station, "hold")
+    _ = @round_trip()
+    @send_go(station)
+    _ = @round_trip()
+  }
+
+  @send("display", "ask")
+  expect field(@round_trip(), "for_ms") == "2000"
+}
+
+// Returns how many answers said ready.
+fn run_foundry(seed: Int) -> Int {
+  var foundry = Foundry { rng: random.new(seed) }
+  for _ in 0..1500 { foundry.step() }
+
+  foundry.expect_recovery()
+  foundry.ready_answers
+}
+
+test "ready is never wrong on a bad network" (seed: u32) { _ = run_foundry(seed) }
+
+test "those runs are often ready, so they have something to judge" {
+  var ready_answers = 0
+  for seed in 0..20 { ready_answers += run_foundry(seed) }
+
+  expect ready_answers > 1000
+}
