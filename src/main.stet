@@ -97,7 +97,8 @@ fn main() {
 
   _serving = serving.begin()
   socket = net.listen_udp(listen.host, listen.port)
-  Console.line("listening on {listen}")
+  port = net.LocalPort.of_socket(socket) else fail error.other("the socket has no port")
+  Console.line("listening on {listen.line_with_port(port)}")
   tasks.cancel_when(
     () => {
       server.serve(socket)

@@ -1,0 +1,104 @@
+#!/usr/bin/env python3
+"""Runs the built server on real sockets and a real clock, with a client written from README.md."""
+import hmac
+import os
+import secrets
+import socket
+import subprocess
+import threading
+import time
+
+STATIONS = ["furnace", "mold", "crane"]
+KEYS = {party: secrets.token_hex(16) for party in STATIONS + ["supervisor", "display"]}
+ENV = {**os.environ, **{f"{party.upper()}_KEY": key for party, key in KEYS.items()}}
+COMMAND = [os.environ["PROGRAM"], "--listen", "127.0.0.1:0"]
+LIFETIME = 1.0
+
+
+def sign(party, line):
+    return f"{line} {hmac.new(KEYS[party].encode(), line.encode(), 'sha256').hexdigest()}\n".encode()
+
+
+def send(party, command):
+    """Sends a command until it's answered, and returns the reply's fields."""
+    with socket.socket(socket.AF_INET, socket.SOCK_DGRAM) as client:
+        client.settimeout(0.25)
+        tag = secrets.token_hex(32)  # as long as a tag can be
+        for _ in range(40):
+            client.sendto(sign(party, f"{party} {tag} {command}"), address)
+            try:
+                reply = client.recv(512)
+            except socket.timeout:
+                continue
+            line = reply.decode().rpartition(" ")[0]
+            assert reply == sign(party, line), reply
+            server, reply_tag, outcome, *fields = line.split()
+            assert (server, reply_tag) == ("server", tag), reply
+            return {"outcome": outcome, **dict(field.split("=", 1) for field in fields)}
+    raise AssertionError(f"no reply to {party} {command}")
+
+
+def keep_approving(station, poll, silenced):
+    reply = send(station, "hold")
+    while not silenced.wait(0.1):
+        reply = send(station, f"go {poll} {reply['challenge']}" if "challenge" in reply else "ask")
+
+
+def wait_for_ready():
+    deadline = time.monotonic() + 20
+    while send("display", "ask")["state"] != "ready":
+        assert time.monotonic() < deadline, "it never became ready"
+        time.sleep(0.05)
+
+
+def flood():
+    replayed = sign("crane", "crane old ask")
+    with socket.socket(socket.AF_INET, socket.SOCK_DGRAM) as stranger:
+        for _ in range(20_000):
+            for datagram in [replayed, b"", os.urandom(512), b"crane x hold 00", b"x" * 65_507]:
+                stranger.sendto(datagram, address)
+
+
+def check_bad_settings():
+    for env, flags in [({**ENV, "MOLD_KEY": "short"}, []), (ENV, ["--lifetime", "0s"])]:
+        assert subprocess.run(COMMAND + flags, env=env, capture_output=True, timeout=20).returncode == 2
+
+
+def check_a_pour():
+    pour = "p" * 64  # as long as a name can be
+    poll = send("supervisor", f"open {send('supervisor', 'ask')['poll']} {pour}")["poll"]
+    silenced = {station: threading.Event() for station in STATIONS}
+    threads = {
+        station: threading.Thread(target=keep_approving, args=(station, poll, silenced[station]), daemon=True)
+        for station in STATIONS
+    }
+    for thread in threads.values():
+        thread.start()
+    wait_for_ready()
+    flood()
+    wait_for_ready()
+
+    silenced["crane"].set()
+    threads["crane"].join()
+    time.sleep(LIFETIME)
+    shown = send("display", "ask")
+    assert (shown["pour"], shown["state"], shown["crane"]) == (pour, "waiting", "lapsed"), shown
+
+    assert send("crane", f"abort {poll}")["outcome"] == "ok"
+    time.sleep(0.3)  # The other two are still voting.
+    shown = send("display", "ask")
+    assert (shown["state"], shown["by"]) == ("aborted", "crane"), shown
+    for station in STATIONS:
+        silenced[station].set()
+        threads[station].join()
+
+
+check_bad_settings()
+process = subprocess.Popen(COMMAND + ["--lifetime", f"{LIFETIME}s"], env=ENV, stdout=subprocess.PIPE, text=True)
+try:
+    address = ("127.0.0.1", int(process.stdout.readline().rpartition(":")[2]))
+    check_a_pour()
+    process.terminate()
+    assert process.wait(20) == 0
+finally:
+    process.kill()
