@@ -11,15 +11,34 @@ pub fn run(edit board: Board, request: Request, unused_token: Str, now: Monotoni
   claim if request.sender is not :supervisor { board.id == old board.id }
   claim if request.sender is :display { identical(board, old board) }
 
-  // Nothing but a station's own go for this very poll can give it an approval, or renew one.
+  // Nothing but a station's own go for this very poll can give it an approval, or renew one. The
+  // approval dates from a challenge that the station already had.
   claim every station: Station {
-    if board.ballot(station).latest is :go(_) {
-      (board.id == old board.id
-          and board.ballot(station).latest == (old board).ballot(station).latest)
-        or (request.sender == :station(station)
-          and request.command is some(:go(poll, _))
-          and poll == board.id)
+    if board.ballot(station).latest is :go(since) {
+      board.id == old board.id
+        and (board.ballot(station).latest == (old board).ballot(station).latest
+          or (request.sender == :station(station)
+            and request.command is some(:go(poll, token))
+            and poll == board.id
+            and (old board).had_issued(station, token, since)))
     }
+  }
+
+  // A challenge is never renewed, brought back, passed to another station or kept for a new poll.
+  claim every station: Station {
+    every challenge in board.ballot(station).challenges {
+      (board.id == old board.id and (old board).ballot(station).challenges.has(challenge))
+        or (request.sender == :station(station)
+          and challenge.token == unused_token
+          and challenge.issued == now)
+    }
+  }
+
+  // A go for the open poll does count, if it answers a recent challenge.
+  claim if request.sender is :station(station)
+      and request.command is some(:go(poll, token))
+      and (old board).accepts_go(station, poll, token, now) {
+    board.has_recent_go(station, now)
   }
 
   // A hold or an abort always takes ready away, and leaves no earlier challenge for a go to answer.

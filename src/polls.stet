@@ -55,6 +55,24 @@ pub spec fn Board.all_approve(self, now: MonotonicTime) -> Bool {
   @has_recent_go(:furnace, now) and @has_recent_go(:mold, now) and @has_recent_go(:crane, now)
 }
 
+pub spec fn Board.had_issued(self, station: Station, token: Str, time: MonotonicTime) -> Bool {
+  any challenge in @ballot(station).challenges {
+    challenge.token == token and challenge.issued == time
+  }
+}
+
+pub spec fn Board.accepts_go(
+  self,
+  station: Station,
+  poll: PollId,
+  token: Str,
+  now: MonotonicTime,
+) -> Bool {
+  poll == @id and @is_open() and any challenge in @ballot(station).challenges {
+    challenge.token == token and ballots.is_recent(challenge.issued, now, @lifetime)
+  }
+}
+
 pub fn Board.status(self, now: MonotonicTime) -> Status {
   claim (result is :ready(_)) == (@is_open() and @all_approve(now))
   claim if @aborted_by is some(station) { result == :aborted(station) }
@@ -128,13 +146,7 @@ fn Board.check_is_current(self, poll: PollId) {
 // A go names the poll that the crew approved. A challenge alone wouldn't do, since a station that
 // keeps answering them would carry its crew's approval into the next poll.
 pub fn Board.go(edit self, station: Station, poll: PollId, token: Str, now: MonotonicTime) {
-  claim succeeds
-    == (poll == old @id
-      and (old self).is_open()
-      and any challenge in (old self).ballot(station).challenges {
-        challenge.token == token and ballots.is_recent(challenge.issued, now, @lifetime)
-      })
-
+  claim succeeds == (old self).accepts_go(station, poll, token, now)
   claim if succeeds { @has_recent_go(station, now) } else { identical(self, old self) }
 
   @check_is_current(poll)
