@@ -16,3 +16,11 @@
 5. A new poll starts with no approvals, and a go for an old poll never counts in it.
 6. A delayed or repeated answer never keeps a display on ready after the approvals behind it have run out.
 7. Only a station can cast its own vote, and only the supervisor can open a poll.
+
+## Other rules
+- An aborted pour can be polled again under the same name. That's a new poll, which every crew has to approve.
+- A poll has no end but an abort, the next poll or a restart.
+- If several stations abort, the first to arrive is the one that's named.
+- A station that asks again within 100 ms may get the same challenge, so its go can last that much less.
+- The log has a line when a poll is opened or aborted, and at most one every 10 seconds about a bad signature.
+- The exit code is 0 after a stop signal, 2 for a bad option or key, and 1 if the server can't listen.

@@ -1,2 +1,82 @@
 # Pour poll
-A UDP server that collects the votes of a foundry's furnace, mold and crane stations, and tells a display whether the pour is ready.
+A UDP server that collects the votes of a foundry's furnace, mold and crane stations, and tells a display whether the pour is ready. It's ready only while all three have a recent go, and an abort from any of them ends the poll. NOTES.md has the rules and the open questions.
+
+## Running it
+Each party shares a key of at least 16 bytes with the server. Give each its own, and don't reuse them on another server.
+
+    stet build
+    for party in SUPERVISOR DISPLAY FURNACE MOLD CRANE; do export ${party}_KEY=$(openssl rand -hex 16); done
+    tmp/main --listen 127.0.0.1:9000 &
+
+`--lifetime` sets how long a go lasts, from 500ms to 1m, and is 2s by default. Nothing is saved, so a restart ends the poll.
+
+This plays every part, in the same bash shell:
+
+    say() {
+      local key=${1^^}_KEY line="$1 $(openssl rand -hex 8) ${*:2}"
+      local signature=$(printf %s "$line" | openssl dgst -sha256 -hmac "${!key}" -r | cut -d' ' -f1)
+      { echo "$line $signature" >&0; timeout 1 head -n 1; } <>/dev/udp/127.0.0.1/9000
+    }
+    field() { grep -o " $1=[^ ]*" | cut -d= -f2; }
+
+    poll=$(say supervisor open $(say supervisor ask | field poll) heat-42 | field poll)
+    for station in furnace mold crane; do say $station go $poll $(say $station ask | field challenge); done
+    say display ask            # state=ready
+    sleep 2; say display ask   # state=waiting, since the stations fell silent
+    say mold abort $poll       # state=aborted
+    kill $!
+
+## The protocol
+A request is one datagram of up to 512 bytes, and gets one reply. Both are a line of ASCII words:
+
+    SENDER TAG COMMAND SIGNATURE
+    server TAG OUTCOME NAME=VALUE… SIGNATURE
+
+SENDER is `supervisor`, `display`, `furnace`, `mold` or `crane`. TAG is any word of up to 64 bytes that the sender has never used before. SIGNATURE is the HMAC-SHA-256, in hex, of all that comes before the last space, and its key is the text of the sender's key. A datagram that isn't properly signed gets no reply. Any request is safe to repeat.
+
+| Command | From | What it does |
+|-|-|-|
+| `ask` | anyone | Reports on the current poll. |
+| `open POLL POUR` | the supervisor | Opens a poll in place of POLL, which has to be the id in the latest reply. POUR is a name of up to 64 bytes. |
+| `go POLL CHALLENGE` | a station | Approves POLL. |
+| `hold` | a station | Withdraws its approval, and every challenge that it has been given. |
+| `abort POLL` | a station | Ends POLL for good. If that isn't the current poll, it counts as a hold. |
+
+| Outcome | Meaning |
+|-|-|
+| `ok` | It's done. |
+| `wrong_poll` | POLL isn't the current poll, or there's none to vote on. |
+| `stale` | The challenge is unknown, has run out or was withdrawn, or it or a later one has been used. |
+| `ended` | The go is for a poll that has been aborted. |
+| `forbidden` | This sender can't give that command. |
+| `malformed` | The command can't be read. |
+
+Whatever the outcome, the reply says how things now stand:
+
+    poll=ID state=no_poll
+    poll=ID pour=heat-42 state=waiting furnace=go mold=lapsed crane=hold
+    poll=ID pour=heat-42 state=ready for_ms=1740 furnace=go mold=go crane=go
+    poll=ID pour=heat-42 state=aborted by=mold
+
+A station that hasn't voted is `silent`, and one whose go has run out is `lapsed`. While a poll is open, a reply to a station also has `challenge=TOKEN`.
+
+**How a go proves that it's recent.** A challenge is random, so a go that quotes one was sent after the server issued it. The go's lifetime runs from that moment, on the server's own steady clock, so a delay only shortens it. After a hold, a go needs a challenge that was issued after the hold arrived, so it can't be the older of the two.
+
+**A station** sends its crew's current vote several times in each lifetime (every 250 ms suits the default), with the challenge from its latest reply. A go or an abort names the poll that the crew decided on. When the id changes, the station holds until the crew approves the new poll. It repeats an abort until a reply says `aborted`, and if one shows another poll while the danger lasts, it aborts that too.
+
+**A display** asks as often, and uses only the first reply to its latest question. It shows ready, beside the pour's name, for no more than `for_ms` from when it *sent* that question. So if the server or the network goes quiet, ready goes out by itself. A hold or an abort reaches the display with the next reply, and if those are lost, ready can stay on for what's left of the lifetime.
+
+## What's proved
+These hold for every request, once it has been read, and for the answer before it's written as text.
+- The answer is ready exactly when a poll is open and each station's latest counted vote is a go that hasn't run out. The time that it gives never outlasts any of the three.
+- A go counts exactly when it names the open poll and quotes a recent challenge that its station can still answer. It's dated from that challenge, and no challenge is ever renewed or brought back.
+- A hold or an abort takes ready away, and withdraws all of the station's earlier challenges.
+- A poll shows as aborted exactly when a station has aborted it, and stays so until a new poll replaces it. No id is used twice while the server runs.
+- A new poll has no approvals and no challenges. Only the supervisor can open one, only a station's own go can give it an approval, and a display changes nothing.
+
+That a challenge can't be guessed, and that ids differ after a restart, rest on the system's random numbers.
+
+## What's only tested
+Reading requests, checking signatures, writing replies, each station's word in a reply, restarts, and that the server gives the rules the right time and a new token. One test runs the protocol over a network that loses, repeats and reorders datagrams, and judges each answer, and a display, by what the crews really sent. A script runs the built server through a flood.
+
+Stations and displays aren't part of this program, and the rules depend on their doing as described above.
