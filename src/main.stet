@@ -20,6 +20,19 @@ import ./signing { Keyring }
 // A request is carried out only if it's the one whose signature was just checked.
 claim before commands.run(_, request, _, _) { last Keyring.verified_request returned request }
 
+// Each request gets a token of its own, made of random bytes that were drawn after it arrived. If a
+// token could be foreseen, a go could quote it before it was issued.
+claim before commands.run(_, _, token, _) inside Server.answer {
+  not commands.run called
+    and last Random.bytes returned bytes
+    and bytes.size >= 16
+    and codec.from_hex(token) == some(bytes)
+}
+
+// A request is judged by the steady clock, as it reads once the request has arrived. An earlier
+// reading would make every approval seem younger than it is.
+claim before commands.run(_, _, _, now) inside Server.answer { last Clock.monotonic returned now }
+
 const max_datagram_size = 512
 
 // A reply that can't be sent at once is dropped, so that it doesn't hold up the next request.

@@ -161,6 +161,28 @@ test "a go that's delayed for its whole lifetime is refused" {
   })
 }
 
+// Counts the bits that aren't the same in all of these hex numbers, which have to be equally long.
+fn count_varying_bits(numbers: [Text]) -> Int {
+  samples = numbers.map(number => codec.from_hex(number) else panic("not hex: {number}"))
+  var count = 0
+  for index, first in samples[0] {
+    for bit in 0..8 {
+      if samples.any(sample => ((sample[index] ^ first) >> bit) & 1 == 1) { count += 1 }
+    }
+  }
+
+  count
+}
+
+test "challenges never repeat, and vary in all of their 128 bits" {
+  with_server(() => {
+    _ = open_poll("heat-42")
+    challenges = List.filled_by(48, index => field(send(stations[index % 3], "hold"), "challenge"))
+    expect Set.of(challenges).size == 48
+    expect count_varying_bits(challenges) == 128
+  })
+}
+
 test "a go that a hold overtook doesn't count" {
   with_server(() => {
     poll = ready_poll()
