@@ -5,6 +5,7 @@
 must only panic explicitly
 
 import cli
+import clock { random_id }
 import codec
 import error
 import keys
@@ -32,6 +33,27 @@ claim before commands.run(_, _, token, _) inside Server.answer {
 // A request is judged by the steady clock, as it reads once the request has arrived. An earlier
 // reading would make every approval seem younger than it is.
 claim before commands.run(_, _, _, now) inside Server.answer { last Clock.monotonic returned now }
+
+// A run has one board. Its ids begin with one of 2^63 - 1 random numbers, so that they don't come
+// back after a restart.
+claim before Board.new(run, _) {
+  not Board.new called and last random_id(choices) returned run and choices >= (1 << 63) - 1
+}
+
+// Its lifetime is the one on the command line.
+claim before Board.new(_, lifetime) {
+  any cli.read<Options>(_, _, _, _, _) returned options { options.lifetime == lifetime }
+}
+
+// Each request finds the board as the one before left it, so nothing else changes it or puts an
+// earlier one back.
+claim before commands.run(board, _, _, _) {
+  if commands.run called {
+    last commands.run(left, _, _, _) returned _ and identical(board, left)
+  } else {
+    last Board.new returned blank and identical(board, blank)
+  }
+}
 
 const max_datagram_size = 512
 
@@ -105,7 +127,7 @@ fn main() {
   Options { listen, lifetime } = cli.read<Options>("pour-poll")
   var server = Server {
     keyring: Keyring.from_env(),
-    board: Board.new(Random.below(Int.max_value()), lifetime),
+    board: Board.new(random_id(Int.max_value()), lifetime),
   }
 
   _serving = serving.begin()

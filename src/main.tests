@@ -282,6 +282,19 @@ test "a restart doesn't bring back an aborted poll or its approvals" {
   })
 }
 
+test "the ids of different runs never repeat, and vary in 63 bits" {
+  with_server(() => {
+    runs = List.filled_by(48, _ => {
+      kill()
+      start([])
+      copy shown("poll").cut('-').0
+    })
+
+    expect Set.of(runs).size == 48
+    expect count_varying_bits(runs) == 63
+  })
+}
+
 test "a challenge is for one station, and only stations vote" {
   with_server(() => {
     go = new_go("crane", open_poll("heat-42"))

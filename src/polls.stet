@@ -32,6 +32,8 @@ pub type Board {
       and (@id != old @id or @pour == old @pour)
   }
 
+  claim every method { @lifetime == old @lifetime }
+
   // An abort lasts as long as its poll does.
   claim every method {
     if @id == old @id and old @aborted_by is not none { @aborted_by == old @aborted_by }
@@ -40,12 +42,19 @@ pub type Board {
 fn blank_ballots() -> [Ballot; 3] { [Ballot.new(), Ballot.new(), Ballot.new()] }
 
 pub fn Board.new(run: Int, lifetime: Lifetime) -> Board {
+  claim result.id.run == run and result.lifetime == lifetime
+  claim result.pour is none and result.aborted_by is none and result.is_blank()
+
   Board { lifetime, id: PollId { run, number: 0 } }
 }
 
 pub fn Board.ballot(self, station: Station) -> read Ballot { @ballots[Int(station)] }
 
 pub fn Board.is_open(self) -> Bool { @pour is not none and @aborted_by is none }
+
+pub spec fn Board.is_blank(self) -> Bool {
+  every ballot in @ballots { ballot.latest is :silent and ballot.challenges.is_empty() }
+}
 
 pub spec fn Board.has_recent_go(self, station: Station, now: MonotonicTime) -> Bool {
   @ballot(station).latest is :go(since) and ballots.is_recent(since, now, @lifetime)
@@ -105,10 +114,7 @@ pub fn Board.open(edit self, replaced: PollId, pour: Pour) {
   }
 
   // Nothing carries over.
-  claim if @id != old @id {
-    @is_open()
-      and every ballot in @ballots { ballot.latest is :silent and ballot.challenges.is_empty() }
-  }
+  claim if @id != old @id { @is_open() and @is_blank() }
 
   if replaced == @id {
     @id.number += 1
