@@ -21,8 +21,12 @@ pub type Standing = silent | hold | go | lapsed
 
 pub type Ballot {
   pub readonly latest: LatestVote = :silent,
-  pub readonly challenges: List<Challenge> = [],  // in the order that they were issued
+  pub readonly challenges: List<Challenge> = [],
 }
+  // The challenges are in the order that they were issued.
+  claim every later in 0..@challenges.size {
+    every earlier in 0..later { @challenges[earlier].issued < @challenges[later].issued }
+  }
 
 pub fn Ballot.new() -> Ballot { Ballot {} }
 
@@ -107,6 +111,11 @@ pub fn Ballot.go(edit self, token: Str, now: MonotonicTime, lifetime: Lifetime) 
   claim every challenge in @challenges { (old @challenges).has(challenge) }
   claim every challenge in @challenges {
     challenge.token != token or not is_recent(challenge.issued, now, lifetime)
+  }
+
+  // Nor does an older go, which therefore can't replace this one. A newer go still can.
+  claim if result and @latest is :go(since) {
+    every challenge in old @challenges { @challenges.has(challenge) == (challenge.issued > since) }
   }
 
   index = @challenges.find_last_where(challenge => {

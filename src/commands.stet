@@ -41,6 +41,18 @@ pub fn run(edit board: Board, request: Request, unused_token: Str, now: Monotoni
     board.has_recent_go(station, now)
   }
 
+  // It's dated from that challenge, and uses up every one that's as old, so that neither a copy nor
+  // an older go can replace it.
+  claim if request.sender is :station(station)
+      and request.command is some(:go(poll, token))
+      and (old board).accepts_go(station, poll, token, now) {
+    board.ballot(station).latest is :go(since)
+      and (old board).had_issued(station, token, since)
+      and every challenge in board.ballot(station).challenges {
+        challenge.issued > since or (challenge.token == unused_token and challenge.issued == now)
+      }
+  }
+
   // A hold or an abort always takes ready away, and leaves no earlier challenge for a go to answer.
   claim if request.sender is :station(station) and request.command is some(:hold | :abort(_)) {
     result.status is not :ready(_)

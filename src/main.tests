@@ -195,6 +195,18 @@ test "a go that a hold overtook doesn't count" {
   })
 }
 
+test "a go that a newer go overtook doesn't count, or shorten the approval" {
+  with_server(() => {
+    poll = open_poll("heat-42")
+    overtaken = new_go("mold", poll)
+    wait(1s)
+    approve("mold", poll)
+    expect send("mold", overtaken).starts_with("stale ")
+    wait(1s)
+    expect shown("mold") == "go"
+  })
+}
+
 test "a hold wins a race with the go before it, while the others vote" {
   with_server(() => {
     poll = open_poll("heat-42")
