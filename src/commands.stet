@@ -1,11 +1,57 @@
 // Decides who may do what, and carries out each request.
+import ./ballots { Standing }
 import ./polls { Board, Station }
 import ./protocol { Outcome, Reply, Request }
+
+// README.md's table of outcomes, for a request that finds the board like this.
+spec fn right_outcome(board: Board, request: Request, now: MonotonicTime) -> Outcome {
+  command = request.command else return :malformed
+  if command is :ask { return :ok }
+  if command is :open(replaced, pour) {
+    if request.sender is not :supervisor { return :forbidden }
+    is_repeat =
+      replaced.run == board.id.run and replaced.number + 1 == board.id.number and board.pour == pour
+    return if replaced == board.id or is_repeat { :ok } else { :refused(:wrong_poll) }
+  }
+
+  :station(station) = request.sender else return :forbidden
+  match command {
+    :go(poll, _) | :abort(poll) if poll != board.id or board.pour is none => :refused(:wrong_poll)
+    :go(_, _) if board.aborted_by is not none => :refused(:ended)
+    :go(poll, token) if not board.accepts_go(station, poll, token, now) => :refused(:stale)
+    else => :ok
+  }
+}
+
+spec fn right_standing(board: Board, station: Station, now: MonotonicTime) -> Standing {
+  if board.has_recent_go(station, now) { return :go }
+  match board.ballot(station).latest {
+    :silent => :silent
+    :hold => :hold
+    :go(_) => :lapsed
+  }
+}
 
 // `unused_token` becomes the sender's next challenge, if it needs a new one.
 pub fn run(edit board: Board, request: Request, unused_token: Str, now: MonotonicTime) -> Reply {
   // The reply tells how things stand after the request.
   claim result.status == board.status(now) and result.poll == board.id and result.pour == board.pour
+  claim result.tag == request.tag and result.outcome == right_outcome(old board, request, now)
+  claim result.standings == [
+    (:furnace, right_standing(board, :furnace, now)),
+    (:mold, right_standing(board, :mold, now)),
+    (:crane, right_standing(board, :crane, now)),
+  ]
+
+  // While a poll is open, a station gets a challenge that it can answer, and that's under 100 ms
+  // old. Nobody else gets one.
+  claim if request.sender is :station(station) and board.is_open() {
+    result.challenge is some(token) and any challenge in board.ballot(station).challenges {
+      challenge.token == token and 0s <= now - challenge.issued < 100ms
+    }
+  } else {
+    result.challenge is none
+  }
 
   // Only the supervisor can open a poll, and a display can't change anything.
   claim if request.sender is not :supervisor { board.id == old board.id }
