@@ -57,6 +57,38 @@ pub fn run(edit board: Board, request: Request, unused_token: Str, now: Monotoni
   claim if request.sender is not :supervisor { board.id == old board.id }
   claim if request.sender is :display { identical(board, old board) }
 
+  // A poll is opened exactly when the supervisor names the current one, and it starts out blank.
+  claim if request.sender is :supervisor
+      and request.command is some(:open(replaced, pour))
+      and replaced == old board.id {
+    board.id.number == old board.id.number + 1
+      and board.pour == pour
+      and board.is_open()
+      and board.is_blank()
+  } else {
+    board.id == old board.id and board.pour == old board.pour
+  }
+
+  // Within a poll, a request leaves every other station's vote and challenges as they were.
+  claim every station: Station {
+    if board.id == old board.id and request.sender != :station(station) {
+      identical(board.ballot(station), (old board).ballot(station))
+    }
+  }
+
+  // A question, or a go or any other command that doesn't count, leaves the sender's own vote too,
+  // and every challenge that it could still answer.
+  claim if request.sender is :station(station)
+      and request.command is not some(:hold | :abort(_))
+      and not (request.command is some(:go(_, _)) and result.outcome is :ok) {
+    board.ballot(station).latest == (old board).ballot(station).latest
+      and every challenge in (old board).ballot(station).challenges {
+        if ballots.is_recent(challenge.issued, now, board.lifetime) {
+          board.ballot(station).challenges.has(challenge)
+        }
+      }
+  }
+
   // Nothing but a station's own go for this very poll can give it an approval, or renew one. The
   // approval dates from a challenge that the station already had.
   claim every station: Station {
@@ -112,6 +144,15 @@ pub fn run(edit board: Board, request: Request, unused_token: Str, now: Monotoni
     and old board.pour is not none
   claim (result.status is :aborted(_))
     == (aborts_it or (board.id == old board.id and old board.aborted_by is not none))
+
+  // It names the station whose abort came first.
+  claim if result.status is :aborted(station) {
+    if old board.aborted_by is some(first) {
+      station == first
+    } else {
+      request.sender == :station(station)
+    }
+  }
 
   outcome = apply(edit board, request, now) catch refusal { :refused(refusal) }
   challenge = match request.sender {

@@ -85,6 +85,7 @@ pub spec fn Board.accepts_go(
 pub fn Board.status(self, now: MonotonicTime) -> Status {
   claim (result is :ready(_)) == (@is_open() and @all_approve(now))
   claim if @aborted_by is some(station) { result == :aborted(station) }
+  claim (result is :no_poll) == (@pour is none and @aborted_by is none)
 
   // A display that trusts the answer for as long as it says never outlasts an approval.
   claim if result is :ready(left) {
