@@ -78,7 +78,53 @@ pub fn parse_request(line: Str) -> Request? {
   }
 }
 
+// A reply's text, as README.md lays it out.
+spec fn reply_text(reply: Reply) -> [u8] {
+  pour = if reply.pour is some(name) { " pour={name}".bytes } else { [] }
+  standings = if reply.status is :waiting | :ready(_) {
+    standings_text(reply.standings)
+  } else {
+    []
+  }
+
+  challenge = if reply.challenge is some(token) { " challenge={token}".bytes } else { [] }
+  "server {reply.tag} ".bytes
+    + outcome_text(reply.outcome)
+    + " poll={format_poll_id(reply.poll)}".bytes
+    + pour
+    + " ".bytes
+    + status_text(reply.status)
+    + standings
+    + challenge
+}
+
+spec fn status_text(status: Status) -> [u8] {
+  match status {
+    :no_poll => "state=no_poll".bytes
+    :waiting => "state=waiting".bytes
+    :ready(left) => "state=ready for_ms={left.micros().floor_div(1000)}".bytes
+    :aborted(station) => "state=aborted by={station.name}".bytes
+  }
+}
+
+spec fn standings_text(standings: [(Station, Standing)]) -> [u8] {
+  standings.flat_map(((station, standing)) => " {station.name}={standing.name}".bytes)
+}
+
+spec fn outcome_text(outcome: Outcome) -> [u8] {
+  match outcome {
+    :ok => "ok".bytes
+    :refused(:wrong_poll) => "wrong_poll".bytes
+    :refused(:stale) => "stale".bytes
+    :refused(:ended) => "ended".bytes
+    :forbidden => "forbidden".bytes
+    :malformed => "malformed".bytes
+  }
+}
+
 fn format_outcome(outcome: Outcome) -> Str {
+  claim result == outcome_text(outcome)
+
   match outcome {
     :ok => "ok"
     :refused(refusal) => refusal.name
@@ -88,6 +134,15 @@ fn format_outcome(outcome: Outcome) -> Str {
 }
 
 fn format_status(status: Status) -> Text {
+  claim result == status_text(status)
+
+  // The number that a display reads is never more than the time that's left.
+  claim if status is :ready(left) {
+    result.strip_prefix("state=ready for_ms=") is some(digits)
+      and digits.to_int() is some(ms)
+      and ms * 1000 <= left.micros()
+  }
+
   match status {
     :no_poll => "state=no_poll"
     :waiting => "state=waiting"
@@ -97,6 +152,8 @@ fn format_status(status: Status) -> Text {
 }
 
 pub fn format_reply(reply: Reply) -> Text {
+  claim result == reply_text(reply)
+
   var line = "server {reply.tag} {format_outcome(reply.outcome)} poll={format_poll_id(reply.poll)}"
   if reply.pour is some(pour) { line.add(" pour={pour}") }
   line.add(" {format_status(reply.status)}")

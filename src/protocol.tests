@@ -1,0 +1,30 @@
+test format_status {
+  :ready(1us)      => "state=ready for_ms=0"
+  :ready(1ms)      => "state=ready for_ms=1"
+  :ready(1951ms)   => "state=ready for_ms=1951"
+  :ready(2s - 1us) => "state=ready for_ms=1999"
+}
+
+test "a pour's name can't add a field to a reply" {
+  reply = Reply {
+    tag: "t1",
+    outcome: :refused(:stale),
+    poll: PollId { run: 255, number: 12 },
+    pour: "state=ready",
+    status: :waiting,
+    standings: [(:furnace, :go), (:mold, :lapsed), (:crane, :hold)],
+    challenge: "c0de",
+  }
+
+  expect format_reply(reply)
+    == "server t1 stale poll=00000000000000ff-12 pour=state=ready state=waiting"
+      + " furnace=go mold=lapsed crane=hold challenge=c0de"
+  expect Pour.of("a state=ready") is none and Tag.of("a state=ready") is none
+}
+
+type Natural = Int where it >= 0
+
+test "a poll's id reads back whole, so no two look alike" (run: Natural, number: Natural) {
+  id = PollId { run, number }
+  expect parse_poll_id(format_poll_id(id)) == id
+}
