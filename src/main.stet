@@ -55,6 +55,23 @@ claim before commands.run(board, _, _, _) {
   }
 }
 
+// What's signed is the text of the rules' reply, and it's signed for the party that asked.
+claim before Keyring.signed(_, receiver, line) inside Server.answer {
+  last commands.run(_, request, _, _) returned reply
+    and receiver == request.sender
+    and line == protocol.format_reply(reply)
+}
+
+// Nothing is sent but that signed text, and it goes back to where the request came from.
+claim before Udp.reply(_, peer, datagram) {
+  last Keyring.signed returned signed
+    and datagram == signed
+    and last Udp.receive returned :ok(_, source)
+    and peer == source
+}
+
+claim never uses Udp except [Udp.receive, Udp.reply, net.listen_udp]
+
 const max_datagram_size = 512
 
 // A reply that can't be sent at once is dropped, so that it doesn't hold up the next request.
@@ -91,6 +108,14 @@ fn Server.carry_out(edit self, request: Request) -> Reply {
 
 // Returns the reply, or none if the datagram isn't a signed request.
 fn Server.answer(edit self, datagram: [u8]) -> Text? {
+  // No signed request is skipped, so a hold or an abort that arrives is carried out.
+  claim Keyring.verified_request(_, datagram) called
+  claim if succeeds {
+    (result is not none) == (Keyring.verified_request returned _)
+  }
+
+  claim if succeeds and result is some(signed) { last Keyring.signed returned signed }
+
   request = @keyring.verified_request(datagram) catch signing.Rejection(rejection) {
     if rejection is :bad_signature(sender) and Clock.monotonic() >= @next_warning {
       Log.line("ignored a request with a bad signature, in the name of the {sender.name()}")
@@ -106,6 +131,15 @@ fn Server.answer(edit self, datagram: [u8]) -> Text? {
 
 // Answers datagrams one at a time, until it's canceled or the socket fails.
 fn Server.serve(edit self, socket: net.Socket) {
+  // What's answered is the datagram that has just arrived, and none is passed over.
+  claim before Server.answer(_, datagram) {
+    last Udp.receive(_, received, _) returned :ok(_, _) and datagram == received
+  }
+
+  claim before Udp.receive(_, _, _) {
+    after Udp.receive(_, _, _) returned :ok(_, _) { Server.answer called }
+  }
+
   loop {
     var datagram = List<u8>()
     match Udp.receive(socket, edit datagram, max_datagram_size) {
