@@ -347,6 +347,7 @@ test "a request that's unsigned or altered is ignored, and doesn't flood the log
     for datagram in [
       line,
       "{line} ",
+      "{line} not-hex",
       signed.replace("t1", "t2"),
       signed.first_bytes(signed.size - 3),
     ] {
@@ -359,12 +360,26 @@ test "a request that's unsigned or altered is ignored, and doesn't flood the log
   })
 }
 
+test "a forger learns neither the key nor the right signature" {
+  with_server(() => {
+    sender = each("supervisor", "display", "furnace", "mold", "crane")
+    line = "{sender} t1 hold"
+    since = checkpoint()
+    expect exchange(sender, signed_by("stranger", line)) == ""
+    expect since.was_logged("bad signature") and since.was_logged(sender)
+    for secret in [key_of(sender), codec.hex(sha256.hmac_bytes(key_of(sender), line))] {
+      expect since.places_reached(secret).is_empty()
+    }
+  })
+}
+
 test "the server won't start without every key" {
   with_server(() => {
+    name = each("SUPERVISOR_KEY", "DISPLAY_KEY", "FURNACE_KEY", "MOLD_KEY", "CRANE_KEY")
     kill()
     since = checkpoint()
-    start(["MOLD_KEY="])
-    expect since.exit_codes() == [2] and since.was_logged("MOLD_KEY")
+    start(["{name}="])
+    expect since.exit_codes() == [2] and since.was_logged(name)
   })
 }
 

@@ -32,8 +32,27 @@ fn Keyring.key_of(self, sender: Sender) -> read Key {
   }
 }
 
+spec fn Keyring.gives(self, sender: Sender, key: Key) -> Bool {
+  match sender {
+    :supervisor => identical(key, @supervisor)
+    :display => identical(key, @display)
+    :station(:furnace) => identical(key, @furnace)
+    :station(:mold) => identical(key, @mold)
+    :station(:crane) => identical(key, @crane)
+  }
+}
+
 // Returns the datagram's request, if the sender that it names has signed it.
 pub fn Keyring.verified_request(self, datagram: [u8]) -> Request {
+  // The whole request was read from text whose signature passed, under its own sender's key.
+  claim if succeeds {
+    last keys.verify(key, message, _) returned some(_)
+      and @gives(result.sender, key)
+      and datagram.starts_with(message)
+      and message.utf8() is some(signed_line)
+      and protocol.parse_request(signed_line) == some(result)
+  }
+
   text = datagram.utf8() else fail Rejection.not_a_request
   (line, last_word) = text.trim_end().cut_last(' ')
   request = protocol.parse_request(line) else fail Rejection.not_a_request
@@ -48,6 +67,8 @@ pub fn Keyring.verified_request(self, datagram: [u8]) -> Request {
 
 // Returns the datagram that carries a line to `receiver`.
 pub fn Keyring.signed(self, receiver: Sender, line: Str) -> Text fails keys.CheckError {
+  claim before Keys.sign(key, message) { @gives(receiver, key) and message == line }
+
   match Keys.sign(@key_of(receiver), line) {
     :ok(signature) => "{line} {codec.hex(signature)}\n"
     :timed_out => fail :timed_out
