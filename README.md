@@ -2,7 +2,7 @@
 A UDP server that collects the votes of a foundry's furnace, mold and crane stations, and tells a display whether the pour is ready. It's ready only while all three have a recent go, and an abort from any of them ends the poll. NOTES.md has the rules and the open questions.
 
 ## Running it
-Each party shares a key of at least 16 bytes with the server. Give each its own, and don't reuse them on another server.
+Each party shares a key of at least 16 bytes with the server. The server won't start if two parties have the same one. Don't reuse them on another server.
 
     stet build
     for party in SUPERVISOR DISPLAY FURNACE MOLD CRANE; do export ${party}_KEY=$(openssl rand -hex 16); done

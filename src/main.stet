@@ -62,7 +62,7 @@ claim before Keyring.signed(_, receiver, line) inside Server.answer {
     and line == protocol.format_reply(reply)
 }
 
-claim never uses Keys.sign except [Keyring.signed]
+claim never uses Keys.sign except [Keyring.signed, Keyring.check_keys_differ]
 
 // Nothing is sent but that signed text, and it goes back to where the request came from.
 claim before Udp.reply(_, peer, datagram) {

@@ -383,6 +383,19 @@ test "the server won't start without every key" {
   })
 }
 
+test "the server won't start if two parties have the same key" {
+  with_server(() => {
+    first = each(0..4)
+    second = each(first + 1..5)
+    kill()
+    since = checkpoint()
+    start(["{senders[second].upper_ascii()}_KEY={key_of(senders[first])}"])
+    expect since.exit_codes() == [2]
+    expect since.was_logged(senders[first]) and since.was_logged(senders[second])
+    expect since.places_reached(key_of(senders[first])).is_empty()
+  })
+}
+
 test "a command that can't be read is reported" {
   with_server(() => {
     for command in [

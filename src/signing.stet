@@ -3,6 +3,7 @@
 import codec
 import keys { Key }
 import settings
+import ./polls { Station }
 import ./protocol { Request, Sender }
 
 pub type Keyring { supervisor: Key, display: Key, furnace: Key, mold: Key, crane: Key }
@@ -13,12 +14,30 @@ fn unset(name: Literal) -> settings.Invalid { settings.invalid(name, "it isn't s
 
 // The runtime itself refuses a key of under 16 bytes.
 pub fn Keyring.from_env() -> Keyring {
-  Keyring {
+  keyring = Keyring {
     supervisor: Keys.get_signing_key("SUPERVISOR_KEY") else fail unset("SUPERVISOR_KEY"),
     display: Keys.get_signing_key("DISPLAY_KEY") else fail unset("DISPLAY_KEY"),
     furnace: Keys.get_signing_key("FURNACE_KEY") else fail unset("FURNACE_KEY"),
     mold: Keys.get_signing_key("MOLD_KEY") else fail unset("MOLD_KEY"),
     crane: Keys.get_signing_key("CRANE_KEY") else fail unset("CRANE_KEY"),
+  }
+
+  keyring.check_keys_differ()
+  keyring
+}
+
+// Two parties with the same key could speak for each other. A key can't be read, so this compares
+// their signatures of one text, which are never sent.
+fn Keyring.check_keys_differ(self) {
+  var signers = Map<List<u8>, Sender>()
+  for sender in [Sender.supervisor, :display]
+      + Station.all.map(station => Sender.station(station)) {
+    signature = @signature(sender, "key check")
+    if signers.get(signature) is some(other) {
+      fail settings.invalid("keys", "the {other.name()} and the {sender.name()} have the same one")
+    }
+
+    signers[signature] = sender
   }
 }
 
@@ -68,9 +87,16 @@ pub fn Keyring.verified_request(self, datagram: [u8]) -> Request {
 // Returns the datagram that carries a line to `receiver`.
 pub fn Keyring.signed(self, receiver: Sender, line: Str) -> Text fails keys.CheckError {
   claim before Keys.sign(key, message) { @gives(receiver, key) and message == line }
+  claim if succeeds {
+    last Keys.sign returned :ok(signature) and result == "{line} {codec.hex(signature)}\n"
+  }
 
-  match Keys.sign(@key_of(receiver), line) {
-    :ok(signature) => "{line} {codec.hex(signature)}\n"
+  "{line} {codec.hex(@signature(receiver, line))}\n"
+}
+
+fn Keyring.signature(self, party: Sender, line: Str) -> List<u8> fails keys.CheckError {
+  match Keys.sign(@key_of(party), line) {
+    :ok(signature) => signature
     :timed_out => fail :timed_out
     :canceled => fail :canceled
     :refused | :malformed => fail :refused
