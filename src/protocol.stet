@@ -41,6 +41,8 @@ pub fn Sender.name(self) -> Str {
 }
 
 fn parse_sender(word: Str) -> Sender? {
+  claim every sender: Sender { (result == sender) == (word == sender.name()) }
+
   match word {
     "supervisor" => :supervisor
     "display" => :display
@@ -55,7 +57,24 @@ fn parse_poll_id(word: Str) -> PollId? {
 
 fn format_poll_id(id: PollId) -> Text { "{id.run.hex(16)}-{id.number}" }
 
+// Whether these are a command's words in README.md's table.
+spec fn spells(words: [Str], command: Command) -> Bool {
+  match command {
+    :ask => words.size == 1 and words[0] == "ask"
+    :open(replaced, pour) => words.size == 3
+      and words[0] == "open"
+      and parse_poll_id(words[1]) == replaced
+      and words[2] == pour
+    :go(poll, token) =>
+      words.size == 3 and words[0] == "go" and parse_poll_id(words[1]) == poll and words[2] == token
+    :hold => words.size == 1 and words[0] == "hold"
+    :abort(poll) => words.size == 2 and words[0] == "abort" and parse_poll_id(words[1]) == poll
+  }
+}
+
 fn parse_command(words: [Str]) -> Command? {
+  claim every command: Command { (result == command) == spells(words, command) }
+
   match words {
     ["ask"] => :ask
     ["open", replaced, pour] => :open(try parse_poll_id(replaced), try Pour.of(pour))
@@ -69,6 +88,15 @@ fn parse_command(words: [Str]) -> Command? {
 // Returns none if the line doesn't begin with a sender and a tag. A reply never does, so two
 // servers can't be made to answer each other forever.
 pub fn parse_request(line: Str) -> Request? {
+  spec said = line.words().list()
+  claim every request: Request {
+    (result == request)
+      == (said.size >= 2
+        and said[0] == request.sender.name()
+        and said[1] == request.tag
+        and parse_command(said[2..]) == request.command)
+  }
+
   words = line.words().list()
   [sender, tag, ..] = words[..] else return none
   Request {

@@ -28,3 +28,13 @@ test "a poll's id reads back whole, so no two look alike" (run: Natural, number:
   id = PollId { run, number }
   expect parse_poll_id(format_poll_id(id)) == id
 }
+
+test parse_poll_id {
+  "00000000000000ff-12"     => PollId { run: 255, number: 12 }
+  "ff"                      => none
+  "ff-"                     => none
+  "-1"                      => none
+  "ff-1-2"                  => none
+  "100000000000000ff-1"     => none
+  "ff-18446744073709551617" => none
+}
