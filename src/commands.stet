@@ -1,6 +1,8 @@
 // Decides who may do what, and carries out each request.
-import ./ballots { Standing }
-import ./polls { Board, Station }
+part proofs/histories
+
+import ./ballots { Lifetime, Standing }
+import ./polls { Board, PollId, Station }
 import ./protocol { Outcome, Reply, Request }
 
 // README.md's table of outcomes, for a request that finds the board like this.

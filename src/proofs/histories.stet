@@ -1,0 +1,165 @@
+// The harm that must never happen, over any number of requests in any order.
+//
+// Each function plays a history through `run`, looks at the replies, and returns false if the harm
+// came about. Its claim is that it never does. The server doesn't call these.
+part of commands
+
+// A request, with the token and the time that the server had for it.
+pub data Arrival { request: Request, unused_token: Text, now: MonotonicTime }
+
+fn play(edit board: Board, arrival: Arrival) -> Reply {
+  run(edit board, arrival.request, arrival.unused_token, arrival.now)
+}
+
+// Whether the station has been cut off, so that all that can still arrive from it was sent while it
+// knew only these tokens. The server's new tokens aren't among them.
+spec fn knows_only(station: Station, known: [Text], arrival: Arrival) -> Bool {
+  not known.has(arrival.unused_token)
+    and if arrival.request.sender == :station(station)
+        and arrival.request.command is some(:go(_, token)) {
+          known.has(token)
+        }
+}
+
+// Once a station's hold has arrived, nothing that it sent earlier makes any poll ready.
+pub fn hold_is_never_overridden(
+  edit board: Board,
+  station: Station,
+  known: [Text],
+  hold: Arrival,
+  later: [Arrival],
+) -> Bool fails nothing {
+  proved require hold.request.sender == :station(station)
+    and hold.request.command is some(:hold | :abort(_))
+  proved require not known.has(hold.unused_token)
+  proved require every arrival in later { knows_only(station, known, arrival) }
+  claim result
+
+  _ = play(edit board, hold)
+  for arrival in later {
+    invariant board.ballot(station).latest is not :go(_)
+    invariant every challenge in board.ballot(station).challenges { not known.has(challenge.token) }
+
+    if play(edit board, arrival).status is :ready(_) { return false }
+  }
+
+  true
+}
+
+// If a station falls silent, no reply lets a display show ready for more than a lifetime after
+// that, however its gos are delayed or repeated. Each of them quotes a token from before then.
+pub fn silence_ends_ready(
+  run_id: Int,
+  lifetime: Lifetime,
+  station: Station,
+  silent_since: MonotonicTime,
+  quoted: [Text],
+  history: [Arrival],
+) -> Bool fails nothing {
+  proved require every arrival in history {
+    if arrival.now > silent_since { not quoted.has(arrival.unused_token) }
+  }
+
+  proved require every arrival in history {
+    if arrival.request.sender == :station(station)
+        and arrival.request.command is some(:go(_, token)) {
+      quoted.has(token)
+    }
+  }
+
+  claim result
+
+  var board = Board.new(run_id, lifetime)
+  for arrival in history {
+    invariant board.lifetime == lifetime
+    invariant if board.ballot(station).latest is :go(since) { since <= silent_since }
+    invariant every challenge in board.ballot(station).challenges {
+      if quoted.has(challenge.token) { challenge.issued <= silent_since }
+    }
+
+    if play(edit board, arrival).status is :ready(left)
+        and arrival.now - silent_since > lifetime - left {
+      return false
+    }
+  }
+
+  true
+}
+
+// While the clock doesn't go backward, a station's approval is never replaced by an older one.
+pub fn go_is_never_replaced_by_older(
+  run_id: Int,
+  lifetime: Lifetime,
+  station: Station,
+  history: [Arrival],
+) -> Bool fails nothing {
+  claim result
+
+  var board = Board.new(run_id, lifetime)
+  var clock = MonotonicTime.distant_past(), newest = MonotonicTime.distant_past()
+  for arrival in history {
+    invariant newest <= clock
+    invariant if board.ballot(station).latest is :go(since) { since == newest }
+    invariant every challenge in board.ballot(station).challenges {
+      newest <= challenge.issued <= clock
+    }
+
+    if arrival.now < clock { return true }
+    clock = arrival.now
+    _ = play(edit board, arrival)
+    if board.ballot(station).latest is :go(since) {
+      if since < newest { return false }
+      newest = since
+    }
+  }
+
+  true
+}
+
+// After an abort, every reply about that poll says so.
+pub fn abort_is_final(edit board: Board, abort: Arrival, later: [Arrival]) -> Bool fails nothing {
+  proved require board.pour is not none
+  proved require abort.request.sender is :station(_)
+    and abort.request.command == some(:abort(board.id))
+  claim result
+
+  poll = board.id
+  _ = play(edit board, abort)
+  for arrival in later {
+    invariant board.id.number > poll.number or (board.id == poll and board.aborted_by is not none)
+
+    reply = play(edit board, arrival)
+    if reply.poll == poll and reply.status is not :aborted(_) { return false }
+  }
+
+  true
+}
+
+// A poll is never ready unless the station itself has sent a go that names it, whatever it sent
+// for other polls and whatever the others send.
+pub fn only_own_go_approves(
+  run_id: Int,
+  lifetime: Lifetime,
+  station: Station,
+  poll: PollId,
+  history: [Arrival],
+) -> Bool fails nothing {
+  proved require every arrival in history {
+    if arrival.request.sender == :station(station)
+        and arrival.request.command is some(:go(named, _)) {
+      named != poll
+    }
+  }
+
+  claim result
+
+  var board = Board.new(run_id, lifetime)
+  for arrival in history {
+    invariant board.id != poll or board.ballot(station).latest is not :go(_)
+
+    reply = play(edit board, arrival)
+    if reply.poll == poll and reply.status is :ready(_) { return false }
+  }
+
+  true
+}
