@@ -77,6 +77,10 @@ fn Foundry.serve(edit self, tag: Int) -> Text {
     @ready_answers += 1
   }
 
+  for station in stations {
+    if field(reply, station) == "go" { expect @really_approves(station, poll) }
+  }
+
   reply
 }
 
@@ -106,7 +110,8 @@ fn Foundry.step(edit self) {
     4..=7 => @send(station, "hold")
     8..=89 => @send_go(station)
     90..=109 => @send("display", "ask")
-    110..=139 => @now += 50ms * @rng.below(8)
+    110..=129 => @now += 50ms * @rng.below(8)
+    130..=139 => @now += 1us * @rng.below(350_000)  // Round times alone would hide rounding.
     140..=141 => @now += 50ms * @rng.below(45)
     else => {
       if @in_flight.is_empty() { return }

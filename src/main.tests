@@ -152,6 +152,24 @@ test "a station that falls silent takes ready away, however often its last go is
   })
 }
 
+test "a display is told just what's left of the oldest approval, at any lifetime" {
+  with_server(() => {
+    lifetime_ms = each(1777, 60_000)
+    kill()
+    start(["--listen", "127.0.0.1:8090", "--lifetime", "{lifetime_ms}ms"])
+    poll = open_poll("heat-42")
+    oldest = each("furnace", "mold", "crane")
+    challenged_at = checkpoint().at
+    approve(oldest, poll)
+    for station in stations {
+      if station != oldest { approve(station, poll) }
+    }
+
+    asked_at = checkpoint().at
+    expect shown("for_ms") == "{lifetime_ms - (asked_at - challenged_at)}"
+  })
+}
+
 test "a go that's delayed for its whole lifetime is refused" {
   with_server(() => {
     delayed = new_go("mold", open_poll("heat-42"))
