@@ -67,16 +67,40 @@ A station that hasn't voted is `silent`, and one whose go has run out is `lapsed
 **A display** asks as often, and uses only the first reply to its latest question. It shows ready, beside the pour's name, for no more than `for_ms` from when it *sent* that question. So if the server or the network goes quiet, ready goes out by itself. A hold or an abort reaches the display with the next reply, and if those are lost, ready can stay on for what's left of the lifetime.
 
 ## What's proved
-These hold for every request, once it has been read, and for the answer before it's written as text.
-- The answer is ready exactly when a poll is open and each station's latest counted vote is a go that hasn't run out. The time that it gives never outlasts any of the three.
-- A go counts exactly when it names the open poll and quotes a recent challenge that its station can still answer. It's dated from that challenge, and no challenge is ever renewed or brought back.
-- A hold or an abort takes ready away, and withdraws all of the station's earlier challenges.
-- A poll shows as aborted exactly when a station has aborted it, and stays so until a new poll replaces it. No id is used twice while the server runs.
-- A new poll has no approvals and no challenges. Only the supervisor can open one, only a station's own go can give it an approval, and a display changes nothing.
+The numbers are those of the rules in NOTES.md.
 
-That a challenge can't be guessed, and that ids differ after a restart, rest on the system's random numbers.
+**For every request** (src/commands.stet, src/polls.stet and src/ballots.stet):
+- The answer is ready exactly when a poll is open and each station's latest counted vote is a go that hasn't run out. The time that it gives never outlasts any of the three. (1, 6)
+- A go counts exactly when it names the open poll and quotes a recent challenge that its station can still answer. It's dated from that challenge, and uses up that one and all that are older. No challenge is ever renewed or brought back. (2, 3)
+- A hold or an abort takes ready away, and withdraws all of the station's earlier challenges. (3)
+- A poll shows as aborted exactly when a station has aborted it, and stays so, naming the first to do it, until a new poll replaces it. No id is used twice while the server runs. (4)
+- A poll is opened exactly when the supervisor names the current one, and it has no approvals and no challenges. (5, 7)
+- Only a station's own go can give it an approval. Within a poll, nobody else's request changes its vote or its challenges, and its own vote isn't changed by a question or a refused go. A display changes nothing. (7)
+- The reply has the request's tag, the outcome in the table above and the right word for each station. While a poll is open, a station gets a challenge that it can answer and that's under 100 ms old, and nobody else gets one.
+
+**For any number of requests, in any order** (src/proofs/histories.stet). The first two suppose that a new challenge is never one that a station had already quoted or been given.
+- If a station falls silent, no reply lets a display show ready for more than a lifetime after that, however its gos are delayed or repeated. (1, 2, 6)
+- Once a station's hold has arrived, nothing that it sent earlier makes any poll ready. (3)
+- An approval is never replaced by an older one, as long as the steady clock doesn't go backward. (3)
+- After an abort, every reply about that poll says so. (4)
+- A poll is never ready unless each station has itself sent a go that names it. (5, 7)
+
+**From the socket to the rules, and back** (src/main.stet, src/signing.stet and src/protocol.stet):
+- A request is carried out exactly when it passes the signature check. It passes only if all of it was read from text that's signed with its own sender's key, and it's read just as its words spell it. (7)
+- Each request gets a token of 16 random bytes and a reading of the steady clock, both taken after it arrived. (2, 3)
+- A run's ids begin with one of 2^63 - 1 random numbers. The run starts with no poll and with the lifetime that it was given, and nothing but a request changes its state. (4, 5)
+- A reply's text is laid out as above, and `for_ms` is the time that's left, rounded down. (6)
+- No datagram is sent but that text, signed for the party that asked, to the address that it asked from. Nothing is signed for a request that fails the check, and the compiler keeps the program from reading a key.
+
+**Where the proofs stop.** That a challenge can't be guessed, and that ids differ after a restart, rest on the system's random numbers. Freshness rests on its steady clock keeping time, so don't suspend the server's machine or restore it from a snapshot. The HMAC is the runtime's, and is trusted. Stations and displays aren't part of this program, and the rules depend on their doing as described above.
+
+## What's checked at the start
+The server exits unless every key is set, is long enough and differs from the others, and the lifetime is in range. These checks are tested, and not proved.
 
 ## What's only tested
-Reading requests, checking signatures, writing replies, each station's word in a reply, restarts, and that the server gives the rules the right time and a new token. One test runs the protocol over a network that loses, repeats and reorders datagrams, and judges each answer, and a display, by what the crews really sent. A script runs the built server through a flood.
+- That a properly signed request does pass the check, and that its reply does get sent.
+- Writing and reading a poll's id, the parties' names, and which variable holds whose key.
+- That a display is given all of the time that's left, and that a flood doesn't grow the list of challenges.
+- Restarts, the log and the exit codes.
 
-Stations and displays aren't part of this program, and the rules depend on their doing as described above.
+One test runs the protocol over a network that loses, repeats and reorders datagrams, and judges each answer, and a display, by what the crews really sent. A script runs the built server through a flood.
