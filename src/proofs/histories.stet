@@ -71,7 +71,6 @@ pub fn silence_ends_ready(
 
   var board = Board.new(run_id, lifetime)
   for arrival in history {
-    invariant board.lifetime == lifetime
     invariant if board.ballot(station).latest is :go(since) { since <= silent_since }
     invariant every challenge in board.ballot(station).challenges {
       if quoted.has(challenge.token) { challenge.issued <= silent_since }
