@@ -70,7 +70,7 @@ A station that hasn't voted is `silent`, and one whose go has run out is `lapsed
 The numbers are those of the rules in NOTES.md.
 
 **For every request** (src/commands.stet, src/polls.stet and src/ballots.stet):
-- The answer is ready exactly when a poll is open and each station's latest counted vote is a go that hasn't run out. The time that it gives never outlasts any of the three. (1, 6)
+- The answer is ready exactly when a poll is open and each station's latest counted vote is a go that hasn't run out. The time that it gives is what's left of the oldest of the three. (1, 6)
 - A go counts exactly when it names the open poll and quotes a recent challenge that its station can still answer. It's dated from that challenge, and uses up that one and all that are older. No challenge is ever renewed or brought back. (2, 3)
 - A hold or an abort takes ready away, and withdraws all of the station's earlier challenges. (3)
 - A poll shows as aborted exactly when a station has aborted it, and stays so, naming the first to do it, until a new poll replaces it. No id is used twice while the server runs. (4)
@@ -100,7 +100,7 @@ The server exits unless every key is set, is long enough and differs from the ot
 ## What's only tested
 - That a properly signed request does pass the check, and that its reply does get sent.
 - Writing and reading a poll's id, the parties' names, and which variable holds whose key.
-- That a display is given all of the time that's left, and that a flood doesn't grow the list of challenges.
+- That a flood doesn't grow the list of challenges.
 - Restarts, the log and the exit codes.
 
 One test runs the protocol over a network that loses, repeats and reorders datagrams, and judges each answer, and a display, by what the crews really sent. A script runs the built server through a flood.

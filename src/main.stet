@@ -62,6 +62,7 @@ claim before Keyring.signed(_, receiver, line) inside Server.answer {
     and line == protocol.format_reply(reply)
 }
 
+// Nothing else is signed for anyone to see, so a forger can't learn the right signature.
 claim never uses Keys.sign except [Keyring.signed, Keyring.check_keys_differ]
 
 // Nothing is sent but that signed text, and it goes back to where the request came from.
@@ -70,6 +71,13 @@ claim before Udp.reply(_, peer, datagram) {
     and datagram == signed
     and last Udp.receive returned :ok(_, source)
     and peer == source
+}
+
+// It's never the reply to an earlier datagram.
+claim before Udp.reply(_, _, datagram) {
+  last Server.answer returned some(answer)
+    and datagram == answer
+    and after Udp.receive(_, _, _) returned :ok(_, _) { Server.answer called }
 }
 
 claim never uses Udp except [Udp.receive, Udp.reply, net.listen_udp]

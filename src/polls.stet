@@ -94,6 +94,13 @@ pub fn Board.status(self, now: MonotonicTime) -> Status {
     }
   }
 
+  // It's all that's left of one of them, so a display doesn't go out early.
+  claim if result is :ready(left) {
+    any ballot in @ballots {
+      ballot.latest is :go(since) and left == @lifetime - (now - since)
+    }
+  }
+
   if @aborted_by is some(station) { return :aborted(station) }
   if @pour is none { return :no_poll }
   var shortest: Duration = @lifetime
