@@ -94,7 +94,13 @@ pub fn Board.status(self, now: MonotonicTime) -> Status {
     }
   }
 
-  // It's all that's left of one of them, so a display doesn't go out early.
+  // It's what's left of the oldest of them, so a display doesn't go out early either.
+  claim if result is :ready(left) {
+    every station: Station {
+      @ballot(station).latest is :go(since) and left <= @lifetime - (now - since)
+    }
+  }
+
   claim if result is :ready(left) {
     any ballot in @ballots {
       ballot.latest is :go(since) and left == @lifetime - (now - since)
