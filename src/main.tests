@@ -1,6 +1,7 @@
 // These tests run the real main on a simulated network and clock.
 import sha256
 import tasks
+import unix
 import server/scenarios {
   checkpoint, kill, move_clock, send_sigterm, start, udp_connect_to, wait, write_bytes,
 }
@@ -176,6 +177,20 @@ test "a go that's delayed for its whole lifetime is refused" {
     wait(2s)
     expect send("mold", delayed).starts_with("stale ")
     expect shown("mold") == "silent"
+  })
+}
+
+test "approvals and challenges run out while the server's machine is asleep"
+    with Process = unix.FakeProcess.new() {
+  with_server(() => {
+    poll = ready_poll()
+    delayed = new_go("mold", poll)
+    Process.time_asleep += each(2s, 1h)
+    expect send("display", "ask").ends_with("state=waiting furnace=lapsed mold=lapsed crane=lapsed")
+    expect send("mold", delayed).starts_with("stale ")
+    for station in stations { approve(station, poll) }
+
+    expect shown("state") == "ready"
   })
 }
 
