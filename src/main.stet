@@ -12,6 +12,7 @@ import keys
 import net
 import serving
 import tasks
+import unix
 import ./ballots { Lifetime }
 import ./commands
 import ./polls { Board }
@@ -30,9 +31,15 @@ claim before commands.run(_, _, token, _) inside Server.answer {
     and codec.from_hex(token) == some(bytes)
 }
 
-// A request is judged by the steady clock, as it reads once the request has arrived. An earlier
-// reading would make every approval seem younger than it is.
-claim before commands.run(_, _, _, now) inside Server.answer { last Clock.monotonic returned now }
+// A request is judged by all the time that has passed since the machine started, awake or asleep,
+// as read once the request has arrived. An earlier reading, or a clock that can stop, would make
+// every approval seem younger than it is.
+claim before commands.run(_, _, _, now) inside Server.answer {
+  last Process.read_clock(:since_boot) returned nanos
+    and if nanos >= 0 {
+      (now - MonotonicTime.distant_past()).micros() == nanos / 1000
+    }
+}
 
 // A run has one board. Its ids begin with one of 2^63 - 1 random numbers, so that they don't come
 // back after a restart.
