@@ -60,7 +60,7 @@ Whatever the outcome, the reply says how things now stand:
 
 A station that hasn't voted is `silent`, and one whose go has run out is `lapsed`. While a poll is open, a reply to a station also has `challenge=TOKEN`.
 
-**How a go proves that it's recent.** A challenge is random, so a go that quotes one was sent after the server issued it. The go's lifetime runs from that moment, on the server's own steady clock, so a delay only shortens it. After a hold, a go needs a challenge that was issued after the hold arrived, so it can't be the older of the two.
+**How a go proves that it's recent.** A challenge is random, so a go that quotes one was sent after the server issued it. The go's lifetime runs from that moment, on the server's own steady clock, so a delay only shortens it. That clock is the time since its machine started, which goes on counting while the machine is suspended. After a hold, a go needs a challenge that was issued after the hold arrived, so it can't be the older of the two.
 
 **A station** sends its crew's current vote several times in each lifetime (every 250 ms suits the default), with the challenge from its latest reply. A go or an abort names the poll that the crew decided on. When the id changes, the station holds until the crew approves the new poll. It repeats an abort until a reply says `aborted`, and if one shows another poll while the danger lasts, it aborts that too.
 
@@ -92,7 +92,7 @@ The numbers are those of the rules in NOTES.md.
 - A reply's text is laid out as above, and `for_ms` is the time that's left, rounded down. (6)
 - No datagram is sent but that text, signed for the party that asked, to the address that it asked from. Nothing is signed for a request that fails the check, and the compiler keeps the program from reading a key.
 
-**Where the proofs stop.** That a challenge can't be guessed, and that ids differ after a restart, rest on the system's random numbers. Freshness rests on its steady clock keeping time, so don't suspend the server's machine or restore it from a snapshot. The HMAC is the runtime's, and is trusted. Stations and displays aren't part of this program, and the rules depend on their doing as described above.
+**Where the proofs stop.** That a challenge can't be guessed, and that ids differ after a restart, rest on the system's random numbers. Freshness rests on its steady clock keeping time. A virtual machine's may stop while it's paused, and restoring a snapshot would bring back the poll as it then was, even one that has since been aborted. So stop the server before you do either. The HMAC is the runtime's, and is trusted. Stations and displays aren't part of this program, and the rules depend on their doing as described above.
 
 ## What's checked at the start
 The server exits unless every key is set, is long enough and differs from the others, and the lifetime is in range. These checks are tested, and not proved.

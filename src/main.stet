@@ -108,10 +108,15 @@ type Server {
   next_warning: MonotonicTime = MonotonicTime.distant_past(),
 }
 
+// Clock.monotonic may stop while the machine is suspended, and approvals have to go on aging.
+fn read_steady_clock() -> MonotonicTime {
+  MonotonicTime.distant_past() + 1us * (Process.read_clock(:since_boot) / 1000)
+}
+
 fn Server.carry_out(edit self, request: Request) -> Reply {
   previous = @board.id
   was_open = @board.is_open()
-  reply = commands.run(edit @board, request, codec.hex(Random.bytes(16)), Clock.monotonic())
+  reply = commands.run(edit @board, request, codec.hex(Random.bytes(16)), read_steady_clock())
   if @board.id != previous and @board.pour is some(pour) {
     Log.line("poll {@board.id.number} opened for {pour}")
   }
