@@ -132,6 +132,7 @@ fn Server.carry_out(edit self, request: Request) -> Reply {
 fn Server.answer(edit self, datagram: [u8]) -> Text? {
   // No signed request is skipped, so a hold or an abort that arrives is carried out.
   claim Keyring.verified_request(_, datagram) called
+  claim after Keyring.verified_request(_, _) returned request { commands.run(_, request) called }
   claim if succeeds {
     (result is not none) == (Keyring.verified_request returned _)
   }

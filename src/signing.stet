@@ -72,6 +72,9 @@ pub fn Keyring.verified_request(self, datagram: [u8]) -> Request {
       and protocol.parse_request(signed_line) == some(result)
   }
 
+  // Once its signature has passed, nothing else turns a request away.
+  claim if keys.verify returned some(_) { succeeds }
+
   text = datagram.utf8() else fail Rejection.not_a_request
   (line, last_word) = text.trim_end().cut_last(' ')
   request = protocol.parse_request(line) else fail Rejection.not_a_request
