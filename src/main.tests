@@ -10,6 +10,7 @@ with scenarios
 
 const senders: List<Text> = ["supervisor", "display", "furnace", "mold", "crane"]
 const stations: List<Text> = ["furnace", "mold", "crane"]
+const default_lifetime_ms = 2000
 
 fn key_of(sender: Str) -> Text { "the test key of the {sender}" }
 
@@ -153,11 +154,15 @@ test "a station that falls silent takes ready away, however often its last go is
   })
 }
 
+fn restart_with_lifetime(lifetime_ms: Int) {
+  kill()
+  start(["--listen", "127.0.0.1:8090", "--lifetime", "{lifetime_ms}ms"])
+}
+
 test "a display is told just what's left of the oldest approval, at any lifetime" {
   with_server(() => {
-    lifetime_ms = each(1777, 60_000)
-    kill()
-    start(["--listen", "127.0.0.1:8090", "--lifetime", "{lifetime_ms}ms"])
+    lifetime_ms = each(500, 1777, default_lifetime_ms, 60_000)
+    if lifetime_ms != default_lifetime_ms { restart_with_lifetime(lifetime_ms) }
     poll = open_poll("heat-42")
     oldest = each("furnace", "mold", "crane")
     challenged_at = checkpoint().at
@@ -426,6 +431,23 @@ test "the server won't start if two parties have the same key" {
     expect since.exit_codes() == [2]
     expect since.was_logged(senders[first]) and since.was_logged(senders[second])
     expect since.places_reached(key_of(senders[first])).is_empty()
+  })
+}
+
+test "the server won't start with a lifetime that's out of range" {
+  with_server(() => {
+    since = checkpoint()
+    restart_with_lifetime(each(499, 60_001))
+    expect since.exit_codes() == [2] and since.was_logged("--lifetime")
+  })
+}
+
+test "a request can have 512 bytes, and no more" {
+  with_server(() => {
+    line = "display t1 ask"
+    longest = line + " ".repeat(512 - signed_by("display", line).size)
+    expect exchange("display", signed_by("display", longest)).starts_with("server t1 ok ")
+    expect exchange("display", signed_by("display", "{longest} ")) == ""
   })
 }
 
