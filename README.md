@@ -32,7 +32,7 @@ A request is one datagram of up to 512 bytes, and gets one reply. Both are a lin
     SENDER TAG COMMAND SIGNATURE
     server TAG OUTCOME NAME=VALUE… SIGNATURE
 
-SENDER is `supervisor`, `display`, `furnace`, `mold` or `crane`. TAG is any word of up to 64 bytes that the sender has never used before. SIGNATURE is the HMAC-SHA-256, in hex, of all that comes before the last space, and its key is the text of the sender's key. A datagram that isn't properly signed gets no reply. Any request is safe to repeat.
+SENDER is `supervisor`, `display`, `furnace`, `mold` or `crane`. TAG is any word of up to 64 bytes that the sender has never used before. SIGNATURE is the HMAC-SHA-256, in hex, of all that comes before the last space, and its key is the text of the sender's key, or the bytes that it spells if it begins with `hex:` or `base64:`. A datagram that isn't properly signed gets no reply, and a client has to ignore a reply that isn't. Any request is safe to repeat.
 
 | Command | From | What it does |
 |-|-|-|
@@ -62,7 +62,7 @@ A station that hasn't voted is `silent`, and one whose go has run out is `lapsed
 
 **How a go proves that it's recent.** A challenge is random, so a go that quotes one was sent after the server issued it. The go's lifetime runs from that moment, on the server's own steady clock, so a delay only shortens it. That clock is the time since its machine started, which goes on counting while the machine is suspended. After a hold, a go needs a challenge that was issued after the hold arrived, so it can't be the older of the two.
 
-**A station** sends its crew's current vote several times in each lifetime (every 250 ms suits the default), with the challenge from its latest reply. A go or an abort names the poll that the crew decided on. When the id changes, the station holds until the crew approves the new poll. It repeats an abort until a reply says `aborted`, and if one shows another poll while the danger lasts, it aborts that too.
+**A station** sends its crew's current vote several times in each lifetime (every 250 ms suits the default), with the challenge from its latest reply. A go or an abort names the poll that the crew decided on. When the id changes, the station holds until the crew approves the new poll. It repeats an abort until a reply says `aborted` *of that poll*, since a late reply may be about an earlier one. If a reply shows another poll while the danger lasts, it aborts that too.
 
 **A display** asks as often, and uses only the first reply to its latest question. It shows ready, beside the pour's name, for no more than `for_ms` from when it *sent* that question. So if the server or the network goes quiet, ready goes out by itself. A hold or an abort reaches the display with the next reply, and if those are lost, ready can stay on for what's left of the lifetime.
 
@@ -87,7 +87,7 @@ The numbers are those of the rules in NOTES.md.
 
 **From the socket to the rules, and back** (src/main.stet, src/signing.stet and src/protocol.stet):
 - A request is carried out exactly when it passes the signature check. It passes only if all of it was read from text that's signed with its own sender's key, and it's read just as its words spell it. (7)
-- Each request gets a token of 16 random bytes and a reading of the steady clock, both taken after it arrived. (2, 3)
+- Each request gets a token of 16 random bytes and the time since the machine started, counting any sleep, both taken after it arrived. (2, 3)
 - A run's ids begin with one of 2^63 - 1 random numbers. The run starts with no poll and with the lifetime that it was given, and nothing but a request changes its state. (4, 5)
 - A reply's text is laid out as above, and `for_ms` is the time that's left, rounded down. (6)
 - No datagram is sent but that text, signed for the party that asked, to the address that it asked from. Nothing is signed for a request that fails the check, and the compiler keeps the program from reading a key.
@@ -98,8 +98,9 @@ The numbers are those of the rules in NOTES.md.
 The server exits unless every key is set, is long enough and differs from the others, and the lifetime is in range. These checks are tested, and not proved.
 
 ## What's only tested
-- That a properly signed request does pass the check, and that its reply does get sent.
+- That a properly signed request of up to 512 bytes does pass the check, and that its reply does get sent.
 - Writing and reading a poll's id, the parties' names, and which variable holds whose key.
+- That the lifetime is 2s by default.
 - That a flood doesn't grow the list of challenges.
 - Restarts, the log and the exit codes.
 
