@@ -29,13 +29,14 @@ fn signed_by(sender: Str, line: Str) -> Text {
 }
 
 // Sends one datagram from the named client, and returns the reply, which is empty if none came.
-fn exchange(client: Str, datagram: [u8]) -> Text {
-  write_bytes(client, datagram, 100ms).bytes().utf8_lossy()
+fn exchange(client: Str, datagram: [u8], timeout: Duration = 100ms) -> Text {
+  write_bytes(client, datagram, timeout).bytes().utf8_lossy()
 }
 
 // Sends a command, and returns what the reply has between its tag and its signature.
 fn send(sender: Str, command: Str) -> Text {
-  reply = exchange(sender, signed_by(sender, "{sender} t1 {command}"))
+  // A simulation makes each of the server's steps a little late, which adds up if requests queue.
+  reply = exchange(sender, signed_by(sender, "{sender} t1 {command}"), timeout: 1s)
   (line, _) = reply.cut_last(' ')
   expect reply == signed_by(sender, line)
   line.strip_prefix("server t1 ") else panic("not a reply: {reply}")
