@@ -251,10 +251,11 @@ test "a hold wins a race with the go before it, while the others vote" {
     poll = open_poll("heat-42")
     udp_connect_to("detour", 8090)
     go = new_go("crane", poll)
+    hold = each("hold", "hold gas-leak")
     simulate(only: [], () => {
       _ = tasks.all(
         () => exchange("detour", signed_by("crane", "crane t0 {go}")),
-        () => send("crane", "hold"),
+        () => send("crane", hold),
         () => approve("furnace", poll),
         () => approve("mold", poll),
       )
@@ -460,6 +461,74 @@ test "a command that can't be read is reported" {
     ] {
       expect send("display", command).starts_with("malformed ")
     }
+  })
+}
+
+test "a station's command that can't be read is its hold, and doesn't end the poll" {
+  with_server(() => {
+    poll = ready_poll()
+    command =
+      each("abort", "abort P ladle-leak", "abort 7", "hold gas-leak", "HOLD", "go P", "ask now", "")
+    reply = send("crane", command.replace("P", poll))
+    standing = "poll={poll} pour=heat-42 state=waiting furnace=go mold=go crane=hold"
+    challenge = field(reply, "challenge")
+    expect reply == "malformed {standing} challenge={challenge}"
+    expect send("display", "ask") == "ok {standing}"
+    expect field(send("crane", "go {poll} {challenge}"), "state") == "ready"
+  })
+}
+
+test "a request that ends at its tag is a hold too" {
+  with_server(() => {
+    _ = ready_poll()
+    expect exchange("crane", signed_by("crane", "crane t1")).starts_with("server t1 malformed ")
+    expect send("display", "ask").ends_with("state=waiting furnace=go mold=go crane=hold")
+  })
+}
+
+test "a command that can't be read withdraws its station's challenges" {
+  with_server(() => {
+    poll = ready_poll()
+    before = field(send("mold", "ask"), "challenge")
+    reply = send("mold", "hold gas-leak")
+    after = field(reply, "challenge")
+    expect reply.starts_with("malformed ") and after != before
+    expect send("mold", "go {poll} {before}")
+      .starts_with("stale poll={poll} pour=heat-42 state=waiting furnace=go mold=hold crane=go ")
+    expect send("mold", "go {poll} {after}").starts_with("ok poll={poll} pour=heat-42 state=ready ")
+  })
+}
+
+test "a command that can't be read leaves an aborted poll as it is" {
+  with_server(() => {
+    poll = ready_poll()
+    _ = send("mold", "abort {poll}")
+    expect send("crane", "abort") == "malformed poll={poll} pour=heat-42 state=aborted by=mold"
+  })
+}
+
+test "nobody else's mistake, and no command that's forbidden, puts a station on hold" {
+  with_server(() => {
+    poll = ready_poll()
+    ready = "poll={poll} pour=heat-42 state=ready "
+    expect send("supervisor", "abort").starts_with("malformed {ready}")
+    expect send("display", "HOLD").starts_with("malformed {ready}")
+    expect exchange("crane", signed_by("mold", "crane t1 abort")) == ""
+    expect send("display", "ask").starts_with("ok {ready}")
+
+    reply = send("furnace", "open {poll} heat-43")
+    expect reply.starts_with("forbidden {ready}") and field(reply, "furnace") == "go"
+  })
+}
+
+test "a station's datagram that gets no reply isn't a hold, even if it's signed" {
+  with_server(() => {
+    _ = ready_poll()
+    for line in ["crane", "crane {"t".repeat(65)} abort", "crane t1 abort{" ".repeat(600)}"] {
+      expect exchange("crane", signed_by("crane", line)) == ""
+    }
+
+    expect shown("state") == "ready"
   })
 }
 
