@@ -34,6 +34,12 @@ spec fn right_standing(board: Board, station: Station, now: MonotonicTime) -> St
   }
 }
 
+// Whether a station that sends this request is put on hold. The command is none just when the
+// outcome is `malformed`.
+spec fn counts_as_hold(request: Request) -> Bool {
+  request.command is none or request.command is some(:hold | :abort(_))
+}
+
 // `unused_token` becomes the sender's next challenge, if it needs a new one.
 pub fn run(edit board: Board, request: Request, unused_token: Str, now: MonotonicTime) -> Reply {
   // The reply tells how things stand after the request.
@@ -59,6 +65,11 @@ pub fn run(edit board: Board, request: Request, unused_token: Str, now: Monotoni
   claim if request.sender is not :supervisor { board.id == old board.id }
   claim if request.sender is :display { identical(board, old board) }
 
+  // Nor can a malformed request from the supervisor.
+  claim if request.sender is :supervisor and result.outcome is :malformed {
+    identical(board, old board)
+  }
+
   // A poll is opened exactly when the supervisor names the current one, and it starts out blank.
   claim if request.sender is :supervisor
       and request.command is some(:open(replaced, pour))
@@ -78,10 +89,10 @@ pub fn run(edit board: Board, request: Request, unused_token: Str, now: Monotoni
     }
   }
 
-  // A question, or a go or any other command that doesn't count, leaves the sender's own vote too,
-  // and every challenge that it could still answer.
+  // A question, a refused go or a forbidden command leaves the sender's own vote too, and every
+  // challenge that it could still answer.
   claim if request.sender is :station(station)
-      and request.command is not some(:hold | :abort(_))
+      and not counts_as_hold(request)
       and not (request.command is some(:go(_, _)) and result.outcome is :ok) {
     board.ballot(station).latest == (old board).ballot(station).latest
       and every challenge in (old board).ballot(station).challenges {
@@ -105,12 +116,14 @@ pub fn run(edit board: Board, request: Request, unused_token: Str, now: Monotoni
   }
 
   // A challenge is never renewed, brought back, passed to another station or kept for a new poll.
+  // A new one is the one in the reply.
   claim every station: Station {
     every challenge in board.ballot(station).challenges {
       (board.id == old board.id and (old board).ballot(station).challenges.has(challenge))
         or (request.sender == :station(station)
           and challenge.token == unused_token
-          and challenge.issued == now)
+          and challenge.issued == now
+          and result.challenge == some(challenge.token))
     }
   }
 
@@ -133,8 +146,9 @@ pub fn run(edit board: Board, request: Request, unused_token: Str, now: Monotoni
       }
   }
 
-  // A hold or an abort always takes ready away, and leaves no earlier challenge for a go to answer.
-  claim if request.sender is :station(station) and request.command is some(:hold | :abort(_)) {
+  // A hold, an abort or a malformed request always takes ready away, and leaves no earlier
+  // challenge for a go to answer.
+  claim if request.sender is :station(station) and counts_as_hold(request) {
     result.status is not :ready(_)
       and board.ballot(station).latest is :hold
       and every challenge in board.ballot(station).challenges { challenge.token == unused_token }

@@ -8,6 +8,8 @@ const stations: List<Text> = ["furnace", "mold", "crane"]
 
 data Sent { sender: Text, command: Text, at: Duration }
 
+fn Sent.is_go(self) -> Bool { @command.words().list() is ["go", _, _] }
+
 // A request's tag is its position in `sent`.
 type Datagram = request(tag: Int) | reply(tag: Int, line: Text)
 
@@ -44,15 +46,30 @@ fn Foundry.send_go(edit self, station: Str) {
   @send(station, "go {heard.poll} {heard.challenge}")
 }
 
-fn Foundry.is_recent_go(self, sent: Sent, poll: Str) -> Bool {
-  sent.command.starts_with("go {poll} ") and @now - sent.at < lifetime
+// Sends a command with a word left out or added, or in capitals.
+fn Foundry.send_garbled(edit self, sender: Str) {
+  heard = @heard_by(sender)
+  commands: List<Text> = ["ask", "hold", "abort {heard.poll}", "go {heard.poll} {heard.challenge}"]
+  command = commands[@rng.below(commands.size)]
+  garbled: Text = match @rng.below(3) {
+    0 => if command.cut_last(' ') is (start, some(_)) { start } else { "" }
+    1 => "{command} now"
+    else => command.upper_ascii()
+  }
+
+  @send(sender, garbled)
 }
 
-// Whether a recent go has arrived, and no hold or abort that the station sent after it has.
+fn Foundry.is_recent_go(self, sent: Sent, poll: Str) -> Bool {
+  sent.is_go() and sent.command.starts_with("go {poll} ") and @now - sent.at < lifetime
+}
+
+// Whether a recent go has arrived, and nothing else that the station sent after it has. These
+// stations never just ask.
 fn Foundry.really_approves(self, station: Str, poll: Str) -> Bool {
   for tag, sent in reverse @sent {
     if sent.sender != station or not @delivered.has(tag) { continue }
-    if not sent.command.starts_with("go ") { return false }
+    if not sent.is_go() { return false }
     if @is_recent_go(sent, poll) { return true }
   }
 
@@ -113,6 +130,7 @@ fn Foundry.step(edit self) {
     110..=129 => @now += 50ms * @rng.below(8)
     130..=139 => @now += 1us * @rng.below(350_000)  // Round times alone would hide rounding.
     140..=141 => @now += 50ms * @rng.below(45)
+    142..=143 => @send_garbled(station)
     else => {
       if @in_flight.is_empty() { return }
 

@@ -21,7 +21,8 @@ spec fn knows_only(station: Station, known: [Text], arrival: Arrival) -> Bool {
         }
 }
 
-// Once a station's hold has arrived, nothing that it sent earlier makes any poll ready.
+// Once a station's hold, abort or malformed request has arrived, nothing that it sent earlier makes
+// any poll ready.
 pub fn hold_is_never_overridden(
   edit board: Board,
   station: Station,
@@ -29,8 +30,7 @@ pub fn hold_is_never_overridden(
   hold: Arrival,
   later: [Arrival],
 ) -> Bool fails nothing {
-  proved require hold.request.sender == :station(station)
-    and hold.request.command is some(:hold | :abort(_))
+  proved require hold.request.sender == :station(station) and counts_as_hold(hold.request)
   proved require not known.has(hold.unused_token)
   proved require every arrival in later { knows_only(station, known, arrival) }
   claim result
@@ -44,6 +44,52 @@ pub fn hold_is_never_overridden(
   }
 
   true
+}
+
+// Once a station has been answered `malformed`, no poll is ready until it sends a go with a
+// challenge that it was given in that reply or a later one.
+pub fn malformed_ends_ready(
+  edit board: Board,
+  station: Station,
+  first: Arrival,
+  later: [Arrival],
+) -> Bool fails nothing {
+  proved require first.request.sender == :station(station)
+  claim result
+
+  answer = play(edit board, first)
+  if answer.outcome is not :malformed { return true }
+  if answer.status is :ready(_) { return false }
+  var given = Set<Text>()
+  if answer.challenge is some(token) { given.add(token) }
+  for arrival in later {
+    invariant board.ballot(station).latest is not :go(_)
+    invariant every challenge in board.ballot(station).challenges { given.has(challenge.token) }
+
+    is_own = arrival.request.sender == :station(station)
+    if is_own and arrival.request.command is some(:go(_, token)) and given.has(token) {
+      return true
+    }
+
+    reply = play(edit board, arrival)
+    if reply.status is :ready(_) { return false }
+    if is_own and reply.challenge is some(token) { given.add(token) }
+  }
+
+  true
+}
+
+// A station's malformed request leaves the board just as its hold would have, so nothing that comes
+// later can tell them apart. Their replies differ only in the outcome.
+pub fn malformed_is_a_hold(edit board: Board, arrival: Arrival) -> ProofOnly<Bool> fails nothing {
+  proved require arrival.request.sender is :station(_) and arrival.request.command is none
+  claim result
+
+  var held = copy board
+  hold = Request { ..arrival.request, command: :hold }
+  hold_reply = run(edit held, hold, arrival.unused_token, arrival.now)
+  reply = play(edit board, arrival)
+  proof_only(identical(board, held) and reply == Reply { ..hold_reply, outcome: :malformed })
 }
 
 // If a station falls silent, no reply lets a display show ready for more than a lifetime after
