@@ -49,7 +49,7 @@ SENDER is `supervisor`, `display`, `furnace`, `mold` or `crane`. TAG is any word
 | `stale` | The challenge is unknown, has run out or was withdrawn, or it or a later one has been used. |
 | `ended` | The go is for a poll that has been aborted. |
 | `forbidden` | This sender can't give that command. |
-| `malformed` | The command can't be read. |
+| `malformed` | The command is missing or can't be read. From a station, it counts as a hold. |
 
 Whatever the outcome, the reply says how things now stand:
 
@@ -64,6 +64,8 @@ A station that hasn't voted is `silent`, and one whose go has run out is `lapsed
 
 **A station** sends its crew's current vote several times in each lifetime (every 250 ms suits the default), with the challenge from its latest reply. A go or an abort names the poll that the crew decided on. When the id changes, the station holds until the crew approves the new poll. It repeats an abort until a reply says `aborted` *of that poll*, since a late reply may be about an earlier one. If a reply shows another poll while the danger lasts, it aborts that too.
 
+**A station's `malformed` request counts as its `hold`,** since the crew may have been trying to stop the pour. The server doesn't guess at the words, so `abort`, `hold gas-leak`, `HOLD`, `go POLL` and `ask now` all withdraw the station's approval and every challenge that it has been given. Only the outcome differs from the reply to a hold. The station can approve again, with the challenge in that reply or a later one. Such a request never ends the poll, even `abort POLL ladle-leak`, so an abort has to be exactly `abort POLL`. A malformed request from the supervisor or a display changes nothing. Nor does a datagram that the server ignores because it's badly signed, too long, not UTF-8, or has no valid sender and tag.
+
 **A display** asks as often, and uses only the first reply to its latest question. It shows ready, beside the pour's name, for no more than `for_ms` from when it *sent* that question. So if the server or the network goes quiet, ready goes out by itself. A hold or an abort reaches the display with the next reply, and if those are lost, ready can stay on for what's left of the lifetime.
 
 ## What's proved
@@ -72,21 +74,23 @@ The numbers are those of the rules in NOTES.md.
 **For every request** (src/commands.stet, src/polls.stet and src/ballots.stet):
 - The answer is ready exactly when a poll is open and each station's latest counted vote is a go that hasn't run out. The time that it gives is what's left of the oldest of the three. (1, 6)
 - A go counts exactly when it names the open poll and quotes a recent challenge that its station can still answer. It's dated from that challenge, and uses up that one and all that are older. No challenge is ever renewed or brought back. (2, 3)
-- A hold or an abort takes ready away, and withdraws all of the station's earlier challenges. (3)
+- A station's hold, abort or malformed request takes ready away, and withdraws all of its earlier challenges. (3, 8)
+- A station's malformed request has just the effect of its hold, and the same reply but for the outcome (src/proofs/histories.stet). (8)
 - A poll shows as aborted exactly when a station has aborted it, and stays so, naming the first to do it, until a new poll replaces it. No id is used twice while the server runs. (4)
 - A poll is opened exactly when the supervisor names the current one, and it has no approvals and no challenges. (5, 7)
-- Only a station's own go can give it an approval. Within a poll, nobody else's request changes its vote or its challenges, and its own vote isn't changed by a question or a refused go. A display changes nothing. (7)
+- Only a station's own go can give it an approval. Within a poll, nobody else's request changes its vote or its challenges, and its own vote isn't changed by a question, a refused go or a forbidden command. A display changes nothing, and nor does the supervisor's malformed request. (7, 9)
 - The reply has the request's tag, the outcome in the table above and the right word for each station. While a poll is open, a station gets a challenge that it can answer and that's under 100 ms old, and nobody else gets one.
 
 **For any number of requests, in any order** (src/proofs/histories.stet). The first two suppose that a new challenge is never one that a station had already quoted or been given.
 - If a station falls silent, no reply lets a display show ready for more than a lifetime after that, however its gos are delayed or repeated. (1, 2, 6)
-- Once a station's hold has arrived, nothing that it sent earlier makes any poll ready. (3)
+- Once a station's hold, abort or malformed request has arrived, nothing that it sent earlier makes any poll ready. (3, 8)
+- Once a station has been answered `malformed`, no poll is ready until it sends a go with a challenge that it was given in that reply or a later one. (8)
 - An approval is never replaced by an older one, as long as the steady clock doesn't go backward. (3)
 - After an abort, every reply about that poll says so. (4)
 - A poll is never ready unless each station has itself sent a go that names it. (5, 7)
 
 **From the socket to the rules, and back** (src/main.stet, src/signing.stet and src/protocol.stet):
-- A request is carried out exactly when it passes the signature check. It passes only if all of it was read from text that's signed with its own sender's key, and it's read just as its words spell it. (7)
+- A request is carried out exactly when it passes the signature check. It passes only if all of it was read from text that's signed with its own sender's key, and it's read just as its words spell it. (7, 9)
 - Each request gets a token of 16 random bytes and the time since the machine started, counting any sleep, both taken after it arrived. (2, 3)
 - A run's ids begin with one of 2^63 - 1 random numbers. The run starts with no poll and with the lifetime that it was given, and nothing but a request changes its state. (4, 5)
 - A reply's text is laid out as above, and `for_ms` is the time that's left, rounded down. (6)
@@ -104,4 +108,4 @@ The server exits unless every key is set, is long enough and differs from the ot
 - That a flood doesn't grow the list of challenges.
 - Restarts, the log and the exit codes.
 
-One test runs the protocol over a network that loses, repeats and reorders datagrams, and judges each answer, and a display, by what the crews really sent. A script runs the built server through a flood.
+One test runs the protocol over a network that loses, repeats and reorders datagrams, with stations that garble some commands, and judges each answer, and a display, by what the crews really sent. A script runs the built server through a flood.

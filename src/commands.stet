@@ -190,7 +190,12 @@ pub fn run(edit board: Board, request: Request, unused_token: Str, now: Monotoni
 }
 
 fn apply(edit board: Board, request: Request, now: MonotonicTime) -> Outcome {
-  command = request.command else return :malformed
+  command = request.command else {
+    // The crew may have been trying to stop the pour, so their last go can't stand.
+    if request.sender is :station(station) { board.hold(station) }
+    return :malformed
+  }
+
   match (request.sender, command) {
     (_, :ask) => {}
     (:supervisor, :open(replaced, pour)) => board.open(replaced, pour)
