@@ -84,6 +84,10 @@ def check_a_pour():
     shown = send("display", "ask")
     assert (shown["pour"], shown["state"], shown["crane"]) == (pour, "waiting", "lapsed"), shown
 
+    garbled = f"abort {poll} ".ljust(512 - len(sign("crane", f"crane {'t' * 64} ")), "x")  # as long as it can be
+    reply = send("crane", garbled)
+    assert (reply["outcome"], reply["state"], reply["crane"]) == ("malformed", "waiting", "hold"), reply
+
     assert send("crane", f"abort {poll}")["outcome"] == "ok"
     time.sleep(0.3)  # The other two are still voting.
     shown = send("display", "ask")
