@@ -1,14 +1,7 @@
 # Notes
 
 ## Open questions
-- **How recent is "recent"?** The spec gives no number. A go lasts 2 seconds unless the server is started with another lifetime. Someone who knows the foundry should choose it.
 - **Can a pour need fewer than three stations?** The spec speaks of "every required station", and also says that all three must agree. Every poll requires all three.
-- **Can two pours be polled at once?** There's one furnace, one mold and one crane, so there's one poll at a time, and opening a poll ends the one before it.
-- **Should a late hold override a newer go?** The spec only forbids the reverse. The server can't tell a late hold from a new one without trusting the station, so every hold counts. A late one takes ready away until that station's next go gets through.
-- **Should a recorded hold still count?** It does, for as long as the key is the same, even in another poll or after a restart, and a recorded abort of an earlier poll counts as a hold. So someone who has overheard one can keep ready off without a key, as a flood can too. Neither can put it on. The alternative is to make a hold quote a challenge, and then a real one could be refused.
-- **Who may speak for a station?** The spec doesn't say, and anyone can forge a UDP sender. So each party has a key, and signs what it sends.
-- **Should a poll survive a restart?** It doesn't. The supervisor has to open another.
-- **Will the server run in a virtual machine that's paused or restored from a snapshot?** It can't tell if its clock and memory were stopped or put back, so rules 1, 2 and 4 suppose not. If so, the server has to be stopped first.
 
 ## Rules that must always hold
 1. Ready shows only while the furnace, the mold and the crane have each last voted go, and recently. A station that falls silent takes it away, and time counts even while the server's machine is asleep.
@@ -22,8 +15,12 @@
 9. Nobody can put a station on hold with a message that the station didn't sign.
 
 ## Other rules
+- A go lasts 2 seconds by default.
+- Every hold counts, even a late or a recorded one, and even in another poll or after a restart. So does a station's malformed request, and its abort of an earlier poll. A pour that's held by mistake costs far less than a hold that's refused.
+- Each party has its own key, and signs what it sends.
+- The server isn't to be paused in a virtual machine or restored from a snapshot while it runs. It can't tell that this has happened, and rules 1, 2 and 4 suppose that it hasn't.
 - An aborted pour can be polled again under the same name. That's a new poll, which every crew has to approve.
-- A poll has no end but an abort, the next poll or a restart.
+- There's one poll at a time. It ends with an abort, the next poll or a restart, and in no other way.
 - If several stations abort, the first to arrive is the one that's named.
 - A station that asks again within 100 ms may get the same challenge, so its go can last that much less.
 - The log has a line when a poll is opened or aborted, and at most one every 10 seconds about a bad signature.
