@@ -1,7 +1,7 @@
 # Notes
 
 ## Open questions
-- **Can a pour need fewer than three stations?** The spec speaks of "every required station", and also says that all three must agree. Every poll requires all three.
+None.
 
 ## Rules that must always hold
 1. Ready shows only while the furnace, the mold and the crane have each last voted go, and recently. A station that falls silent takes it away, and time counts even while the server's machine is asleep.
@@ -9,19 +9,25 @@
 3. A go never overrides a vote that its station sent later.
 4. An abort from any station ends that poll for good, whatever arrives afterward, and even if the server restarts.
 5. A new poll starts with no approvals, and a go for an old poll never counts in it.
-6. A delayed or repeated answer never keeps a display on ready after the approvals behind it have run out.
+6. A delayed or repeated answer never keeps a display on ready or pouring after the approvals behind it have run out.
 7. A vote counts only if its own station signed it, and only the supervisor can open a poll.
-8. A station's request that's answered `malformed` counts as its hold, and never ends the poll. No poll is then ready until that station sends a go with a challenge that it was given in that reply or later.
+8. A station's request that's answered `malformed` counts as its hold, and never ends the poll. No poll is then ready or pouring until that station sends a go with a challenge that it was given in that reply or later.
 9. Nobody can put a station on hold with a message that the station didn't sign.
+10. Pouring shows only if there's been no break since the server issued the challenge of the start that began or resumed it. So no late or repeated message restarts a halted pour. A *break* is any moment when some station has no recent go, even if no request arrives during it.
+11. A poll that's finished, canceled or aborted never shows ready or pouring again.
+12. Whatever takes ready away takes pouring away just as soon, and only the supervisor can start, finish or cancel.
 
 ## Other rules
+- Every pour needs all three stations.
 - A go lasts 2 seconds by default.
-- Every hold counts, even a late or a recorded one, and even in another poll or after a restart. So does a station's malformed request, and its abort of an earlier poll. A pour that's held by mistake costs far less than a hold that's refused.
+- Every hold counts, even a late or a recorded one, and even in another poll or after a restart. So does a station's malformed request, its abort of an earlier poll, and its `start`, `finish` or `cancel`. A pour that's held by mistake costs far less than a hold that's refused.
 - Each party has its own key, and signs what it sends.
 - The server isn't to be paused in a virtual machine or restored from a snapshot while it runs. It can't tell that this has happened, and rules 1, 2 and 4 suppose that it hasn't.
 - An aborted pour can be polled again under the same name. That's a new poll, which every crew has to approve.
-- There's one poll at a time. It ends with an abort, the next poll or a restart, and in no other way.
-- If several stations abort, the first to arrive is the one that's named.
-- A station that asks again within 100 ms may get the same challenge, so its go can last that much less.
-- The log has a line when a poll is opened or aborted, and at most one every 10 seconds about a bad signature.
+- There's one poll at a time. It ends with a finish, a cancel, an abort, the next poll or a restart, and in no other way. The next poll can't replace one that's pouring or halted.
+- If several stations abort, the first to arrive is the one that's named. An abort overrides a finish or a cancel too.
+- A halt names the station whose go ran out first, however late the server notices. A go that runs out just as a hold arrives comes before that hold.
+- An abort in mid-pour ends the poll without halting it first.
+- A station that asks again within 100 ms may get the same challenge, so its go can last that much less. So may the supervisor, whose challenge lasts a whole lifetime from the last reply that had it.
+- The log has a line when a poll is opened, started, halted, finished, canceled or aborted, and at most one every 10 seconds about a bad signature. A lapse's line waits for the next signed request.
 - The exit code is 0 after a stop signal, 2 for a bad option or key, and 1 if the server can't listen.
