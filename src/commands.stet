@@ -2,26 +2,49 @@
 part proofs/histories
 
 import ./ballots { Lifetime, Standing }
-import ./polls { Board, PollId, Station }
+import ./polls { Board, Phase, PollId, Station }
 import ./protocol { Outcome, Reply, Request }
 
 // README.md's table of outcomes, for a request that finds the board like this.
 spec fn right_outcome(board: Board, request: Request, now: MonotonicTime) -> Outcome {
   command = request.command else return :malformed
-  if command is :ask { return :ok }
+  is_allowed = match command {
+    :ask => true
+    :open(_, _) | :cancel(_) => request.sender is :supervisor
+    :go(_, _) | :hold | :abort(_) => request.sender is :station(_)
+  }
+
+  if not is_allowed { return :forbidden }
   if command is :open(replaced, pour) {
-    if request.sender is not :supervisor { return :forbidden }
     is_repeat =
       replaced.run == board.id.run and replaced.number + 1 == board.id.number and board.pour == pour
     return if replaced == board.id or is_repeat { :ok } else { :refused(:wrong_poll) }
   }
 
-  :station(station) = request.sender else return :forbidden
-  match command {
-    :go(poll, _) | :abort(poll) if poll != board.id or board.pour is none => :refused(:wrong_poll)
-    :go(_, _) if board.aborted_by is not none => :refused(:ended)
-    :go(poll, token) if not board.accepts_go(station, poll, token, now) => :refused(:stale)
+  if command is :go(poll, _) | :abort(poll) | :cancel(poll)
+      and (poll != board.id or board.pour is none) {
+    return :refused(:wrong_poll)
+  }
+
+  match (command, board.phase) {
+    (:ask | :hold | :abort(_), _) | (:cancel(_), :canceled) => :ok
+    (_, :canceled | :aborted(_)) => :refused(:ended)
+    (:go(poll, token), _)
+      if request.sender is :station(station) and not board.accepts_go(station, poll, token, now) =>
+        :refused(:stale)
     else => :ok
+  }
+}
+
+// The phase that a request leaves the board in.
+spec fn right_phase(board: Board, request: Request, now: MonotonicTime) -> Phase {
+  is_ok = right_outcome(board, request, now) is :ok
+  match (request.sender, request.command) {
+    (:supervisor, some(:open(replaced, _))) if is_ok and replaced == board.id => :polling
+    (:supervisor, some(:cancel(_))) if is_ok => :canceled
+    (:station(station), some(:abort(_))) if is_ok and board.phase is not :aborted(_) =>
+      :aborted(station)
+    else => board.phase
   }
 }
 
@@ -37,7 +60,7 @@ spec fn right_standing(board: Board, station: Station, now: MonotonicTime) -> St
 // Whether a station that sends this request is put on hold. The command is none just when the
 // outcome is `malformed`.
 spec fn counts_as_hold(request: Request) -> Bool {
-  request.command is none or request.command is some(:hold | :abort(_))
+  request.command is none or request.command is some(:hold | :abort(_) | :cancel(_))
 }
 
 // `unused_token` becomes the sender's next challenge, if it needs a new one.
@@ -45,6 +68,7 @@ pub fn run(edit board: Board, request: Request, unused_token: Str, now: Monotoni
   // The reply tells how things stand after the request.
   claim result.status == board.status(now) and result.poll == board.id and result.pour == board.pour
   claim result.tag == request.tag and result.outcome == right_outcome(old board, request, now)
+  claim board.phase == right_phase(old board, request, now)
   claim result.standings == [
     (:furnace, right_standing(board, :furnace, now)),
     (:mold, right_standing(board, :mold, now)),
@@ -89,7 +113,7 @@ pub fn run(edit board: Board, request: Request, unused_token: Str, now: Monotoni
     }
   }
 
-  // A question, a refused go or a forbidden command leaves the sender's own vote too, and every
+  // A question, a refused go or a forbidden `open` leaves the sender's own vote too, and every
   // challenge that it could still answer.
   claim if request.sender is :station(station)
       and not counts_as_hold(request)
@@ -146,7 +170,7 @@ pub fn run(edit board: Board, request: Request, unused_token: Str, now: Monotoni
       }
   }
 
-  // A hold, an abort or a malformed request always takes ready away, and leaves no earlier
+  // Whatever counts as a hold always takes ready away, and leaves no earlier
   // challenge for a go to answer.
   claim if request.sender is :station(station) and counts_as_hold(request) {
     result.status is not :ready(_)
@@ -159,11 +183,11 @@ pub fn run(edit board: Board, request: Request, unused_token: Str, now: Monotoni
     and request.command == some(:abort(old board.id))
     and old board.pour is not none
   claim (result.status is :aborted(_))
-    == (aborts_it or (board.id == old board.id and old board.aborted_by is not none))
+    == (aborts_it or (board.id == old board.id and old board.phase is :aborted(_)))
 
   // It names the station whose abort came first.
   claim if result.status is :aborted(station) {
-    if old board.aborted_by is some(first) {
+    if old board.phase is :aborted(first) {
       station == first
     } else {
       request.sender == :station(station)
@@ -202,6 +226,11 @@ fn apply(edit board: Board, request: Request, now: MonotonicTime) -> Outcome {
     (:station(station), :go(poll, token)) => board.go(station, poll, token, now)
     (:station(station), :hold) => board.hold(station)
     (:station(station), :abort(poll)) => board.abort(station, poll)
+    (:supervisor, :cancel(poll)) => board.cancel(poll)
+    (:station(station), :cancel(_)) => {
+      board.hold(station)  // This crew may want the pour stopped too.
+      return :forbidden
+    }
     else => return :forbidden
   }
 

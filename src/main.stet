@@ -15,7 +15,7 @@ import tasks
 import unix
 import ./ballots { Lifetime }
 import ./commands
-import ./polls { Board }
+import ./polls { Board, Phase }
 import ./protocol { Reply, Request }
 import ./signing { Keyring }
 
@@ -113,18 +113,24 @@ fn read_steady_clock() -> MonotonicTime {
   MonotonicTime.distant_past() + 1us * (Process.read_clock(:since_boot) / 1000)
 }
 
+fn log_change(poll_number: Int, before: Phase, after: Phase) {
+  if after == before { return }
+  match after {
+    :polling => {}  // A new poll has a line of its own.
+    :canceled => Log.line("poll {poll_number} canceled")
+    :aborted(station) => Log.line("poll {poll_number} aborted by {station.name}")
+  }
+}
+
 fn Server.carry_out(edit self, request: Request) -> Reply {
   previous = @board.id
-  was_open = @board.is_open()
+  phase = @board.phase
   reply = commands.run(edit @board, request, codec.hex(Random.bytes(16)), read_steady_clock())
   if @board.id != previous and @board.pour is some(pour) {
     Log.line("poll {@board.id.number} opened for {pour}")
   }
 
-  if was_open and @board.aborted_by is some(station) {
-    Log.line("poll {@board.id.number} aborted by {station.name}")
-  }
-
+  log_change(@board.id.number, phase, @board.phase)
   reply
 }
 

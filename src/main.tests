@@ -73,6 +73,11 @@ fn ready_poll() -> Text {
   poll
 }
 
+// Returns what the log has said about polls.
+fn poll_log(since: scenarios.Checkpoint) -> List<Text> {
+  since.log_lines().filter_map(line => "poll {try line.cut_text("poll ").1}")
+}
+
 test "anyone may ask, and there's no poll at first" {
   with_server(() => {
     for sender in senders {
@@ -347,6 +352,53 @@ test "the ids of different runs never repeat, and vary in 63 bits" {
   })
 }
 
+test "the supervisor cancels a poll, which only an abort can then change" {
+  with_server(() => {
+    poll = ready_poll()
+    go = new_go("crane", poll)
+    since = checkpoint()
+    canceled = "poll={poll} pour=heat-42 state=canceled"
+    for _ in 0..2 {
+      expect send("supervisor", "cancel {poll}") == "ok {canceled}"
+    }
+
+    expect send("crane", go) == "ended {canceled}"
+    expect send("crane", "hold") == "ok {canceled}"
+
+    aborted = "poll={poll} pour=heat-42 state=aborted by=mold"
+    expect send("mold", "abort {poll}") == "ok {aborted}"
+    expect send("supervisor", "cancel {poll}") == "ended {aborted}"
+    expect poll_log(since) == ["poll 1 canceled", "poll 1 aborted by mold"]
+  })
+}
+
+test "the supervisor's commands have to name the current poll" {
+  with_server(() => {
+    command = "cancel P"
+    before = shown("poll")
+    expect send("supervisor", command.replace("P", before))
+      == "wrong_poll poll={before} state=no_poll"
+    first = open_poll("heat-41")
+    second = ready_poll()
+    expect send("supervisor", command.replace("P", first))
+      .starts_with("wrong_poll poll={second} pour=heat-42 state=ready ")
+  })
+}
+
+test "the supervisor's commands are forbidden to others, and are a station's hold" {
+  with_server(() => {
+    first = open_poll("heat-41")
+    poll = ready_poll()
+    command = "cancel P".replace("P", each(poll, first))
+    expect send("display", command).starts_with("forbidden poll={poll} pour=heat-42 state=ready ")
+
+    overtaken = new_go("crane", poll)
+    held = "poll={poll} pour=heat-42 state=waiting furnace=go mold=go crane=hold "
+    expect send("crane", command).starts_with("forbidden {held}")
+    expect send("crane", overtaken).starts_with("stale {held}")
+  })
+}
+
 test "a challenge is for one station, and only stations vote" {
   with_server(() => {
     go = new_go("crane", open_poll("heat-42"))
@@ -457,7 +509,7 @@ test "a command that can't be read is reported" {
   with_server(() => {
     for command in [
       "", "pour", "ASK", "ask twice", "open", "open 1-0", "open 1 heat", "open 1-0 é", "go 1-0",
-      "hold on", "abort",
+      "hold on", "abort", "cancel", "cancel 1", "cancel 1-0 now",
     ] {
       expect send("display", command).starts_with("malformed ")
     }

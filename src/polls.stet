@@ -10,12 +10,17 @@ pub type Pour = Text where 1 <= it.size <= 64 and it.bytes.all(byte => byte is '
 // can't name a poll from after it. `number` counts the polls that this run has opened.
 pub data PollId { run: Int, number: Int }
 
-pub type Status = no_poll | waiting | ready(left: Duration) | aborted(by: Station)
+// How far a poll has got.
+pub type Phase = polling | canceled | aborted(by: Station)
+
+pub fn Phase.has_ended(self) -> Bool { self is :canceled | :aborted(_) }
+
+pub type Status = no_poll | waiting | ready(left: Duration) | canceled | aborted(by: Station)
 
 // Why a request didn't count.
 pub type Refusal =
   | wrong_poll  // It doesn't name the current poll.
-  | ended       // The poll has been aborted.
+  | ended       // The poll has been canceled or aborted.
   | stale       // The go's challenge has run out, been used or been withdrawn.
 
 pub type Board {
@@ -23,8 +28,10 @@ pub type Board {
   pub readonly id: PollId,
   pub readonly pour: Pour? = none,                      // none until the first poll is opened
   pub readonly ballots: [Ballot; 3] = blank_ballots(),  // by station
-  pub readonly aborted_by: Station? = none,
+  pub readonly phase: Phase = :polling,
 }
+  claim if @pour is none { @phase is :polling }
+
   // An id is never used for a second poll.
   claim every method {
     @id.run == old @id.run
@@ -36,21 +43,26 @@ pub type Board {
 
   // An abort lasts as long as its poll does.
   claim every method {
-    if @id == old @id and old @aborted_by is not none { @aborted_by == old @aborted_by }
+    if @id == old @id and old @phase is :aborted(_) { @phase == old @phase }
+  }
+
+  // Only an abort can change how a poll ended.
+  claim every method {
+    if @id == old @id and (old @phase).has_ended() { @phase == old @phase or @phase is :aborted(_) }
   }
 
 fn blank_ballots() -> [Ballot; 3] { [Ballot.new(), Ballot.new(), Ballot.new()] }
 
 pub fn Board.new(run: Int, lifetime: Lifetime) -> Board {
   claim result.id.run == run and result.lifetime == lifetime
-  claim result.pour is none and result.aborted_by is none and result.is_blank()
+  claim result.pour is none and result.phase is :polling and result.is_blank()
 
   Board { lifetime, id: PollId { run, number: 0 } }
 }
 
 pub fn Board.ballot(self, station: Station) -> read Ballot { @ballots[Int(station)] }
 
-pub fn Board.is_open(self) -> Bool { @pour is not none and @aborted_by is none }
+pub fn Board.is_open(self) -> Bool { @pour is not none and not @phase.has_ended() }
 
 pub spec fn Board.is_blank(self) -> Bool {
   every ballot in @ballots { ballot.latest is :silent and ballot.challenges.is_empty() }
@@ -84,8 +96,12 @@ pub spec fn Board.accepts_go(
 
 pub fn Board.status(self, now: MonotonicTime) -> Status {
   claim (result is :ready(_)) == (@is_open() and @all_approve(now))
-  claim if @aborted_by is some(station) { result == :aborted(station) }
-  claim (result is :no_poll) == (@pour is none and @aborted_by is none)
+  claim (result is :no_poll) == (@pour is none)
+  claim match @phase {
+    :polling => result is :no_poll | :waiting | :ready(_)
+    :canceled => result is :canceled
+    :aborted(station) => result == :aborted(station)
+  }
 
   // A display that trusts the answer for as long as it says never outlasts an approval.
   claim if result is :ready(left) {
@@ -107,15 +123,22 @@ pub fn Board.status(self, now: MonotonicTime) -> Status {
     }
   }
 
-  if @aborted_by is some(station) { return :aborted(station) }
   if @pour is none { return :no_poll }
+  match @phase {
+    :polling => if @approval_left(now) is some(left) { :ready(left) } else { :waiting }
+    :canceled => :canceled
+    :aborted(station) => :aborted(station)
+  }
+}
+
+// Returns how much longer all three stations approve, or none if they don't now.
+fn Board.approval_left(self, now: MonotonicTime) -> Duration? {
   var shortest: Duration = @lifetime
   for ballot in @ballots {
-    left = ballot.approval_left(now, @lifetime) else return :waiting
-    shortest = min(shortest, left)
+    shortest = min(shortest, try ballot.approval_left(now, @lifetime))
   }
 
-  :ready(shortest)
+  shortest
 }
 
 // Opens a poll in place of the current one, which the supervisor has to name. That's what stops a
@@ -128,13 +151,13 @@ pub fn Board.open(edit self, replaced: PollId, pour: Pour) {
   }
 
   // Nothing carries over.
-  claim if @id != old @id { @is_open() and @is_blank() }
+  claim if @id != old @id { @phase is :polling and @is_blank() }
 
   if replaced == @id {
     @id.number += 1
     @pour = pour
     @ballots = blank_ballots()
-    @aborted_by = none
+    @phase = :polling
   }
 
   // A repeat of the request that opened the current poll succeeds too.
@@ -170,7 +193,7 @@ pub fn Board.go(edit self, station: Station, poll: PollId, token: Str, now: Mono
   claim if succeeds { @has_recent_go(station, now) } else { identical(self, old self) }
 
   @check_is_current(poll)
-  if @aborted_by is not none { fail Refusal.ended }
+  if @phase.has_ended() { fail Refusal.ended }
   if not @ballots[Int(station)].go(token, now, @lifetime) { fail Refusal.stale }
 }
 
@@ -186,9 +209,16 @@ pub fn Board.hold(edit self, station: Station) {
 // end this one. But the station may also have missed the change of poll, so it's taken as a hold.
 pub fn Board.abort(edit self, station: Station, poll: PollId) {
   claim succeeds == (poll == old @id and old @pour is not none)
-  claim @aborted_by == if succeeds { (old @aborted_by) else station } else { old @aborted_by }
+  claim if succeeds and old @phase is not :aborted(_) { @phase == :aborted(station) }
+  claim if fails { @phase.has_ended() == (old @phase).has_ended() }
 
   @hold(station)
   @check_is_current(poll)
-  if @aborted_by is none { @aborted_by = station }
+  if @phase is not :aborted(_) { @phase = :aborted(station) }
+}
+
+pub fn Board.cancel(edit self, poll: PollId) {
+  @check_is_current(poll)
+  if @phase.has_ended() and @phase is not :canceled { fail Refusal.ended }
+  @phase = :canceled
 }

@@ -13,6 +13,7 @@ pub type Command =
   | go(poll: PollId, token: Text)
   | hold
   | abort(poll: PollId)
+  | cancel(poll: PollId)
 
 pub data Request {
   sender: Sender,
@@ -69,6 +70,7 @@ spec fn spells(words: [Str], command: Command) -> Bool {
       words.size == 3 and words[0] == "go" and parse_poll_id(words[1]) == poll and words[2] == token
     :hold => words.size == 1 and words[0] == "hold"
     :abort(poll) => words.size == 2 and words[0] == "abort" and parse_poll_id(words[1]) == poll
+    :cancel(poll) => words.size == 2 and words[0] == "cancel" and parse_poll_id(words[1]) == poll
   }
 }
 
@@ -81,6 +83,7 @@ fn parse_command(words: [Str]) -> Command? {
     ["go", poll, token] => :go(try parse_poll_id(poll), token)
     ["hold"] => :hold
     ["abort", poll] => :abort(try parse_poll_id(poll))
+    ["cancel", poll] => :cancel(try parse_poll_id(poll))
     else => none
   }
 }
@@ -131,6 +134,7 @@ spec fn status_text(status: Status) -> [u8] {
     :no_poll => "state=no_poll".bytes
     :waiting => "state=waiting".bytes
     :ready(left) => "state=ready for_ms={left.micros().floor_div(1000)}".bytes
+    :canceled => "state=canceled".bytes
     :aborted(station) => "state=aborted by={station.name}".bytes
   }
 }
@@ -175,6 +179,7 @@ fn format_status(status: Status) -> Text {
     :no_poll => "state=no_poll"
     :waiting => "state=waiting"
     :ready(left) => "state=ready for_ms={left.ms()}"  // This rounds down.
+    :canceled => "state=canceled"
     :aborted(station) => "state=aborted by={station.name}"
   }
 }

@@ -171,7 +171,7 @@ pub fn abort_is_final(edit board: Board, abort: Arrival, later: [Arrival]) -> Bo
   poll = board.id
   _ = play(edit board, abort)
   for arrival in later {
-    invariant board.id.number > poll.number or (board.id == poll and board.aborted_by is not none)
+    invariant board.id.number > poll.number or (board.id == poll and board.phase is :aborted(_))
 
     reply = play(edit board, arrival)
     if reply.poll == poll and reply.status is not :aborted(_) { return false }
