@@ -7,9 +7,9 @@
 // How long a go lasts, counted from when its challenge was issued.
 pub type Lifetime = Duration where 500ms <= it <= 1m
 
-// A station that asks more often than this gets the same challenge again. That bounds the list
-// without letting a burst of duplicates push out the challenge that the station is answering.
-const challenge_interval = 100ms
+// A party that asks more often than this gets the same challenge again. That bounds the list
+// without letting a burst of duplicates push out the challenge that the party is answering.
+pub const challenge_interval = 100ms
 
 pub data Challenge { token: Text, issued: MonotonicTime }
 
@@ -36,7 +36,7 @@ pub spec fn is_recent(time: MonotonicTime, now: MonotonicTime, lifetime: Lifetim
 }
 
 // Returns none once something that dates from `since` has run out.
-fn time_left(since: MonotonicTime, now: MonotonicTime, lifetime: Lifetime) -> Duration? {
+pub fn time_left(since: MonotonicTime, now: MonotonicTime, lifetime: Lifetime) -> Duration? {
   age = now - since
   if 0s <= age < lifetime { lifetime - age } else { none }
 }

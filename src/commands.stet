@@ -63,6 +63,12 @@ spec fn counts_as_hold(request: Request) -> Bool {
   request.command is none or request.command is some(:hold | :abort(_) | :cancel(_))
 }
 
+// The board as time alone leaves it.
+fn as_of(take board: Board, now: MonotonicTime) -> Board {
+  board.notice_lapse(now)
+  board
+}
+
 // `unused_token` becomes the sender's next challenge, if it needs a new one.
 pub fn run(edit board: Board, request: Request, unused_token: Str, now: MonotonicTime) -> Reply {
   // The reply tells how things stand after the request.
@@ -76,22 +82,55 @@ pub fn run(edit board: Board, request: Request, unused_token: Str, now: Monotoni
   ]
 
   // While a poll is open, a station gets a challenge that it can answer, and that's under 100 ms
-  // old. Nobody else gets one.
+  // old. The supervisor gets one while the pour can be started. Nobody gets one at any other time.
   claim if request.sender is :station(station) and board.is_open() {
     result.challenge is some(token) and any challenge in board.ballot(station).challenges {
       challenge.token == token and 0s <= now - challenge.issued < 100ms
+    }
+  } else if request.sender is :supervisor and result.status is :ready(_) {
+    result.challenge is some(token) and any challenge in board.start_challenges.open {
+      challenge.token == token and challenge.last_given == now
     }
   } else {
     result.challenge is none
   }
 
-  // Only the supervisor can open a poll, and a display can't change anything.
-  claim if request.sender is not :supervisor { board.id == old board.id }
-  claim if request.sender is :display { identical(board, old board) }
+  // A break withdraws all of the supervisor's challenges, even if this very request ends it. The
+  // only one that's added or renewed is the one in a reply to the supervisor.
+  spec is_unbroken =
+    (old board).all_approve(now) and not (request.sender is :station(_) and counts_as_hold(request))
+  claim every challenge in board.start_challenges.open {
+    (is_unbroken and (old board).start_challenges.open.has(challenge))
+      or (request.sender is :supervisor
+        and result.challenge == some(challenge.token)
+        and challenge.last_given == now)
+  }
 
-  // Nor can a malformed request from the supervisor.
-  claim if request.sender is :supervisor and result.outcome is :malformed {
-    identical(board, old board)
+  // That one is new, unless there's been no break since it was issued.
+  claim if request.sender is :supervisor and result.challenge is some(token) {
+    token == unused_token
+      or (is_unbroken
+        and any challenge in (old board).start_challenges.open { challenge.token == token })
+  }
+
+  // Without a break, none is withdrawn while it's recent.
+  claim every challenge in (old board).start_challenges.open {
+    if is_unbroken
+        and board.id == old board.id
+        and ballots.is_recent(challenge.last_given, now, board.lifetime) {
+      board.start_challenges.open.has(challenge)
+        or (request.sender is :supervisor and result.challenge == some(challenge.token))
+    }
+  }
+
+  // Only the supervisor can open a poll.
+  claim if request.sender is not :supervisor { board.id == old board.id }
+
+  // A display's request changes nothing that time alone hadn't. Nor does a request that the
+  // supervisor is turned down for, apart from the challenge in its reply.
+  claim if request.sender is :display { identical(board, as_of(old board, now)) }
+  claim if request.sender is :supervisor and result.outcome is not :ok {
+    board.is_same_poll_as(as_of(old board, now))
   }
 
   // A poll is opened exactly when the supervisor names the current one, and it starts out blank.
@@ -194,10 +233,12 @@ pub fn run(edit board: Board, request: Request, unused_token: Str, now: Monotoni
     }
   }
 
+  board.notice_lapse(now)
   outcome = apply(edit board, request, now) catch refusal { :refused(refusal) }
   challenge = match request.sender {
     :station(station) => board.issue_challenge(station, unused_token, now)
-    :supervisor | :display => none
+    :supervisor => board.issue_start_challenge(unused_token, now)
+    :display => none
   }
 
   Reply {

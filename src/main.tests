@@ -352,6 +352,22 @@ test "the ids of different runs never repeat, and vary in 63 bits" {
   })
 }
 
+test "any reply to the supervisor has a challenge while the poll is ready, and only then" {
+  with_server(() => {
+    poll = open_poll("heat-42")
+    expect not send("supervisor", "ask").contains("challenge=")
+    for station in stations { approve(station, poll) }
+
+    for command in ["ask", "hold", "ask now", "cancel 1-0"] {
+      expect field(send("supervisor", command), "challenge").size == 32
+    }
+
+    expect not send("display", "ask").contains("challenge=")
+    wait(2s)
+    expect not send("supervisor", "ask").contains("challenge=")
+  })
+}
+
 test "the supervisor cancels a poll, which only an abort can then change" {
   with_server(() => {
     poll = ready_poll()

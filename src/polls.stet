@@ -1,5 +1,6 @@
 // The current poll, and the rules for changing it.
 import ./ballots { Ballot, Lifetime }
+import ./starts { StartChallenges }
 
 pub type Station = furnace | mold | crane
 
@@ -29,8 +30,14 @@ pub type Board {
   pub readonly pour: Pour? = none,                      // none until the first poll is opened
   pub readonly ballots: [Ballot; 3] = blank_ballots(),  // by station
   pub readonly phase: Phase = :polling,
+  pub readonly start_challenges: StartChallenges = StartChallenges.new(),
 }
   claim if @pour is none { @phase is :polling }
+
+  // The supervisor has no challenge while a station is silent or on hold.
+  claim if not @start_challenges.open.is_empty() {
+    every ballot in @ballots { ballot.latest is :go(_) }
+  }
 
   // An id is never used for a second poll.
   claim every method {
@@ -65,7 +72,16 @@ pub fn Board.ballot(self, station: Station) -> read Ballot { @ballots[Int(statio
 pub fn Board.is_open(self) -> Bool { @pour is not none and not @phase.has_ended() }
 
 pub spec fn Board.is_blank(self) -> Bool {
-  every ballot in @ballots { ballot.latest is :silent and ballot.challenges.is_empty() }
+  @start_challenges.open.is_empty()
+    and every ballot in @ballots { ballot.latest is :silent and ballot.challenges.is_empty() }
+}
+
+// Whether the two differ in nothing but the supervisor's challenges.
+pub spec fn Board.is_same_poll_as(self, other: Board) -> Bool {
+  @id == other.id
+    and @pour == other.pour
+    and @phase == other.phase
+    and identical(@ballots, other.ballots)
 }
 
 pub spec fn Board.has_recent_go(self, station: Station, now: MonotonicTime) -> Bool {
@@ -141,6 +157,12 @@ fn Board.approval_left(self, now: MonotonicTime) -> Duration? {
   shortest
 }
 
+// Records a break that has begun since the last request. This has to come before each request,
+// since a go would otherwise cover up the lapse before it.
+pub fn Board.notice_lapse(edit self, now: MonotonicTime) {
+  if @approval_left(now) is none { @start_challenges.withdraw_all() }
+}
+
 // Opens a poll in place of the current one, which the supervisor has to name. That's what stops a
 // late or repeated request from replacing a newer poll.
 pub fn Board.open(edit self, replaced: PollId, pour: Pour) {
@@ -158,6 +180,7 @@ pub fn Board.open(edit self, replaced: PollId, pour: Pour) {
     @pour = pour
     @ballots = blank_ballots()
     @phase = :polling
+    @start_challenges.withdraw_all()
   }
 
   // A repeat of the request that opened the current poll succeeds too.
@@ -182,6 +205,12 @@ pub fn Board.issue_challenge(
   @ballots[Int(station)].issue_challenge(unused_token, now, @lifetime)
 }
 
+// Returns the token for the supervisor's next start, or none if the pour can't be started now.
+pub fn Board.issue_start_challenge(edit self, unused_token: Str, now: MonotonicTime) -> Text? {
+  if @phase is not :polling or @approval_left(now) is none { return none }
+  @start_challenges.issue(unused_token, now, @lifetime)
+}
+
 fn Board.check_is_current(self, poll: PollId) {
   if poll != @id or @pour is none { fail Refusal.wrong_poll }
 }
@@ -203,6 +232,7 @@ pub fn Board.hold(edit self, station: Station) {
   claim every now: MonotonicTime { @status(now) is not :ready(_) }
 
   @ballots[Int(station)].hold()
+  @start_challenges.withdraw_all()
 }
 
 // An abort counts however late it is. One that names another poll may be an old copy, so it doesn't

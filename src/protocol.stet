@@ -30,7 +30,7 @@ pub data Reply {
   pour: Pour?,
   status: Status,
   standings: List<(Station, Standing)>,
-  challenge: Text?,  // for a station, while a poll is open
+  challenge: Text?,  // for a station's next go, or the supervisor's next start
 }
 
 pub fn Sender.name(self) -> Str {
