@@ -50,6 +50,12 @@ pub fn Ballot.approval_left(self, now: MonotonicTime, lifetime: Lifetime) -> Dur
   time_left(since, now, lifetime)
 }
 
+// Returns the date of the station's latest vote, if that's a go that has run out.
+pub fn Ballot.lapsed_go(self, now: MonotonicTime, lifetime: Lifetime) -> MonotonicTime? {
+  :go(since) = @latest else return none
+  if time_left(since, now, lifetime) is none { since } else { none }
+}
+
 pub fn Ballot.standing(self, now: MonotonicTime, lifetime: Lifetime) -> Standing {
   match @latest {
     :silent => :silent

@@ -10,41 +10,48 @@ spec fn right_outcome(board: Board, request: Request, now: MonotonicTime) -> Out
   command = request.command else return :malformed
   is_allowed = match command {
     :ask => true
-    :open(_, _) | :cancel(_) => request.sender is :supervisor
+    :open(_, _) | :start(_, _) | :cancel(_) => request.sender is :supervisor
     :go(_, _) | :hold | :abort(_) => request.sender is :station(_)
   }
 
   if not is_allowed { return :forbidden }
   if command is :open(replaced, pour) {
+    if replaced == board.id and board.phase.is_under_way() { return :refused(:busy) }
     is_repeat =
       replaced.run == board.id.run and replaced.number + 1 == board.id.number and board.pour == pour
     return if replaced == board.id or is_repeat { :ok } else { :refused(:wrong_poll) }
   }
 
-  if command is :go(poll, _) | :abort(poll) | :cancel(poll)
+  if command is :go(poll, _) | :abort(poll) | :start(poll, _) | :cancel(poll)
       and (poll != board.id or board.pour is none) {
     return :refused(:wrong_poll)
   }
 
-  match (command, board.phase) {
+  match (command, board.phase_at(now)) {
     (:ask | :hold | :abort(_), _) | (:cancel(_), :canceled) => :ok
     (_, :canceled | :aborted(_)) => :refused(:ended)
     (:go(poll, token), _)
       if request.sender is :station(station) and not board.accepts_go(station, poll, token, now) =>
         :refused(:stale)
+    (:start(_, _), :pouring) => :ok
+    (:start(_, _), _) if not board.all_approve(now) => :refused(:not_ready)
+    (:start(_, token), _) if not board.gave_supervisor(token, now) => :refused(:stale)
     else => :ok
   }
 }
 
 // The phase that a request leaves the board in.
 spec fn right_phase(board: Board, request: Request, now: MonotonicTime) -> Phase {
+  phase = board.phase_at(now)
   is_ok = right_outcome(board, request, now) is :ok
   match (request.sender, request.command) {
     (:supervisor, some(:open(replaced, _))) if is_ok and replaced == board.id => :polling
+    (:supervisor, some(:start(_, _))) if is_ok => :pouring
     (:supervisor, some(:cancel(_))) if is_ok => :canceled
-    (:station(station), some(:abort(_))) if is_ok and board.phase is not :aborted(_) =>
-      :aborted(station)
-    else => board.phase
+    (:station(station), some(:abort(_))) if is_ok and phase is not :aborted(_) => :aborted(station)
+    (:station(station), _) if counts_as_hold(request) and phase is :pouring =>
+      :halted(station, :hold)
+    else => phase
   }
 }
 
@@ -60,7 +67,7 @@ spec fn right_standing(board: Board, station: Station, now: MonotonicTime) -> St
 // Whether a station that sends this request is put on hold. The command is none just when the
 // outcome is `malformed`.
 spec fn counts_as_hold(request: Request) -> Bool {
-  request.command is none or request.command is some(:hold | :abort(_) | :cancel(_))
+  request.command is none or request.command is some(:hold | :abort(_) | :start(_, _) | :cancel(_))
 }
 
 // The board as time alone leaves it.
@@ -87,7 +94,9 @@ pub fn run(edit board: Board, request: Request, unused_token: Str, now: Monotoni
     result.challenge is some(token) and any challenge in board.ballot(station).challenges {
       challenge.token == token and 0s <= now - challenge.issued < 100ms
     }
-  } else if request.sender is :supervisor and result.status is :ready(_) {
+  } else if request.sender is :supervisor
+      and result.status is :ready(_) | :halted(_, _)
+      and board.all_approve(now) {
     result.challenge is some(token) and any challenge in board.start_challenges.open {
       challenge.token == token and challenge.last_given == now
     }
@@ -133,13 +142,15 @@ pub fn run(edit board: Board, request: Request, unused_token: Str, now: Monotoni
     board.is_same_poll_as(as_of(old board, now))
   }
 
-  // A poll is opened exactly when the supervisor names the current one, and it starts out blank.
+  // A poll is opened exactly when the supervisor names the current one and no pour is under way. It
+  // starts out blank.
   claim if request.sender is :supervisor
       and request.command is some(:open(replaced, pour))
-      and replaced == old board.id {
+      and replaced == old board.id
+      and not (old board).phase.is_under_way() {
     board.id.number == old board.id.number + 1
       and board.pour == pour
-      and board.is_open()
+      and board.phase is :polling
       and board.is_blank()
   } else {
     board.id == old board.id and board.pour == old board.pour
@@ -209,10 +220,10 @@ pub fn run(edit board: Board, request: Request, unused_token: Str, now: Monotoni
       }
   }
 
-  // Whatever counts as a hold always takes ready away, and leaves no earlier
+  // Whatever counts as a hold always takes ready or pouring away, and leaves no earlier
   // challenge for a go to answer.
   claim if request.sender is :station(station) and counts_as_hold(request) {
-    result.status is not :ready(_)
+    result.status is not :ready(_) | :pouring(_)
       and board.ballot(station).latest is :hold
       and every challenge in board.ballot(station).challenges { challenge.token == unused_token }
   }
@@ -267,9 +278,10 @@ fn apply(edit board: Board, request: Request, now: MonotonicTime) -> Outcome {
     (:station(station), :go(poll, token)) => board.go(station, poll, token, now)
     (:station(station), :hold) => board.hold(station)
     (:station(station), :abort(poll)) => board.abort(station, poll)
+    (:supervisor, :start(poll, token)) => board.start(poll, token, now)
     (:supervisor, :cancel(poll)) => board.cancel(poll)
-    (:station(station), :cancel(_)) => {
-      board.hold(station)  // This crew may want the pour stopped too.
+    (:station(station), :start(_, _) | :cancel(_)) => {
+      board.hold(station)  // It's no go, and the crew may want the pour stopped.
       return :forbidden
     }
     else => return :forbidden

@@ -117,6 +117,9 @@ fn log_change(poll_number: Int, before: Phase, after: Phase) {
   if after == before { return }
   match after {
     :polling => {}  // A new poll has a line of its own.
+    :pouring => Log.line("poll {poll_number} started")
+    :halted(station, cause) =>
+      Log.line("poll {poll_number} halted by {station.name} ({cause.name})")
     :canceled => Log.line("poll {poll_number} canceled")
     :aborted(station) => Log.line("poll {poll_number} aborted by {station.name}")
   }
@@ -124,8 +127,13 @@ fn log_change(poll_number: Int, before: Phase, after: Phase) {
 
 fn Server.carry_out(edit self, request: Request) -> Reply {
   previous = @board.id
-  phase = @board.phase
-  reply = commands.run(edit @board, request, codec.hex(Random.bytes(16)), read_steady_clock())
+  token = codec.hex(Random.bytes(16))
+  now = read_steady_clock()
+
+  // A lapse gets its line even if this very request ends the poll.
+  phase = @board.phase_at(now)
+  log_change(previous.number, @board.phase, phase)
+  reply = commands.run(edit @board, request, token, now)
   if @board.id != previous and @board.pour is some(pour) {
     Log.line("poll {@board.id.number} opened for {pour}")
   }

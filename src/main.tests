@@ -73,6 +73,22 @@ fn ready_poll() -> Text {
   poll
 }
 
+fn approve_all(poll: Str) {
+  for station in stations { approve(station, poll) }
+}
+
+// Fetches a challenge, and returns a start that answers it.
+fn new_start(poll: Str) -> Text {
+  "start {poll} {field(send("supervisor", "ask"), "challenge")}"
+}
+
+// Returns the start that it sent.
+fn start_pour(poll: Str) -> Text {
+  command = new_start(poll)
+  expect send("supervisor", command).starts_with("ok poll={poll} pour=heat-42 state=pouring ")
+  command
+}
+
 // Returns what the log has said about polls.
 fn poll_log(since: scenarios.Checkpoint) -> List<Text> {
   since.log_lines().filter_map(line => "poll {try line.cut_text("poll ").1}")
@@ -368,6 +384,103 @@ test "any reply to the supervisor has a challenge while the poll is ready, and o
   })
 }
 
+test "the supervisor starts a pour, and a copy of the start changes nothing" {
+  with_server(() => {
+    poll = ready_poll()
+    command = new_start(poll)
+    since = checkpoint()
+    for start in [command, command, "start {poll} c0de"] {
+      reply = send("supervisor", start)
+      left = field(reply, "for_ms")
+      expect reply
+        == "ok poll={poll} pour=heat-42 state=pouring for_ms={left} furnace=go mold=go crane=go"
+    }
+
+    for _ in 0..10 { approve_all(poll) }
+
+    expect shown("state") == "pouring"
+    expect poll_log(since) == ["poll 1 started"]
+  })
+}
+
+test "a hold halts a pour until a start that was sent after all approve again" {
+  with_server(() => {
+    poll = ready_poll()
+    since = checkpoint()
+    first_start = start_pour(poll)
+    halted = "poll={poll} pour=heat-42 state=halted by=crane why=hold furnace=go"
+    expect send("crane", "hold gas-leak")
+      .starts_with("malformed {halted} mold=go crane=hold challenge=")
+    expect send("supervisor", first_start) == "not_ready {halted} mold=go crane=hold"
+    expect send("mold", "hold").starts_with("ok {halted} mold=hold crane=hold ")
+    approve_all(poll)
+    expect send("display", "ask") == "ok {halted} mold=go crane=go"
+
+    reply = send("supervisor", first_start)
+    challenge = field(reply, "challenge")
+    expect reply == "stale {halted} mold=go crane=go challenge={challenge}"
+    expect send("supervisor", "start {poll} {challenge}")
+      .starts_with("ok poll={poll} pour=heat-42 state=pouring ")
+    expect poll_log(since) == ["poll 1 started", "poll 1 halted by crane (hold)", "poll 1 started"]
+  })
+}
+
+test "a lapse halts a pour, even if the next request is the go that ends it" {
+  with_server(() => {
+    poll = ready_poll()
+    mold_began = checkpoint().at
+    approve("mold", poll)
+    _ = start_pour(poll)
+    since = checkpoint()
+    wait(1ms * (mold_began + 1500 - since.at))
+    delayed = new_go("mold", poll)
+    approve("furnace", poll)
+    approve("crane", poll)
+    wait(1ms * (mold_began + 2300 - checkpoint().at))
+    expect send("mold", delayed).starts_with(
+      "ok poll={poll} pour=heat-42 state=halted by=mold why=lapsed furnace=go mold=go crane=go "
+    )
+    expect poll_log(since) == ["poll 1 halted by mold (lapsed)"]
+  })
+}
+
+test "a start's challenge is stale after a break, or after a lifetime without one" {
+  with_server(() => {
+    poll = ready_poll()
+    before_break = new_start(poll)
+    _ = send("furnace", "hold")
+    approve("furnace", poll)
+    stale = "stale poll={poll} pour=heat-42 state=ready "
+    reply = send("supervisor", before_break)
+    expect reply.starts_with(stale)
+
+    given_at = checkpoint().at
+    while checkpoint().at < given_at + 2000 { approve_all(poll) }
+
+    later = send("supervisor", "start {poll} {field(reply, "challenge")}")
+    expect later.starts_with(stale)
+    expect send("supervisor", "start {poll} {field(later, "challenge")}").starts_with("ok ")
+  })
+}
+
+test "no poll can replace one that's pouring or halted" {
+  with_server(() => {
+    before = open_poll("heat-41")
+    poll = ready_poll()
+    _ = start_pour(poll)
+    pouring = "poll={poll} pour=heat-42 state=pouring "
+    expect send("supervisor", "open {poll} heat-43").starts_with("busy {pouring}")
+    expect send("supervisor", "open {before} heat-42").starts_with("ok {pouring}")
+    expect send("supervisor", "open {before} heat-43").starts_with("wrong_poll {pouring}")
+
+    halted = "poll={poll} pour=heat-42 state=halted by=furnace why=hold "
+    expect send("furnace", "abort {before}").starts_with("wrong_poll {halted}")
+    expect send("supervisor", "open {poll} heat-43").starts_with("busy {halted}")
+    expect send("supervisor", "cancel {poll}") == "ok poll={poll} pour=heat-42 state=canceled"
+    _ = open_poll("heat-43")
+  })
+}
+
 test "the supervisor cancels a poll, which only an abort can then change" {
   with_server(() => {
     poll = ready_poll()
@@ -390,7 +503,7 @@ test "the supervisor cancels a poll, which only an abort can then change" {
 
 test "the supervisor's commands have to name the current poll" {
   with_server(() => {
-    command = "cancel P"
+    command = each("start P c0de", "cancel P")
     before = shown("poll")
     expect send("supervisor", command.replace("P", before))
       == "wrong_poll poll={before} state=no_poll"
@@ -405,7 +518,7 @@ test "the supervisor's commands are forbidden to others, and are a station's hol
   with_server(() => {
     first = open_poll("heat-41")
     poll = ready_poll()
-    command = "cancel P".replace("P", each(poll, first))
+    command = each("start P c0de", "cancel P").replace("P", each(poll, first))
     expect send("display", command).starts_with("forbidden poll={poll} pour=heat-42 state=ready ")
 
     overtaken = new_go("crane", poll)
@@ -525,7 +638,7 @@ test "a command that can't be read is reported" {
   with_server(() => {
     for command in [
       "", "pour", "ASK", "ask twice", "open", "open 1-0", "open 1 heat", "open 1-0 é", "go 1-0",
-      "hold on", "abort", "cancel", "cancel 1", "cancel 1-0 now",
+      "hold on", "abort", "cancel", "cancel 1", "cancel 1-0 now", "start 1-0", "start 1 c0de",
     ] {
       expect send("display", command).starts_with("malformed ")
     }

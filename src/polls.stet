@@ -11,18 +11,37 @@ pub type Pour = Text where 1 <= it.size <= 64 and it.bytes.all(byte => byte is '
 // can't name a poll from after it. `number` counts the polls that this run has opened.
 pub data PollId { run: Int, number: Int }
 
+// Why a station stopped approving.
+pub type Cause = lapsed | hold
+
 // How far a poll has got.
-pub type Phase = polling | canceled | aborted(by: Station)
+pub type Phase =
+  | polling
+  | pouring
+  | halted(by: Station, why: Cause)
+  | canceled
+  | aborted(by: Station)
+
+pub fn Phase.is_under_way(self) -> Bool { self is :pouring | :halted(_, _) }
 
 pub fn Phase.has_ended(self) -> Bool { self is :canceled | :aborted(_) }
 
-pub type Status = no_poll | waiting | ready(left: Duration) | canceled | aborted(by: Station)
+pub type Status =
+  | no_poll
+  | waiting
+  | ready(left: Duration)
+  | pouring(left: Duration)
+  | halted(by: Station, why: Cause)
+  | canceled
+  | aborted(by: Station)
 
 // Why a request didn't count.
 pub type Refusal =
   | wrong_poll  // It doesn't name the current poll.
   | ended       // The poll has been canceled or aborted.
-  | stale       // The go's challenge has run out, been used or been withdrawn.
+  | stale       // Its challenge has run out, been used or been withdrawn.
+  | not_ready   // It would start a pour that some station doesn't approve.
+  | busy        // It would replace a poll whose pour is under way.
 
 pub type Board {
   pub readonly lifetime: Lifetime,
@@ -34,8 +53,8 @@ pub type Board {
 }
   claim if @pour is none { @phase is :polling }
 
-  // The supervisor has no challenge while a station is silent or on hold.
-  claim if not @start_challenges.open.is_empty() {
+  // While a station is silent or on hold, nothing is pouring and the supervisor has no challenge.
+  claim if @phase is :pouring or not @start_challenges.open.is_empty() {
     every ballot in @ballots { ballot.latest is :go(_) }
   }
 
@@ -110,38 +129,89 @@ pub spec fn Board.accepts_go(
   }
 }
 
+pub spec fn Board.gave_supervisor(self, token: Str, now: MonotonicTime) -> Bool {
+  any challenge in @start_challenges.open {
+    challenge.token == token and ballots.is_recent(challenge.last_given, now, @lifetime)
+  }
+}
+
+// Whether no other station's go ran out before this one's, or together with it and ahead of it in
+// the order of furnace, mold and crane.
+pub spec fn Board.lapsed_first(self, station: Station, now: MonotonicTime) -> Bool {
+  @ballot(station).latest is :go(since)
+    and not @has_recent_go(station, now)
+    and every other: Station {
+      if @ballot(other).latest is :go(other_since) and not @has_recent_go(other, now) {
+        since < other_since or (since == other_since and Int(station) <= Int(other))
+      }
+    }
+}
+
+// The phase, allowing for a lapse that hasn't been recorded yet.
+pub fn Board.phase_at(self, now: MonotonicTime) -> Phase {
+  claim if @phase is :pouring and not @all_approve(now) {
+    result is :halted(station, :lapsed) and @lapsed_first(station, now)
+  } else {
+    result == @phase
+  }
+
+  if @phase is :pouring and @first_to_lapse(now) is some(station) {
+    return :halted(station, :lapsed)
+  }
+
+  @phase
+}
+
+fn Board.first_to_lapse(self, now: MonotonicTime) -> Station? {
+  var first: Station? = none, oldest = now
+  for station in Station.all {
+    since = @ballot(station).lapsed_go(now, @lifetime) else continue
+    if first is none or since < oldest {
+      first = station
+      oldest = since
+    }
+  }
+
+  first
+}
+
 pub fn Board.status(self, now: MonotonicTime) -> Status {
-  claim (result is :ready(_)) == (@is_open() and @all_approve(now))
+  claim (result is :ready(_) | :pouring(_))
+    == (@is_open() and @phase is not :halted(_, _) and @all_approve(now))
   claim (result is :no_poll) == (@pour is none)
-  claim match @phase {
+  claim match @phase_at(now) {
     :polling => result is :no_poll | :waiting | :ready(_)
+    :pouring => result is :pouring(_)
+    :halted(station, cause) => result == :halted(station, cause)
     :canceled => result is :canceled
     :aborted(station) => result == :aborted(station)
   }
 
   // A display that trusts the answer for as long as it says never outlasts an approval.
-  claim if result is :ready(left) {
+  claim if result is :ready(left) | :pouring(left) {
     0s < left <= @lifetime and every later: MonotonicTime {
       if now <= later and later - now < left { @all_approve(later) }
     }
   }
 
   // It's what's left of the oldest of them, so a display doesn't go out early either.
-  claim if result is :ready(left) {
+  claim if result is :ready(left) | :pouring(left) {
     every station: Station {
       @ballot(station).latest is :go(since) and left <= @lifetime - (now - since)
     }
   }
 
-  claim if result is :ready(left) {
+  claim if result is :ready(left) | :pouring(left) {
     any ballot in @ballots {
       ballot.latest is :go(since) and left == @lifetime - (now - since)
     }
   }
 
   if @pour is none { return :no_poll }
-  match @phase {
+  match @phase_at(now) {
     :polling => if @approval_left(now) is some(left) { :ready(left) } else { :waiting }
+    :pouring => :pouring(@approval_left(now) else panic("a break would have halted the pour"))
+    :halted(station, cause) => :halted(station, cause)
     :canceled => :canceled
     :aborted(station) => :aborted(station)
   }
@@ -161,12 +231,13 @@ fn Board.approval_left(self, now: MonotonicTime) -> Duration? {
 // since a go would otherwise cover up the lapse before it.
 pub fn Board.notice_lapse(edit self, now: MonotonicTime) {
   if @approval_left(now) is none { @start_challenges.withdraw_all() }
+  @phase = @phase_at(now)
 }
 
 // Opens a poll in place of the current one, which the supervisor has to name. That's what stops a
 // late or repeated request from replacing a newer poll.
 pub fn Board.open(edit self, replaced: PollId, pour: Pour) {
-  claim if replaced == old @id {
+  claim if replaced == old @id and not (old @phase).is_under_way() {
     succeeds and @id.number == old @id.number + 1 and @pour == pour
   } else {
     identical(self, old self)
@@ -176,6 +247,7 @@ pub fn Board.open(edit self, replaced: PollId, pour: Pour) {
   claim if @id != old @id { @phase is :polling and @is_blank() }
 
   if replaced == @id {
+    if @phase.is_under_way() { fail Refusal.busy }
     @id.number += 1
     @pour = pour
     @ballots = blank_ballots()
@@ -207,7 +279,7 @@ pub fn Board.issue_challenge(
 
 // Returns the token for the supervisor's next start, or none if the pour can't be started now.
 pub fn Board.issue_start_challenge(edit self, unused_token: Str, now: MonotonicTime) -> Text? {
-  if @phase is not :polling or @approval_left(now) is none { return none }
+  if @phase is :pouring or @phase.has_ended() or @approval_left(now) is none { return none }
   @start_challenges.issue(unused_token, now, @lifetime)
 }
 
@@ -229,8 +301,9 @@ pub fn Board.go(edit self, station: Station, poll: PollId, token: Str, now: Mono
 // A hold names no poll, so that a station can stop a pour even if it has lost track of them.
 pub fn Board.hold(edit self, station: Station) {
   claim @ballot(station).latest is :hold and @ballot(station).challenges.is_empty()
-  claim every now: MonotonicTime { @status(now) is not :ready(_) }
+  claim every now: MonotonicTime { @status(now) is not :ready(_) | :pouring(_) }
 
+  if @phase is :pouring { @phase = :halted(station, :hold) }
   @ballots[Int(station)].hold()
   @start_challenges.withdraw_all()
 }
@@ -245,6 +318,16 @@ pub fn Board.abort(edit self, station: Station, poll: PollId) {
   @hold(station)
   @check_is_current(poll)
   if @phase is not :aborted(_) { @phase = :aborted(station) }
+}
+
+// Begins the pour, or resumes a halted one.
+pub fn Board.start(edit self, poll: PollId, token: Str, now: MonotonicTime) {
+  @check_is_current(poll)
+  if @phase.has_ended() { fail Refusal.ended }
+  if @phase is :pouring { return }
+  if @approval_left(now) is none { fail Refusal.not_ready }
+  if not @start_challenges.accepts(token, now, @lifetime) { fail Refusal.stale }
+  @phase = :pouring
 }
 
 pub fn Board.cancel(edit self, poll: PollId) {

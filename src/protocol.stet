@@ -13,6 +13,7 @@ pub type Command =
   | go(poll: PollId, token: Text)
   | hold
   | abort(poll: PollId)
+  | start(poll: PollId, token: Text)
   | cancel(poll: PollId)
 
 pub data Request {
@@ -70,6 +71,10 @@ spec fn spells(words: [Str], command: Command) -> Bool {
       words.size == 3 and words[0] == "go" and parse_poll_id(words[1]) == poll and words[2] == token
     :hold => words.size == 1 and words[0] == "hold"
     :abort(poll) => words.size == 2 and words[0] == "abort" and parse_poll_id(words[1]) == poll
+    :start(poll, token) => words.size == 3
+      and words[0] == "start"
+      and parse_poll_id(words[1]) == poll
+      and words[2] == token
     :cancel(poll) => words.size == 2 and words[0] == "cancel" and parse_poll_id(words[1]) == poll
   }
 }
@@ -83,6 +88,7 @@ fn parse_command(words: [Str]) -> Command? {
     ["go", poll, token] => :go(try parse_poll_id(poll), token)
     ["hold"] => :hold
     ["abort", poll] => :abort(try parse_poll_id(poll))
+    ["start", poll, token] => :start(try parse_poll_id(poll), token)
     ["cancel", poll] => :cancel(try parse_poll_id(poll))
     else => none
   }
@@ -112,7 +118,7 @@ pub fn parse_request(line: Str) -> Request? {
 // A reply's text, as README.md lays it out.
 spec fn reply_text(reply: Reply) -> [u8] {
   pour = if reply.pour is some(name) { " pour={name}".bytes } else { [] }
-  standings = if reply.status is :waiting | :ready(_) {
+  standings = if reply.status is :waiting | :ready(_) | :pouring(_) | :halted(_, _) {
     standings_text(reply.standings)
   } else {
     []
@@ -134,6 +140,9 @@ spec fn status_text(status: Status) -> [u8] {
     :no_poll => "state=no_poll".bytes
     :waiting => "state=waiting".bytes
     :ready(left) => "state=ready for_ms={left.micros().floor_div(1000)}".bytes
+    :pouring(left) => "state=pouring for_ms={left.micros().floor_div(1000)}".bytes
+    :halted(station, :lapsed) => "state=halted by={station.name} why=lapsed".bytes
+    :halted(station, :hold) => "state=halted by={station.name} why=hold".bytes
     :canceled => "state=canceled".bytes
     :aborted(station) => "state=aborted by={station.name}".bytes
   }
@@ -149,6 +158,8 @@ spec fn outcome_text(outcome: Outcome) -> [u8] {
     :refused(:wrong_poll) => "wrong_poll".bytes
     :refused(:stale) => "stale".bytes
     :refused(:ended) => "ended".bytes
+    :refused(:not_ready) => "not_ready".bytes
+    :refused(:busy) => "busy".bytes
     :forbidden => "forbidden".bytes
     :malformed => "malformed".bytes
   }
@@ -175,10 +186,18 @@ fn format_status(status: Status) -> Text {
       and ms * 1000 <= left.micros()
   }
 
+  claim if status is :pouring(left) {
+    result.strip_prefix("state=pouring for_ms=") is some(digits)
+      and digits.to_int() is some(ms)
+      and ms * 1000 <= left.micros()
+  }
+
   match status {
     :no_poll => "state=no_poll"
     :waiting => "state=waiting"
     :ready(left) => "state=ready for_ms={left.ms()}"  // This rounds down.
+    :pouring(left) => "state=pouring for_ms={left.ms()}"
+    :halted(station, cause) => "state=halted by={station.name} why={cause.name}"
     :canceled => "state=canceled"
     :aborted(station) => "state=aborted by={station.name}"
   }
@@ -190,7 +209,7 @@ pub fn format_reply(reply: Reply) -> Text {
   var line = "server {reply.tag} {format_outcome(reply.outcome)} poll={format_poll_id(reply.poll)}"
   if reply.pour is some(pour) { line.add(" pour={pour}") }
   line.add(" {format_status(reply.status)}")
-  if reply.status is :waiting | :ready(_) {
+  if reply.status is :waiting | :ready(_) | :pouring(_) | :halted(_, _) {
     for (station, standing) in reply.standings { line.add(" {station.name}={standing.name}") }
   }
 

@@ -1,8 +1,9 @@
 test format_status {
-  :ready(1us)      => "state=ready for_ms=0"
-  :ready(1ms)      => "state=ready for_ms=1"
-  :ready(1951ms)   => "state=ready for_ms=1951"
-  :ready(2s - 1us) => "state=ready for_ms=1999"
+  :ready(1us)        => "state=ready for_ms=0"
+  :ready(1ms)        => "state=ready for_ms=1"
+  :ready(1951ms)     => "state=ready for_ms=1951"
+  :ready(2s - 1us)   => "state=ready for_ms=1999"
+  :pouring(2s - 1us) => "state=pouring for_ms=1999"
 }
 
 test "a pour's name can't add a field to a reply" {
