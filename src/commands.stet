@@ -10,7 +10,7 @@ spec fn right_outcome(board: Board, request: Request, now: MonotonicTime) -> Out
   command = request.command else return :malformed
   is_allowed = match command {
     :ask => true
-    :open(_, _) | :start(_, _) | :cancel(_) => request.sender is :supervisor
+    :open(_, _) | :start(_, _) | :finish(_) | :cancel(_) => request.sender is :supervisor
     :go(_, _) | :hold | :abort(_) => request.sender is :station(_)
   }
 
@@ -22,20 +22,21 @@ spec fn right_outcome(board: Board, request: Request, now: MonotonicTime) -> Out
     return if replaced == board.id or is_repeat { :ok } else { :refused(:wrong_poll) }
   }
 
-  if command is :go(poll, _) | :abort(poll) | :start(poll, _) | :cancel(poll)
+  if command is :go(poll, _) | :abort(poll) | :start(poll, _) | :finish(poll) | :cancel(poll)
       and (poll != board.id or board.pour is none) {
     return :refused(:wrong_poll)
   }
 
   match (command, board.phase_at(now)) {
-    (:ask | :hold | :abort(_), _) | (:cancel(_), :canceled) => :ok
-    (_, :canceled | :aborted(_)) => :refused(:ended)
+    (:ask | :hold | :abort(_), _) | (:finish(_), :finished) | (:cancel(_), :canceled) => :ok
+    (_, :finished | :canceled | :aborted(_)) => :refused(:ended)
     (:go(poll, token), _)
       if request.sender is :station(station) and not board.accepts_go(station, poll, token, now) =>
         :refused(:stale)
     (:start(_, _), :pouring) => :ok
     (:start(_, _), _) if not board.all_approve(now) => :refused(:not_ready)
     (:start(_, token), _) if not board.gave_supervisor(token, now) => :refused(:stale)
+    (:finish(_), :polling) => :refused(:not_started)
     else => :ok
   }
 }
@@ -47,6 +48,7 @@ spec fn right_phase(board: Board, request: Request, now: MonotonicTime) -> Phase
   match (request.sender, request.command) {
     (:supervisor, some(:open(replaced, _))) if is_ok and replaced == board.id => :polling
     (:supervisor, some(:start(_, _))) if is_ok => :pouring
+    (:supervisor, some(:finish(_))) if is_ok => :finished
     (:supervisor, some(:cancel(_))) if is_ok => :canceled
     (:station(station), some(:abort(_))) if is_ok and phase is not :aborted(_) => :aborted(station)
     (:station(station), _) if counts_as_hold(request) and phase is :pouring =>
@@ -67,7 +69,8 @@ spec fn right_standing(board: Board, station: Station, now: MonotonicTime) -> St
 // Whether a station that sends this request is put on hold. The command is none just when the
 // outcome is `malformed`.
 spec fn counts_as_hold(request: Request) -> Bool {
-  request.command is none or request.command is some(:hold | :abort(_) | :start(_, _) | :cancel(_))
+  request.command is none
+    or request.command is some(:hold | :abort(_) | :start(_, _) | :finish(_) | :cancel(_))
 }
 
 // The board as time alone leaves it.
@@ -130,6 +133,13 @@ pub fn run(edit board: Board, request: Request, unused_token: Str, now: Monotoni
       board.start_challenges.open.has(challenge)
         or (request.sender is :supervisor and result.challenge == some(challenge.token))
     }
+  }
+
+  // Each change from pouring to halted is counted once, even if this very request finishes the
+  // pour.
+  claim if board.id == old board.id and board.phase is not :aborted(_) {
+    board.halts
+      == old board.halts + if old board.phase is :pouring and not is_unbroken { 1 } else { 0 }
   }
 
   // Only the supervisor can open a poll.
@@ -279,8 +289,9 @@ fn apply(edit board: Board, request: Request, now: MonotonicTime) -> Outcome {
     (:station(station), :hold) => board.hold(station)
     (:station(station), :abort(poll)) => board.abort(station, poll)
     (:supervisor, :start(poll, token)) => board.start(poll, token, now)
+    (:supervisor, :finish(poll)) => board.finish(poll)
     (:supervisor, :cancel(poll)) => board.cancel(poll)
-    (:station(station), :start(_, _) | :cancel(_)) => {
+    (:station(station), :start(_, _) | :finish(_) | :cancel(_)) => {
       board.hold(station)  // It's no go, and the crew may want the pour stopped.
       return :forbidden
     }

@@ -120,6 +120,7 @@ fn log_change(poll_number: Int, before: Phase, after: Phase) {
     :pouring => Log.line("poll {poll_number} started")
     :halted(station, cause) =>
       Log.line("poll {poll_number} halted by {station.name} ({cause.name})")
+    :finished => Log.line("poll {poll_number} finished")
     :canceled => Log.line("poll {poll_number} canceled")
     :aborted(station) => Log.line("poll {poll_number} aborted by {station.name}")
   }

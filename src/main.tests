@@ -421,7 +421,10 @@ test "a hold halts a pour until a start that was sent after all approve again" {
     expect reply == "stale {halted} mold=go crane=go challenge={challenge}"
     expect send("supervisor", "start {poll} {challenge}")
       .starts_with("ok poll={poll} pour=heat-42 state=pouring ")
-    expect poll_log(since) == ["poll 1 started", "poll 1 halted by crane (hold)", "poll 1 started"]
+    expect send("supervisor", "finish {poll}")
+      == "ok poll={poll} pour=heat-42 state=finished halts=1"
+    expect poll_log(since)
+      == ["poll 1 started", "poll 1 halted by crane (hold)", "poll 1 started", "poll 1 finished"]
   })
 }
 
@@ -481,17 +484,92 @@ test "no poll can replace one that's pouring or halted" {
   })
 }
 
+test "a finished poll stays finished until the next one is opened" {
+  with_server(() => {
+    poll = ready_poll()
+    command = start_pour(poll)
+    go = new_go("crane", poll)
+    since = checkpoint()
+    finished = "poll={poll} pour=heat-42 state=finished halts=0"
+    for _ in 0..2 {
+      expect send("supervisor", "finish {poll}") == "ok {finished}"
+    }
+
+    expect send("crane", go) == "ended {finished}"
+    expect send("supervisor", command) == "ended {finished}"
+    expect send("supervisor", "cancel {poll}") == "ended {finished}"
+    expect send("mold", "hold") == "ok {finished}"
+    reply = send("supervisor", "open {poll} heat-43")
+    expect reply
+      == "ok poll={field(reply, "poll")} pour=heat-43 state=waiting furnace=silent mold=silent crane=silent"
+    expect poll_log(since) == ["poll 1 finished", "poll 2 opened for heat-43"]
+  })
+}
+
+test "a halted pour can be finished, and then aborted" {
+  with_server(() => {
+    poll = ready_poll()
+    _ = start_pour(poll)
+    pour = "poll={poll} pour=heat-42"
+    expect send("display", "cancel {poll}").starts_with("forbidden {pour} state=pouring ")
+    expect send("crane", "cancel {poll}")
+      .starts_with("forbidden {pour} state=halted by=crane why=hold furnace=go mold=go crane=hold ")
+    expect send("supervisor", "finish {poll}") == "ok {pour} state=finished halts=1"
+
+    since = checkpoint()
+    expect send("crane", "abort {poll}") == "ok {pour} state=aborted by=crane"
+    expect send("supervisor", "finish {poll}") == "ended {pour} state=aborted by=crane"
+    expect poll_log(since) == ["poll 1 aborted by crane"]
+  })
+}
+
+test "each poll counts its own halts, and a lapse that only the finish notices is one" {
+  with_server(() => {
+    for number in 1..=2 {
+      poll = ready_poll()
+      _ = start_pour(poll)
+      for station in stations { _ = send(station, "hold") }
+
+      approve_all(poll)
+      _ = start_pour(poll)
+      since = checkpoint()
+      wait(2s)
+      expect send("supervisor", "finish {poll}")
+        == "ok poll={poll} pour=heat-42 state=finished halts=2"
+      expect poll_log(since)
+        == ["poll {number} halted by furnace (lapsed)", "poll {number} finished"]
+    }
+  })
+}
+
+test "a pour from before a restart can't be started, finished or canceled" {
+  with_server(() => {
+    poll = ready_poll()
+    old_start = start_pour(poll)
+    kill()
+    start([])
+    for command in [old_start, "finish {poll}", "cancel {poll}"] {
+      expect send("supervisor", command) == "wrong_poll poll={shown("poll")} state=no_poll"
+    }
+  })
+}
+
 test "the supervisor cancels a poll, which only an abort can then change" {
   with_server(() => {
     poll = ready_poll()
     go = new_go("crane", poll)
+    late_start = new_start(poll)
     since = checkpoint()
+    expect send("supervisor", "finish {poll}")
+      .starts_with("not_started poll={poll} pour=heat-42 state=ready ")
     canceled = "poll={poll} pour=heat-42 state=canceled"
     for _ in 0..2 {
       expect send("supervisor", "cancel {poll}") == "ok {canceled}"
     }
 
     expect send("crane", go) == "ended {canceled}"
+    expect send("supervisor", "finish {poll}") == "ended {canceled}"
+    expect send("supervisor", late_start) == "ended {canceled}"
     expect send("crane", "hold") == "ok {canceled}"
 
     aborted = "poll={poll} pour=heat-42 state=aborted by=mold"
@@ -503,7 +581,7 @@ test "the supervisor cancels a poll, which only an abort can then change" {
 
 test "the supervisor's commands have to name the current poll" {
   with_server(() => {
-    command = each("start P c0de", "cancel P")
+    command = each("start P c0de", "finish P", "cancel P")
     before = shown("poll")
     expect send("supervisor", command.replace("P", before))
       == "wrong_poll poll={before} state=no_poll"
@@ -518,7 +596,7 @@ test "the supervisor's commands are forbidden to others, and are a station's hol
   with_server(() => {
     first = open_poll("heat-41")
     poll = ready_poll()
-    command = each("start P c0de", "cancel P").replace("P", each(poll, first))
+    command = each("start P c0de", "finish P", "cancel P").replace("P", each(poll, first))
     expect send("display", command).starts_with("forbidden poll={poll} pour=heat-42 state=ready ")
 
     overtaken = new_go("crane", poll)
@@ -638,7 +716,8 @@ test "a command that can't be read is reported" {
   with_server(() => {
     for command in [
       "", "pour", "ASK", "ask twice", "open", "open 1-0", "open 1 heat", "open 1-0 é", "go 1-0",
-      "hold on", "abort", "cancel", "cancel 1", "cancel 1-0 now", "start 1-0", "start 1 c0de",
+      "hold on", "abort", "cancel", "cancel 1", "cancel 1-0 now", "finish", "finish 1-0 now",
+      "start 1-0", "start 1 c0de",
     ] {
       expect send("display", command).starts_with("malformed ")
     }

@@ -19,12 +19,13 @@ pub type Phase =
   | polling
   | pouring
   | halted(by: Station, why: Cause)
+  | finished
   | canceled
   | aborted(by: Station)
 
 pub fn Phase.is_under_way(self) -> Bool { self is :pouring | :halted(_, _) }
 
-pub fn Phase.has_ended(self) -> Bool { self is :canceled | :aborted(_) }
+pub fn Phase.has_ended(self) -> Bool { self is :finished | :canceled | :aborted(_) }
 
 pub type Status =
   | no_poll
@@ -32,16 +33,18 @@ pub type Status =
   | ready(left: Duration)
   | pouring(left: Duration)
   | halted(by: Station, why: Cause)
+  | finished(halts: Int)
   | canceled
   | aborted(by: Station)
 
 // Why a request didn't count.
 pub type Refusal =
-  | wrong_poll  // It doesn't name the current poll.
-  | ended       // The poll has been canceled or aborted.
-  | stale       // Its challenge has run out, been used or been withdrawn.
-  | not_ready   // It would start a pour that some station doesn't approve.
-  | busy        // It would replace a poll whose pour is under way.
+  | wrong_poll   // It doesn't name the current poll.
+  | ended        // The poll has been finished, canceled or aborted.
+  | stale        // Its challenge has run out, been used or been withdrawn.
+  | not_ready    // It would start a pour that some station doesn't approve.
+  | busy         // It would replace a poll whose pour is under way.
+  | not_started  // It would finish a pour that never began.
 
 pub type Board {
   pub readonly lifetime: Lifetime,
@@ -49,6 +52,7 @@ pub type Board {
   pub readonly pour: Pour? = none,                      // none until the first poll is opened
   pub readonly ballots: [Ballot; 3] = blank_ballots(),  // by station
   pub readonly phase: Phase = :polling,
+  pub readonly halts: Int = 0,  // how often it has gone from pouring to halted
   pub readonly start_challenges: StartChallenges = StartChallenges.new(),
 }
   claim if @pour is none { @phase is :polling }
@@ -91,7 +95,8 @@ pub fn Board.ballot(self, station: Station) -> read Ballot { @ballots[Int(statio
 pub fn Board.is_open(self) -> Bool { @pour is not none and not @phase.has_ended() }
 
 pub spec fn Board.is_blank(self) -> Bool {
-  @start_challenges.open.is_empty()
+  @halts == 0
+    and @start_challenges.open.is_empty()
     and every ballot in @ballots { ballot.latest is :silent and ballot.challenges.is_empty() }
 }
 
@@ -100,6 +105,7 @@ pub spec fn Board.is_same_poll_as(self, other: Board) -> Bool {
   @id == other.id
     and @pour == other.pour
     and @phase == other.phase
+    and @halts == other.halts
     and identical(@ballots, other.ballots)
 }
 
@@ -183,6 +189,7 @@ pub fn Board.status(self, now: MonotonicTime) -> Status {
     :polling => result is :no_poll | :waiting | :ready(_)
     :pouring => result is :pouring(_)
     :halted(station, cause) => result == :halted(station, cause)
+    :finished => result == :finished(@halts)
     :canceled => result is :canceled
     :aborted(station) => result == :aborted(station)
   }
@@ -212,6 +219,7 @@ pub fn Board.status(self, now: MonotonicTime) -> Status {
     :polling => if @approval_left(now) is some(left) { :ready(left) } else { :waiting }
     :pouring => :pouring(@approval_left(now) else panic("a break would have halted the pour"))
     :halted(station, cause) => :halted(station, cause)
+    :finished => :finished(@halts)
     :canceled => :canceled
     :aborted(station) => :aborted(station)
   }
@@ -231,7 +239,13 @@ fn Board.approval_left(self, now: MonotonicTime) -> Duration? {
 // since a go would otherwise cover up the lapse before it.
 pub fn Board.notice_lapse(edit self, now: MonotonicTime) {
   if @approval_left(now) is none { @start_challenges.withdraw_all() }
-  @phase = @phase_at(now)
+  if @phase_at(now) is :halted(station, cause) { @halt_if_pouring(station, cause) }
+}
+
+fn Board.halt_if_pouring(edit self, station: Station, cause: Cause) {
+  if @phase is not :pouring { return }
+  @phase = :halted(station, cause)
+  @halts += 1
 }
 
 // Opens a poll in place of the current one, which the supervisor has to name. That's what stops a
@@ -252,6 +266,7 @@ pub fn Board.open(edit self, replaced: PollId, pour: Pour) {
     @pour = pour
     @ballots = blank_ballots()
     @phase = :polling
+    @halts = 0
     @start_challenges.withdraw_all()
   }
 
@@ -303,7 +318,7 @@ pub fn Board.hold(edit self, station: Station) {
   claim @ballot(station).latest is :hold and @ballot(station).challenges.is_empty()
   claim every now: MonotonicTime { @status(now) is not :ready(_) | :pouring(_) }
 
-  if @phase is :pouring { @phase = :halted(station, :hold) }
+  @halt_if_pouring(station, :hold)
   @ballots[Int(station)].hold()
   @start_challenges.withdraw_all()
 }
@@ -330,8 +345,19 @@ pub fn Board.start(edit self, poll: PollId, token: Str, now: MonotonicTime) {
   @phase = :pouring
 }
 
+pub fn Board.finish(edit self, poll: PollId) {
+  @check_is_current(poll)
+  if @phase is :polling { fail Refusal.not_started }
+  @end_as(:finished)
+}
+
 pub fn Board.cancel(edit self, poll: PollId) {
   @check_is_current(poll)
-  if @phase.has_ended() and @phase is not :canceled { fail Refusal.ended }
-  @phase = :canceled
+  @end_as(:canceled)
+}
+
+// A repeat succeeds, but the supervisor can't change how a poll ended.
+fn Board.end_as(edit self, ending: Phase) {
+  if @phase.has_ended() and @phase != ending { fail Refusal.ended }
+  @phase = ending
 }

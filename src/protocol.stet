@@ -14,6 +14,7 @@ pub type Command =
   | hold
   | abort(poll: PollId)
   | start(poll: PollId, token: Text)
+  | finish(poll: PollId)
   | cancel(poll: PollId)
 
 pub data Request {
@@ -75,6 +76,7 @@ spec fn spells(words: [Str], command: Command) -> Bool {
       and words[0] == "start"
       and parse_poll_id(words[1]) == poll
       and words[2] == token
+    :finish(poll) => words.size == 2 and words[0] == "finish" and parse_poll_id(words[1]) == poll
     :cancel(poll) => words.size == 2 and words[0] == "cancel" and parse_poll_id(words[1]) == poll
   }
 }
@@ -89,6 +91,7 @@ fn parse_command(words: [Str]) -> Command? {
     ["hold"] => :hold
     ["abort", poll] => :abort(try parse_poll_id(poll))
     ["start", poll, token] => :start(try parse_poll_id(poll), token)
+    ["finish", poll] => :finish(try parse_poll_id(poll))
     ["cancel", poll] => :cancel(try parse_poll_id(poll))
     else => none
   }
@@ -143,6 +146,7 @@ spec fn status_text(status: Status) -> [u8] {
     :pouring(left) => "state=pouring for_ms={left.micros().floor_div(1000)}".bytes
     :halted(station, :lapsed) => "state=halted by={station.name} why=lapsed".bytes
     :halted(station, :hold) => "state=halted by={station.name} why=hold".bytes
+    :finished(halts) => "state=finished halts={halts}".bytes
     :canceled => "state=canceled".bytes
     :aborted(station) => "state=aborted by={station.name}".bytes
   }
@@ -160,6 +164,7 @@ spec fn outcome_text(outcome: Outcome) -> [u8] {
     :refused(:ended) => "ended".bytes
     :refused(:not_ready) => "not_ready".bytes
     :refused(:busy) => "busy".bytes
+    :refused(:not_started) => "not_started".bytes
     :forbidden => "forbidden".bytes
     :malformed => "malformed".bytes
   }
@@ -198,6 +203,7 @@ fn format_status(status: Status) -> Text {
     :ready(left) => "state=ready for_ms={left.ms()}"  // This rounds down.
     :pouring(left) => "state=pouring for_ms={left.ms()}"
     :halted(station, cause) => "state=halted by={station.name} why={cause.name}"
+    :finished(halts) => "state=finished halts={halts}"
     :canceled => "state=canceled"
     :aborted(station) => "state=aborted by={station.name}"
   }
