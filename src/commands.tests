@@ -28,6 +28,12 @@ type Foundry {
   ready_until: Duration = 0s,  // what the display shows
   ready_poll: Text = "",
   ready_answers: Int = 0,
+  does_pour: Bool,             // whether the supervisor starts, finishes and cancels
+  sent_before_break: Int = 0,  // how many requests had been sent by the end of the latest break
+  start_tag: Int? = none,      // the start that began or resumed the pour, while it's pouring
+  started_polls: Set<Text> = Set(),
+  ended_polls: Set<Text> = Set(),
+  resumes: Int = 0,
 }
 
 fn field(line: Str, name: Str) -> Text? {
@@ -76,6 +82,38 @@ fn Foundry.really_approves(self, station: Str, poll: Str) -> Bool {
   false
 }
 
+fn Foundry.look_for_break(edit self, poll: Str) {
+  if not stations.all(station => @really_approves(station, poll)) {
+    @sent_before_break = @sent.size
+  }
+}
+
+// Judges what a reply says of the pour, by what the supervisor sent and when.
+fn Foundry.judge_pour(edit self, tag: Int, poll: Str, state: Str) {
+  if @started_polls.has(poll) { expect state != "ready" and state != "waiting" }
+  if @ended_polls.has(poll) { expect ["finished", "canceled", "aborted"].has(state) }
+
+  request = copy @sent[tag]
+  if state is "finished" | "canceled" and not @ended_polls.has(poll) {
+    expect request.sender == "supervisor"
+    expect request.command == if state == "finished" { "finish {poll}" } else { "cancel {poll}" }
+  }
+
+  if state is "finished" | "canceled" | "aborted" { @ended_polls.add(poll) }
+  if state != "pouring" {
+    @start_tag = none
+    return
+  }
+
+  if @start_tag is none {
+    expect request.sender == "supervisor" and request.command.starts_with("start {poll} ")
+    @start_tag = tag
+    if not @started_polls.add(poll) { @resumes += 1 }
+  }
+
+  expect @start_tag is some(start) and start >= @sent_before_break
+}
+
 // Returns the reply, once it has been judged.
 fn Foundry.serve(edit self, tag: Int) -> Text {
   line = "{@sent[tag].sender} {tag} {@sent[tag].command}"
@@ -83,9 +121,12 @@ fn Foundry.serve(edit self, tag: Int) -> Text {
   @tokens_made += 1
   now = MonotonicTime.distant_past() + @now
   reply = protocol.format_reply(run(edit @board, request, "token{@tokens_made}", now))
-  @delivered.add(tag)
-
   poll = field(reply, "poll") else panic("no poll in {reply}")
+  @look_for_break(poll)
+  @delivered.add(tag)
+  @look_for_break(poll)
+  @judge_pour(tag, poll, field(reply, "state") else panic("no state in {reply}"))
+
   was_aborted = field(reply, "pour") is not none
     and @delivered.any(other => @sent[other].command == "abort {poll}")
   expect (field(reply, "state") == "aborted") == was_aborted
@@ -119,6 +160,21 @@ fn Foundry.deliver(edit self, datagram: Datagram) {
   }
 }
 
+// The supervisor starts whenever it has a challenge, which a real one mustn't. Now and then a
+// station sends one of its commands.
+fn Foundry.send_pour_command(edit self) {
+  heard = @heard_by("supervisor")
+  command: Text = match @rng.below(150) {
+    0 => "finish {heard.poll}"
+    1 => "cancel {heard.poll}"
+    2..=9 => "open {heard.poll} heat"
+    else => "start {heard.poll} {heard.challenge}"
+  }
+
+  sender: Text = if @rng.below(60) == 0 { stations[@rng.below(3)] } else { "supervisor" }
+  if sender == "supervisor" or not command.starts_with("open ") { @send(sender, command) }
+}
+
 fn Foundry.step(edit self) {
   station = stations[@rng.below(3)]
   match @rng.below(400) {
@@ -131,6 +187,7 @@ fn Foundry.step(edit self) {
     130..=139 => @now += 1us * @rng.below(350_000)  // Round times alone would hide rounding.
     140..=141 => @now += 50ms * @rng.below(45)
     142..=143 => @send_garbled(station)
+    144..=179 if @does_pour => @send_pour_command()
     else => {
       if @in_flight.is_empty() { return }
 
@@ -160,6 +217,11 @@ fn Foundry.round_trip(edit self) -> Text {
 fn Foundry.expect_recovery(edit self) {
   @send("supervisor", "ask")
   _ = @round_trip()
+  if @does_pour {
+    @send("supervisor", "cancel {@heard_by("supervisor").poll}")
+    _ = @round_trip()
+  }
+
   @send("supervisor", "open {@heard_by("supervisor").poll} heat")
   _ = @round_trip()
   for station in stations {
@@ -173,20 +235,30 @@ fn Foundry.expect_recovery(edit self) {
   expect field(@round_trip(), "for_ms") == "2000"
 }
 
-// Returns how many answers said ready.
-fn run_foundry(seed: Int) -> Int {
-  var foundry = Foundry { rng: random.new(seed) }
-  for _ in 0..1500 { foundry.step() }
+fn run_foundry(seed: Int, does_pour: Bool = false) -> Foundry {
+  var foundry = Foundry { rng: random.new(seed), does_pour }
+  for _ in 0..(if does_pour { 4000 } else { 1500 }) { foundry.step() }
 
   foundry.expect_recovery()
-  foundry.ready_answers
+  foundry
 }
 
 test "ready is never wrong on a bad network" (seed: u32) { _ = run_foundry(seed) }
 
 test "those runs are often ready, so they have something to judge" {
   var ready_answers = 0
-  for seed in 0..20 { ready_answers += run_foundry(seed) }
+  for seed in 0..20 { ready_answers += run_foundry(seed).ready_answers }
 
   expect ready_answers > 1000
+}
+
+test "pouring is never wrong on a bad network" (seed: u32) {
+  _ = run_foundry(seed, does_pour: true)
+}
+
+test "those pours are often halted and resumed" {
+  var resumes = 0
+  for seed in 0..20 { resumes += run_foundry(seed, does_pour: true).resumes }
+
+  expect resumes > 30
 }

@@ -466,6 +466,62 @@ test "a start's challenge is stale after a break, or after a lifetime without on
   })
 }
 
+test "whatever counts as a hold halts a pour at once" {
+  with_server(() => {
+    poll = ready_poll()
+    _ = start_pour(poll)
+    station = each("furnace", "mold", "crane")
+    command =
+      each("hold", "abort", "abort 1-0", "start P c0de", "finish P", "cancel P", "finish 1-0")
+    expect send(station, command.replace("P", poll))
+      .contains(" state=halted by={station} why=hold ")
+  })
+}
+
+test "an abort ends a pour at once, and no start brings it back" {
+  with_server(() => {
+    poll = ready_poll()
+    command = start_pour(poll)
+    since = checkpoint()
+    aborted = "poll={poll} pour=heat-42 state=aborted by=mold"
+    expect send("mold", "abort {poll}") == "ok {aborted}"
+    expect send("supervisor", command) == "ended {aborted}"
+    expect poll_log(since) == ["poll 1 aborted by mold"]
+    _ = ready_poll()
+  })
+}
+
+test "a pour halts while the server's machine is asleep" with Process = unix.FakeProcess.new() {
+  with_server(() => {
+    poll = ready_poll()
+    command = start_pour(poll)
+    Process.time_asleep += each(2s, 1h)
+    since = checkpoint()
+    expect send("display", "ask")
+      .ends_with("state=halted by=furnace why=lapsed furnace=lapsed mold=lapsed crane=lapsed")
+    expect poll_log(since) == ["poll 1 halted by furnace (lapsed)"]
+    approve_all(poll)
+    expect send("supervisor", command).starts_with("stale poll={poll} pour=heat-42 state=halted ")
+  })
+}
+
+test "a hold wins a race with a start and its copy, though the station approves again at once" {
+  with_server(() => {
+    poll = ready_poll()
+    udp_connect_to("detour", 8090)
+    command = new_start(poll)
+    simulate(only: [], () => {
+      _ = tasks.all(
+        () => exchange("detour", signed_by("supervisor", "supervisor t0 {command}")),
+        () => send("supervisor", command),
+        () => send("crane", "go {poll} {field(send("crane", "hold"), "challenge")}"),
+      )
+    })
+
+    expect send("supervisor", command).starts_with("stale ")
+  })
+}
+
 test "no poll can replace one that's pouring or halted" {
   with_server(() => {
     before = open_poll("heat-41")

@@ -1,0 +1,71 @@
+// These tests need exact times, which the scenes in main.tests can't give.
+
+fn at(time: Duration) -> MonotonicTime { MonotonicTime.distant_past() + time }
+
+fn Board.approve_at(edit self, time: Duration, station: Station) {
+  @notice_lapse(at(time))
+  token = @issue_challenge(station, "{time}", at(time)) else panic("the poll isn't open")
+  @go(station, @id, token, at(time))
+}
+
+fn Board.start_challenge_at(edit self, time: Duration) -> Text {
+  @issue_start_challenge("{time}", at(time)) else panic("the pour can't be started")
+}
+
+// Returns a board whose stations approved at these times.
+fn ready_board(times: [Duration; 3]) -> Board {
+  var board = Board.new(1, 2s)
+  board.open(board.id, "heat-42")
+  for station in Station.all { board.approve_at(times[Int(station)], station) }
+
+  board
+}
+
+// The pour starts at 1s.
+fn pouring_board(times: [Duration; 3]) -> Board {
+  var board = ready_board(times)
+  token = board.start_challenge_at(1s)
+  board.start(board.id, token, at(1s))
+  board
+}
+
+test "pouring lasts just as long as the oldest approval" {
+  board = pouring_board([900ms, 300ms, 600ms])
+  expect board.status(at(1s)) == :pouring(1300ms)
+  expect board.status(at(2300ms - 1us)) == :pouring(1us)
+  expect board.status(at(2300ms)) == :halted(:mold, :lapsed)
+}
+
+test "a halt names the first station to lapse, and in a tie the first in order" {
+  now = at(each(2s, 1h))
+  expect pouring_board([2us, 1us, 0s]).status(now) == :halted(:crane, :lapsed)
+  expect pouring_board([1us, 0s, 0s]).status(now) == :halted(:mold, :lapsed)
+  expect pouring_board([0s, 1us, 0s]).status(now) == :halted(:furnace, :lapsed)
+  expect pouring_board([0s, 0s, 0s]).status(now) == :halted(:furnace, :lapsed)
+}
+
+test "a go that runs out just as a hold arrives is the cause of the halt" {
+  var board = pouring_board([1s, 1s, 0s])
+  board.notice_lapse(at(2s))
+  board.hold(:furnace)
+  expect board.status(at(2s)) == :halted(:crane, :lapsed) and board.halts == 1
+}
+
+test "a lapse doesn't change a halt that a hold began" {
+  var board = pouring_board([0s, 0s, 0s])
+  board.hold(:crane)
+  board.notice_lapse(at(1h))
+  expect board.status(at(1h)) == :halted(:crane, :hold) and board.halts == 1
+}
+
+test "the shortest lapse before the first start withdraws the supervisor's challenge" {
+  var board = ready_board([1s, 0s, 1s])
+  token = board.start_challenge_at(1s)
+  var renewed_in_time = copy board
+  renewed_in_time.approve_at(2s - 1us, :mold)
+  renewed_in_time.start(board.id, token, at(2s))
+
+  board.approve_at(2s, :mold)
+  expect board.start(board.id, token, at(2s)) fails Refusal.stale
+  expect board.status(at(2s)) == :ready(1s) and board.halts == 0
+}
