@@ -294,7 +294,7 @@ pub fn Board.issue_challenge(
 
 // Returns the token for the supervisor's next start, or none if the pour can't be started now.
 pub fn Board.issue_start_challenge(edit self, unused_token: Str, now: MonotonicTime) -> Text? {
-  if @phase is :pouring or @phase.has_ended() or @approval_left(now) is none { return none }
+  if not @is_open() or @phase is :pouring or @approval_left(now) is none { return none }
   @start_challenges.issue(unused_token, now, @lifetime)
 }
 
@@ -348,16 +348,12 @@ pub fn Board.start(edit self, poll: PollId, token: Str, now: MonotonicTime) {
 pub fn Board.finish(edit self, poll: PollId) {
   @check_is_current(poll)
   if @phase is :polling { fail Refusal.not_started }
-  @end_as(:finished)
+  if @phase.has_ended() and @phase is not :finished { fail Refusal.ended }
+  @phase = :finished
 }
 
 pub fn Board.cancel(edit self, poll: PollId) {
   @check_is_current(poll)
-  @end_as(:canceled)
-}
-
-// A repeat succeeds, but the supervisor can't change how a poll ended.
-fn Board.end_as(edit self, ending: Phase) {
-  if @phase.has_ended() and @phase != ending { fail Refusal.ended }
-  @phase = ending
+  if @phase.has_ended() and @phase is not :canceled { fail Refusal.ended }
+  @phase = :canceled
 }

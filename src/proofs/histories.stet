@@ -21,8 +21,8 @@ spec fn knows_only(station: Station, known: [Text], arrival: Arrival) -> Bool {
         }
 }
 
-// Once a station's hold, abort or malformed request has arrived, nothing that it sent earlier makes
-// any poll ready.
+// Once a request that counts as a station's hold has arrived, nothing that the station sent earlier
+// makes any poll ready or pouring.
 pub fn hold_is_never_overridden(
   edit board: Board,
   station: Station,
@@ -40,14 +40,14 @@ pub fn hold_is_never_overridden(
     invariant board.ballot(station).latest is not :go(_)
     invariant every challenge in board.ballot(station).challenges { not known.has(challenge.token) }
 
-    if play(edit board, arrival).status is :ready(_) { return false }
+    if play(edit board, arrival).status is :ready(_) | :pouring(_) { return false }
   }
 
   true
 }
 
-// Once a station has been answered `malformed`, no poll is ready until it sends a go with a
-// challenge that it was given in that reply or a later one.
+// Once a station has been answered `malformed`, no poll is ready or pouring until it sends a go
+// with a challenge that it was given in that reply or a later one.
 pub fn malformed_ends_ready(
   edit board: Board,
   station: Station,
@@ -59,7 +59,7 @@ pub fn malformed_ends_ready(
 
   answer = play(edit board, first)
   if answer.outcome is not :malformed { return true }
-  if answer.status is :ready(_) { return false }
+  if answer.status is :ready(_) | :pouring(_) { return false }
   var given = Set<Text>()
   if answer.challenge is some(token) { given.add(token) }
   for arrival in later {
@@ -72,7 +72,7 @@ pub fn malformed_ends_ready(
     }
 
     reply = play(edit board, arrival)
-    if reply.status is :ready(_) { return false }
+    if reply.status is :ready(_) | :pouring(_) { return false }
     if is_own and reply.challenge is some(token) { given.add(token) }
   }
 
@@ -92,8 +92,9 @@ pub fn malformed_is_a_hold(edit board: Board, arrival: Arrival) -> ProofOnly<Boo
   proof_only(identical(board, held) and reply == Reply { ..hold_reply, outcome: :malformed })
 }
 
-// If a station falls silent, no reply lets a display show ready for more than a lifetime after
-// that, however its gos are delayed or repeated. Each of them quotes a token from before then.
+// If a station falls silent, no reply lets a display show ready or pouring for more than a lifetime
+// after that, however its gos are delayed or repeated. Each of them quotes a token from before
+// then.
 pub fn silence_ends_ready(
   run_id: Int,
   lifetime: Lifetime,
@@ -122,7 +123,7 @@ pub fn silence_ends_ready(
       if quoted.has(challenge.token) { challenge.issued <= silent_since }
     }
 
-    if play(edit board, arrival).status is :ready(left)
+    if play(edit board, arrival).status is :ready(left) | :pouring(left)
         and arrival.now - silent_since > lifetime - left {
       return false
     }
@@ -180,8 +181,8 @@ pub fn abort_is_final(edit board: Board, abort: Arrival, later: [Arrival]) -> Bo
   true
 }
 
-// A poll is never ready unless the station itself has sent a go that names it, whatever it sent
-// for other polls and whatever the others send.
+// A poll is never ready or pouring unless the station itself has sent a go that names it, whatever
+// it sent for other polls and whatever the others send.
 pub fn only_own_go_approves(
   run_id: Int,
   lifetime: Lifetime,
@@ -203,7 +204,7 @@ pub fn only_own_go_approves(
     invariant board.id != poll or board.ballot(station).latest is not :go(_)
 
     reply = play(edit board, arrival)
-    if reply.poll == poll and reply.status is :ready(_) { return false }
+    if reply.poll == poll and reply.status is :ready(_) | :pouring(_) { return false }
   }
 
   true
