@@ -1,5 +1,5 @@
 // Decides who may do what, and carries out each request.
-part proofs/histories
+part proofs/histories, proofs/pours
 
 import ./ballots { Lifetime, Standing }
 import ./polls { Board, Phase, PollId, Station }
@@ -16,7 +16,7 @@ spec fn right_outcome(board: Board, request: Request, now: MonotonicTime) -> Out
 
   if not is_allowed { return :forbidden }
   if command is :open(replaced, pour) {
-    if replaced == board.id and board.phase.is_under_way() { return :refused(:busy) }
+    if replaced == board.id and board.phase is :pouring | :halted(_, _) { return :refused(:busy) }
     is_repeat =
       replaced.run == board.id.run and replaced.number + 1 == board.id.number and board.pour == pour
     return if replaced == board.id or is_repeat { :ok } else { :refused(:wrong_poll) }
@@ -157,7 +157,7 @@ pub fn run(edit board: Board, request: Request, unused_token: Str, now: Monotoni
   claim if request.sender is :supervisor
       and request.command is some(:open(replaced, pour))
       and replaced == old board.id
-      and not (old board).phase.is_under_way() {
+      and old board.phase is not :pouring | :halted(_, _) {
     board.id.number == old board.id.number + 1
       and board.pour == pour
       and board.phase is :polling

@@ -238,6 +238,10 @@ fn Board.approval_left(self, now: MonotonicTime) -> Duration? {
 // Records a break that has begun since the last request. This has to come before each request,
 // since a go would otherwise cover up the lapse before it.
 pub fn Board.notice_lapse(edit self, now: MonotonicTime) {
+  claim if (old self).all_approve(now) { identical(self, old self) }
+  claim @id == old @id and identical(@ballots, old @ballots)
+  claim @phase == (old self).phase_at(now)
+
   if @approval_left(now) is none { @start_challenges.withdraw_all() }
   if @phase_at(now) is :halted(station, cause) { @halt_if_pouring(station, cause) }
 }
