@@ -434,6 +434,8 @@ test "a lapse halts a pour, even if the next request is the go that ends it" {
     mold_began = checkpoint().at
     approve("mold", poll)
     _ = start_pour(poll)
+    approve("furnace", poll)
+    approve("crane", poll)
     since = checkpoint()
     wait(1ms * (mold_began + 1500 - since.at))
     delayed = new_go("mold", poll)

@@ -51,8 +51,7 @@ def wait_for_ready():
         time.sleep(0.05)
 
 
-def flood():
-    replayed = sign("crane", "crane old ask")
+def flood(replayed):
     with socket.socket(socket.AF_INET, socket.SOCK_DGRAM) as stranger:
         for _ in range(20_000):
             for datagram in [replayed, b"", os.urandom(512), b"crane x hold 00", b"x" * 65_507]:
@@ -64,7 +63,8 @@ def check_bad_settings():
         assert subprocess.run(COMMAND + flags, env=env, capture_output=True, timeout=20).returncode == 2
 
 
-def check_a_pour():
+def open_and_approve():
+    """Returns the poll, its pour, and the stations' threads with the events that stop them."""
     pour = "p" * 64  # as long as a name can be
     poll = send("supervisor", f"open {send('supervisor', 'ask')['poll']} {pour}")["poll"]
     silenced = {station: threading.Event() for station in STATIONS}
@@ -75,7 +75,12 @@ def check_a_pour():
     for thread in threads.values():
         thread.start()
     wait_for_ready()
-    flood()
+    return poll, pour, threads, silenced
+
+
+def check_an_abort():
+    poll, pour, threads, silenced = open_and_approve()
+    flood(sign("crane", "crane old ask"))
     wait_for_ready()
 
     silenced["crane"].set()
@@ -97,11 +102,51 @@ def check_a_pour():
         threads[station].join()
 
 
+def start(poll):
+    """Starts with a new challenge until it works, since a busy machine can cause a break."""
+    deadline = time.monotonic() + 20
+    reply = send("supervisor", "ask")
+    while reply["state"] != "pouring":
+        assert time.monotonic() < deadline, reply
+        time.sleep(0.05)
+        command = f"start {poll} {reply.get('challenge', 'none')}"
+        reply = send("supervisor", command)
+    return command
+
+
+def check_a_whole_pour():
+    poll, pour, threads, silenced = open_and_approve()
+    flood(sign("supervisor", "supervisor old ask"))
+    time.sleep(LIFETIME)  # The stations make up for the gos that the flood cost them.
+    first_start = start(poll)
+    assert send("supervisor", f"open {poll} {pour}")["outcome"] == "busy"
+
+    longest = f"start {poll} ".ljust(512 - len(sign("furnace", f"furnace {'t' * 64} ")), "x")
+    reply = send("furnace", longest)
+    assert (reply["outcome"], reply["state"], reply["by"], reply["why"]) == ("forbidden", "halted", "furnace", "hold"), reply
+    time.sleep(0.5)  # The furnace approves again.
+    assert send("supervisor", first_start)["state"] == "halted"
+    start(poll)
+
+    silenced["mold"].set()
+    threads["mold"].join()
+    time.sleep(LIFETIME)
+    shown = send("display", "ask")
+    assert (shown["state"], shown["by"], shown["why"]) == ("halted", "mold", "lapsed"), shown
+
+    assert send("supervisor", f"finish {poll}")["halts"] == "2"
+    assert send("supervisor", f"cancel {poll}")["outcome"] == "ended"
+    for station in STATIONS:
+        silenced[station].set()
+        threads[station].join()
+
+
 check_bad_settings()
 process = subprocess.Popen(COMMAND + ["--lifetime", f"{LIFETIME}s"], env=ENV, stdout=subprocess.PIPE, text=True)
 try:
     address = ("127.0.0.1", int(process.stdout.readline().rpartition(":")[2]))
-    check_a_pour()
+    check_an_abort()
+    check_a_whole_pour()
     process.terminate()
     assert process.wait(20) == 0
 finally:
