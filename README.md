@@ -1,5 +1,5 @@
 # Pour poll
-A UDP server that collects the votes of a foundry's furnace, mold and crane stations, and tells a display whether the pour is ready. It's ready only while all three have a recent go, and an abort from any of them ends the poll. NOTES.md has the rules and the open questions.
+A UDP server that collects the votes of a foundry's furnace, mold and crane stations, and tells a display whether the pour is ready. It's ready only while all three have a recent go, and an abort from any of them ends the poll. The supervisor then starts the pour, and any break in their approval halts it until the supervisor starts it again. NOTES.md has the rules.
 
 ## Running it
 Each party shares a key of at least 16 bytes with the server. The server won't start if two parties have the same one. Don't reuse them on another server.
@@ -8,9 +8,9 @@ Each party shares a key of at least 16 bytes with the server. The server won't s
     for party in SUPERVISOR DISPLAY FURNACE MOLD CRANE; do export ${party}_KEY=$(openssl rand -hex 16); done
     tmp/main --listen 127.0.0.1:9000 &
 
-`--lifetime` sets how long a go lasts, from 500ms to 1m, and is 2s by default. Nothing is saved, so a restart ends the poll.
+`--lifetime` sets how long a go lasts, from 500ms to 1m, and is 2s by default. Nothing is saved, so a restart ends the poll, even in mid-pour.
 
-This plays every part, in the same bash shell:
+This plays every part of a whole pour, in the same bash shell:
 
     say() {
       local key=${1^^}_KEY line="$1 $(openssl rand -hex 8) ${*:2}"
@@ -18,12 +18,19 @@ This plays every part, in the same bash shell:
       { echo "$line $signature" >&0; timeout 1 head -n 1; } <>/dev/udp/127.0.0.1/9000
     }
     field() { grep -o " $1=[^ ]*" | cut -d= -f2; }
+    approve() { for station in furnace mold crane; do say $station go $poll $(say $station ask | field challenge); done; }
+    start() { say supervisor start $poll $(say supervisor ask | field challenge); }
 
     poll=$(say supervisor open $(say supervisor ask | field poll) heat-42 | field poll)
-    for station in furnace mold crane; do say $station go $poll $(say $station ask | field challenge); done
-    say display ask            # state=ready
-    sleep 2; say display ask   # state=waiting, since the stations fell silent
-    say mold abort $poll       # state=aborted
+    approve                       # state=ready, after the third go
+    start                         # state=pouring
+    say crane hold                # state=halted by=crane why=hold
+    approve                       # still halted, though all three approve
+    start                         # state=pouring
+    sleep 2; say display ask      # state=halted by=furnace why=lapsed, since the stations fell silent
+    approve; start                # state=pouring
+    say supervisor finish $poll   # state=finished halts=2
+    say mold abort $poll          # state=aborted by=mold, since a crew may see a runout late
     kill $!
 
 ## The protocol
@@ -32,23 +39,29 @@ A request is one datagram of up to 512 bytes, and gets one reply. Both are a lin
     SENDER TAG COMMAND SIGNATURE
     server TAG OUTCOME NAME=VALUE… SIGNATURE
 
-SENDER is `supervisor`, `display`, `furnace`, `mold` or `crane`. TAG is any word of up to 64 bytes that the sender has never used before. SIGNATURE is the HMAC-SHA-256, in hex, of all that comes before the last space, and its key is the text of the sender's key, or the bytes that it spells if it begins with `hex:` or `base64:`. A datagram that isn't properly signed gets no reply, and a client has to ignore a reply that isn't. Any request is safe to repeat.
+SENDER is `supervisor`, `display`, `furnace`, `mold` or `crane`. TAG is any word of up to 64 bytes that the sender has never used before. SIGNATURE is the HMAC-SHA-256, in hex, of all that comes before the last space, and its key is the text of the sender's key, or the bytes that it spells if it begins with `hex:` or `base64:`. A datagram that isn't properly signed gets no reply, and a client has to ignore a reply that isn't. Any request is safe to repeat. A refusal isn't remembered, though, so a late copy of a `finish` that got `not_started`, or of an `open` that got `busy`, takes effect if it's allowed by then.
 
 | Command | From | What it does |
 |-|-|-|
 | `ask` | anyone | Reports on the current poll. |
 | `open POLL POUR` | the supervisor | Opens a poll in place of POLL, which has to be the id in the latest reply. POUR is a name of up to 64 bytes. |
+| `start POLL CHALLENGE` | the supervisor | Begins the pour, or resumes a halted one. If it's already pouring, this changes nothing, whatever the challenge. |
+| `finish POLL` | the supervisor | Ends a poll that's pouring or halted. |
+| `cancel POLL` | the supervisor | Ends POLL, whether or not it has started. |
 | `go POLL CHALLENGE` | a station | Approves POLL. |
 | `hold` | a station | Withdraws its approval, and every challenge that it has been given. |
-| `abort POLL` | a station | Ends POLL for good. If that isn't the current poll, it counts as a hold. |
+| `abort POLL` | a station | Ends POLL for good, even if it was finished or canceled. If that isn't the current poll, it counts as a hold. |
 
 | Outcome | Meaning |
 |-|-|
 | `ok` | It's done. |
 | `wrong_poll` | POLL isn't the current poll, or there's none to vote on. |
-| `stale` | The challenge is unknown, has run out or was withdrawn, or it or a later one has been used. |
-| `ended` | The go is for a poll that has been aborted. |
-| `forbidden` | This sender can't give that command. |
+| `ended` | The go, start, finish or cancel is for a poll that's finished, canceled or aborted. But a `finish` of a finished poll, or a `cancel` of a canceled one, gets `ok`. |
+| `not_ready` | The start came while some station had no recent go. |
+| `stale` | The challenge is unknown, has run out or was withdrawn. For a go, it may also be that it or a later one has been used. |
+| `not_started` | The finish came before any start. |
+| `busy` | The open would replace a poll that's pouring or halted. |
+| `forbidden` | This sender can't give that command. A station's `start`, `finish` or `cancel` counts as a hold. |
 | `malformed` | The command is missing or can't be read. From a station, it counts as a hold. |
 
 Whatever the outcome, the reply says how things now stand:
@@ -56,38 +69,56 @@ Whatever the outcome, the reply says how things now stand:
     poll=ID state=no_poll
     poll=ID pour=heat-42 state=waiting furnace=go mold=lapsed crane=hold
     poll=ID pour=heat-42 state=ready for_ms=1740 furnace=go mold=go crane=go
+    poll=ID pour=heat-42 state=pouring for_ms=1740 furnace=go mold=go crane=go
+    poll=ID pour=heat-42 state=halted by=crane why=hold furnace=go mold=go crane=go
+    poll=ID pour=heat-42 state=finished halts=1
+    poll=ID pour=heat-42 state=canceled
     poll=ID pour=heat-42 state=aborted by=mold
 
-A station that hasn't voted is `silent`, and one whose go has run out is `lapsed`. While a poll is open, a reply to a station also has `challenge=TOKEN`.
+A station that hasn't voted is `silent`, and one whose go has run out is `lapsed`. A poll is open until it's finished, canceled or aborted. While it's open, a reply to a station also has `challenge=TOKEN`. So does a reply to the supervisor while the poll is ready, or is halted with all three approving.
+
+**A break halts the pour.** A *break* is any moment when some station has no recent go, even if no request arrives during it. The poll stays halted until a new start, and never shows ready or waiting again. `by` names the station that caused the break, and in a tie the first of furnace, mold and crane. `why` is `lapsed`, or `hold` for anything that counts as one. Neither changes during that halt. `halts` counts the times that the poll went from pouring to halted. Before the first start, a break only means waiting.
 
 **How a go proves that it's recent.** A challenge is random, so a go that quotes one was sent after the server issued it. The go's lifetime runs from that moment, on the server's own steady clock, so a delay only shortens it. That clock is the time since its machine started, which goes on counting while the machine is suspended. After a hold, a go needs a challenge that was issued after the hold arrived, so it can't be the older of the two.
 
-**A station** sends its crew's current vote several times in each lifetime (every 250 ms suits the default), with the challenge from its latest reply. A go or an abort names the poll that the crew decided on. When the id changes, the station holds until the crew approves the new poll. It repeats an abort until a reply says `aborted` *of that poll*, since a late reply may be about an earlier one. If a reply shows another poll while the danger lasts, it aborts that too.
+**The supervisor** starts with a challenge that it was given in this poll, less than a lifetime ago, with no break since. So no late or repeated start resumes a halted pour. A `stale` reply has a new challenge, but the supervisor's program mustn't answer it by itself: there may have been a break, and a person has to decide whether to carry on. While it waits for a reply, it repeats the same start.
+
+**A station** sends its crew's current vote several times in each lifetime (every 250 ms suits the default), with the challenge from its latest reply, and keeps on while the poll is pouring or halted. A go or an abort names the poll that the crew decided on. When the id changes, the station holds until the crew approves the new poll. It repeats an abort until a reply says `aborted` *of that poll*, since a late reply may be about an earlier one. If a reply shows another poll while the danger lasts, it aborts that too.
 
 **A station's `malformed` request counts as its `hold`,** since the crew may have been trying to stop the pour. The server doesn't guess at the words, so `abort`, `hold gas-leak`, `HOLD`, `go POLL` and `ask now` all withdraw the station's approval and every challenge that it has been given. Only the outcome differs from the reply to a hold. The station can approve again, with the challenge in that reply or a later one. Such a request never ends the poll, even `abort POLL ladle-leak`, so an abort has to be exactly `abort POLL`. A malformed request from the supervisor or a display changes nothing. Nor does a datagram that the server ignores because it's badly signed, too long, not UTF-8, or has no valid sender and tag.
 
 **A display** asks as often, and uses only the first reply to its latest question. It shows ready, beside the pour's name, for no more than `for_ms` from when it *sent* that question. So if the server or the network goes quiet, ready goes out by itself. A hold or an abort reaches the display with the next reply, and if those are lost, ready can stay on for what's left of the lifetime.
 
+**Pouring runs out just as ready does, and the display then has to show stop.** It shows pouring for no more than `for_ms` from when it sent the question. If no newer reply says pouring by then, it shows stop, without waiting to be told `halted`: the server or the network may be down while metal is moving. It shows stop at once if a reply says anything else of that pour, or is about another poll, as after a restart.
+
 ## What's proved
 The numbers are those of the rules in NOTES.md.
 
-**For every request** (src/commands.stet, src/polls.stet and src/ballots.stet):
-- The answer is ready exactly when a poll is open and each station's latest counted vote is a go that hasn't run out. The time that it gives is what's left of the oldest of the three. (1, 6)
+**For every request** (src/commands.stet, src/polls.stet, src/ballots.stet and src/starts.stet):
+- The answer is ready or pouring exactly when a poll is open and isn't halted, and each station's latest counted vote is a go that hasn't run out. The time that it gives is what's left of the oldest of the three. (1, 6, 12)
 - A go counts exactly when it names the open poll and quotes a recent challenge that its station can still answer. It's dated from that challenge, and uses up that one and all that are older. No challenge is ever renewed or brought back. (2, 3)
-- A station's hold, abort or malformed request takes ready away, and withdraws all of its earlier challenges. (3, 8)
+- A station's hold, abort, start, finish, cancel or malformed request takes ready or pouring away, and withdraws all of its earlier challenges. (3, 8, 12)
 - A station's malformed request has just the effect of its hold, and the same reply but for the outcome (src/proofs/histories.stet). (8)
 - A poll shows as aborted exactly when a station has aborted it, and stays so, naming the first to do it, until a new poll replaces it. No id is used twice while the server runs. (4)
-- A poll is opened exactly when the supervisor names the current one, and it has no approvals and no challenges. (5, 7)
-- Only a station's own go can give it an approval. Within a poll, nobody else's request changes its vote or its challenges, and its own vote isn't changed by a question, a refused go or a forbidden command. A display changes nothing, and nor does the supervisor's malformed request. (7, 9)
-- The reply has the request's tag, the outcome in the table above and the right word for each station. While a poll is open, a station gets a challenge that it can answer and that's under 100 ms old, and nobody else gets one.
+- A poll is opened exactly when the supervisor names the current one and that isn't pouring or halted. It has no approvals, challenges or halts. (5, 7)
+- A poll is started, finished or canceled exactly when the supervisor's command for that gets `ok`. (12)
+- A pour is halted exactly when there's a break. The halt names the station whose go ran out first, or else the one that held, and it's counted once. (10, 12)
+- A break withdraws all of the supervisor's challenges. Without one, each lasts in its poll for a lifetime from the last reply that had it. (10)
+- Only a station's own go can give it an approval. Within a poll, nobody else's request changes its vote or its challenges, and its own vote isn't changed by a question, a refused go or a forbidden `open`. A display's request changes nothing that time alone hadn't. Nor does one that the supervisor is turned down for, apart from the challenge in its reply. (7, 9)
+- The reply has the request's tag, the outcome in the table above and the right word for each station. While a poll is open, a station gets a challenge that it can answer and that's under 100 ms old. The supervisor gets one exactly when the poll is ready, or is halted with all three approving. Nobody gets one at any other time.
 
-**For any number of requests, in any order** (src/proofs/histories.stet). The first two suppose that a new challenge is never one that a station had already quoted or been given.
-- If a station falls silent, no reply lets a display show ready for more than a lifetime after that, however its gos are delayed or repeated. (1, 2, 6)
-- Once a station's hold, abort or malformed request has arrived, nothing that it sent earlier makes any poll ready. (3, 8)
-- Once a station has been answered `malformed`, no poll is ready until it sends a go with a challenge that it was given in that reply or a later one. (8)
+**For any number of requests, in any order** (src/proofs/histories.stet and src/proofs/pours.stet). The first two suppose that a new challenge is never one that a station had already quoted or been given.
+- If a station falls silent, no reply lets a display show ready or pouring for more than a lifetime after that, however its gos are delayed or repeated. (1, 2, 6, 12)
+- Once a request that counts as a station's hold has arrived, nothing that the station sent earlier makes any poll ready or pouring. (3, 8, 12)
+- Once a station has been answered `malformed`, no poll is ready or pouring until it sends a go with a challenge that it was given in that reply or a later one. (8)
 - An approval is never replaced by an older one, as long as the steady clock doesn't go backward. (3)
 - After an abort, every reply about that poll says so. (4)
-- A poll is never ready unless each station has itself sent a go that names it. (5, 7)
+- A poll is never ready or pouring unless each station has itself sent a go that names it. (5, 7)
+- After a break, even one that no request arrived during, no poll is pouring until the supervisor sends a start with a challenge that was first issued after it. This too supposes that the steady clock doesn't go backward. (10)
+- A halt shows, with the same station and cause, until the supervisor starts the pour again or the poll ends. (10)
+- Once a poll has shown pouring, it never shows ready or waiting.
+- Once a poll has shown finished, canceled or aborted, every reply about it says the same or says aborted, and has no challenge. (11)
+- A poll is never pouring, finished or canceled unless the supervisor has sent that very command and named the poll in it. (12)
 
 **From the socket to the rules, and back** (src/main.stet, src/signing.stet and src/protocol.stet):
 - A request is carried out exactly when it passes the signature check. It passes only if all of it was read from text that's signed with its own sender's key, and it's read just as its words spell it. (7, 9)
@@ -96,7 +127,7 @@ The numbers are those of the rules in NOTES.md.
 - A reply's text is laid out as above, and `for_ms` is the time that's left, rounded down. (6)
 - No datagram is sent but that text, signed for the party that asked, to the address that it asked from. Nothing is signed for a request that fails the check, and the compiler keeps the program from reading a key.
 
-**Where the proofs stop.** That a challenge can't be guessed, and that ids differ after a restart, rest on the system's random numbers. Freshness rests on its steady clock keeping time. A virtual machine's may stop while it's paused, and restoring a snapshot would bring back the poll as it then was, even one that has since been aborted. So stop the server before you do either. The HMAC is the runtime's, and is trusted. Stations and displays aren't part of this program, and the rules depend on their doing as described above.
+**Where the proofs stop.** That a challenge can't be guessed, and that ids differ after a restart, rest on the system's random numbers. Freshness rests on its steady clock keeping time. A virtual machine's may stop while it's paused, and restoring a snapshot would bring back the poll as it then was, even one that has since been aborted. So stop the server before you do either. The HMAC is the runtime's, and is trusted. Stations, displays and the supervisor's program aren't part of this program, and the rules depend on their doing as described above.
 
 ## What's checked at the start
 The server exits unless every key is set, is long enough and differs from the others, and the lifetime is in range. These checks are tested, and not proved.
@@ -105,7 +136,7 @@ The server exits unless every key is set, is long enough and differs from the ot
 - That a properly signed request of up to 512 bytes does pass the check, and that its reply does get sent.
 - Writing and reading a poll's id, the parties' names, and which variable holds whose key.
 - That the lifetime is 2s by default.
-- That a flood doesn't grow the list of challenges.
+- That a flood doesn't grow the lists of challenges.
 - Restarts, the log and the exit codes.
 
-One test runs the protocol over a network that loses, repeats and reorders datagrams, with stations that garble some commands, and judges each answer, and a display, by what the crews really sent. A script runs the built server through a flood.
+Tests run the protocol over a network that loses, repeats and reorders datagrams, with stations that garble some commands, and judge each answer, and a display, by what the crews and the supervisor really sent. A script runs the built server through floods and a whole pour.
