@@ -27,7 +27,7 @@ This plays every part of a whole pour, in the same bash shell:
     say crane hold                # state=halted by=crane why=hold
     approve                       # still halted, though all three approve
     start                         # state=pouring
-    sleep 2; say display ask      # state=halted by=furnace why=lapsed, since the stations fell silent
+    sleep 2; say display ask      # state=halted with why=lapsed, since the stations fell silent
     approve; start                # state=pouring
     say supervisor finish $poll   # state=finished halts=2
     say mold abort $poll          # state=aborted by=mold, since a crew may see a runout late
