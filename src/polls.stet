@@ -332,7 +332,7 @@ pub fn Board.hold(edit self, station: Station) {
 pub fn Board.abort(edit self, station: Station, poll: PollId) {
   claim succeeds == (poll == old @id and old @pour is not none)
   claim if succeeds and old @phase is not :aborted(_) { @phase == :aborted(station) }
-  claim if fails { @phase.has_ended() == (old @phase).has_ended() }
+  claim if fails and old @phase is not :aborted(_) { @phase is not :aborted(_) }
 
   @hold(station)
   @check_is_current(poll)
