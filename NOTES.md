@@ -1,7 +1,8 @@
 # Notes
 
 ## Open questions
-None.
+- **May a shorter lifetime cut off what a display has already been told?** The ticket says that it applies at once. But a display that was told `for_ms=2000` may hear nothing more, and would then show ready or pouring after the approvals had run out, against rule 6. So for now they last until that answer runs out, which is at most the server's own lifetime later.
+- **Should a longer lifetime bring back a go that has already run out?** Counted from its challenge, it could be recent again. But ready would then come back with no word from a station whose silence took it away, against rule 1. So for now it stays lapsed, and a challenge that has run out stays stale.
 
 ## Rules that must always hold
 1. Ready shows only while the furnace, the mold and the crane have each last voted go, and recently. A station that falls silent takes it away, and time counts even while the server's machine is asleep.
@@ -16,11 +17,15 @@ None.
 10. Pouring shows only if there's been no break since the server issued the challenge of the start that began or resumed it. So no late or repeated message restarts a halted pour. A *break* is any moment when some station has no recent go, even if no request arrives during it.
 11. A poll that's finished, canceled or aborted never shows ready or pouring again.
 12. Whatever takes ready away takes pouring away just as soon, and only the supervisor can start, finish or cancel.
+13. Only the supervisor can set a poll's lifetime, and no late or repeated message changes one that's been set.
+14. A lifetime that's set for one poll never applies in another.
 
 ## Other rules
 - Every pour needs all three stations.
-- A go lasts 2 seconds by default.
-- Every hold counts, even a late or a recorded one, and even in another poll or after a restart. So does a station's malformed request, its abort of an earlier poll, and its `start`, `finish` or `cancel`. A pour that's held by mistake costs far less than a hold that's refused.
+- A go lasts 2 seconds by default. The supervisor can set an open poll's own lifetime once, from 500 to 60000 ms. It applies at once to gos and challenges, but for the two cases in the open questions.
+- A shorter lifetime can itself be a break, and halt the pour. A longer one never undoes a break.
+- Only an answer to the display holds off a shorter lifetime. That covers a station's later gos too, until it holds.
+- Every hold counts, even a late or a recorded one, and even in another poll or after a restart. So does a station's malformed request, its abort of an earlier poll, and its `start`, `finish`, `cancel` or `lifetime`. A pour that's held by mistake costs far less than a hold that's refused.
 - Each party has its own key, and signs what it sends.
 - The server isn't to be paused in a virtual machine or restored from a snapshot while it runs. It can't tell that this has happened, and rules 1, 2 and 4 suppose that it hasn't.
 - An aborted pour can be polled again under the same name. That's a new poll, which every crew has to approve.
@@ -29,5 +34,5 @@ None.
 - A halt names the station whose go ran out first, however late the server notices. A go that runs out just as a hold arrives comes before that hold.
 - An abort in mid-pour ends the poll without halting it first.
 - A station that asks again within 100 ms may get the same challenge, so its go can last that much less. So may the supervisor, whose challenge lasts a whole lifetime from the last reply that had it.
-- The log has a line when a poll is opened, started, halted, finished, canceled or aborted, and at most one every 10 seconds about a bad signature. A lapse's line waits for the next signed request.
+- The log has a line when a poll is opened, started, halted, finished, canceled or aborted, one with the number when its lifetime is set, and at most one every 10 seconds about a bad signature. A lapse's line waits for the next signed request.
 - The exit code is 0 after a stop signal, 2 for a bad option or key, and 1 if the server can't listen.
