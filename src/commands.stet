@@ -10,7 +10,8 @@ spec fn right_outcome(board: Board, request: Request, now: MonotonicTime) -> Out
   command = request.command else return :malformed
   is_allowed = match command {
     :ask => true
-    :open(_, _) | :start(_, _) | :finish(_) | :cancel(_) => request.sender is :supervisor
+    :open(_, _) | :start(_, _) | :finish(_) | :cancel(_) | :lifetime(_, _) =>
+      request.sender is :supervisor
     :go(_, _) | :hold | :abort(_) => request.sender is :station(_)
   }
 
@@ -22,7 +23,12 @@ spec fn right_outcome(board: Board, request: Request, now: MonotonicTime) -> Out
     return if replaced == board.id or is_repeat { :ok } else { :refused(:wrong_poll) }
   }
 
-  if command is :go(poll, _) | :abort(poll) | :start(poll, _) | :finish(poll) | :cancel(poll)
+  if command is :go(poll, _)
+        | :abort(poll)
+        | :start(poll, _)
+        | :finish(poll)
+        | :cancel(poll)
+        | :lifetime(poll, _)
       and (poll != board.id or board.pour is none) {
     return :refused(:wrong_poll)
   }
@@ -37,6 +43,8 @@ spec fn right_outcome(board: Board, request: Request, now: MonotonicTime) -> Out
     (:start(_, _), _) if not board.all_approve(now) => :refused(:not_ready)
     (:start(_, token), _) if not board.gave_supervisor(token, now) => :refused(:stale)
     (:finish(_), :polling) => :refused(:not_started)
+    (:lifetime(_, asked), _) if board.own_lifetime is some(own) and own != asked =>
+      :refused(:already_set)
     else => :ok
   }
 }
@@ -70,7 +78,8 @@ spec fn right_standing(board: Board, station: Station, now: MonotonicTime) -> St
 // outcome is `malformed`.
 spec fn counts_as_hold(request: Request) -> Bool {
   request.command is none
-    or request.command is some(:hold | :abort(_) | :start(_, _) | :finish(_) | :cancel(_))
+    or request.command
+      is some(:hold | :abort(_) | :start(_, _) | :finish(_) | :cancel(_) | :lifetime(_, _))
 }
 
 // The board as time alone leaves it.
@@ -129,7 +138,7 @@ pub fn run(edit board: Board, request: Request, unused_token: Str, now: Monotoni
   claim every challenge in (old board).start_challenges.open {
     if is_unbroken
         and board.id == old board.id
-        and ballots.is_recent(challenge.last_given, now, board.lifetime) {
+        and ballots.is_recent(challenge.last_given, now, board.lifetime()) {
       board.start_challenges.open.has(challenge)
         or (request.sender is :supervisor and result.challenge == some(challenge.token))
     }
@@ -140,6 +149,19 @@ pub fn run(edit board: Board, request: Request, unused_token: Str, now: Monotoni
   claim if board.id == old board.id and board.phase is not :aborted(_) {
     board.halts
       == old board.halts + if old board.phase is :pouring and not is_unbroken { 1 } else { 0 }
+  }
+
+  // A poll's lifetime is set exactly when the supervisor's command for that gets `ok`, and a new
+  // poll has none. Each reply gives the one that's set.
+  claim result.lifetime == board.own_lifetime
+  claim if request.sender is :supervisor
+      and request.command is some(:lifetime(_, asked))
+      and result.outcome is :ok {
+    board.own_lifetime == asked
+  } else if board.id == old board.id {
+    board.own_lifetime == old board.own_lifetime
+  } else {
+    board.own_lifetime is none
   }
 
   // Only the supervisor can open a poll.
@@ -180,7 +202,7 @@ pub fn run(edit board: Board, request: Request, unused_token: Str, now: Monotoni
       and not (request.command is some(:go(_, _)) and result.outcome is :ok) {
     board.ballot(station).latest == (old board).ballot(station).latest
       and every challenge in (old board).ballot(station).challenges {
-        if ballots.is_recent(challenge.issued, now, board.lifetime) {
+        if ballots.is_recent(challenge.issued, now, board.lifetime()) {
           board.ballot(station).challenges.has(challenge)
         }
       }
@@ -267,9 +289,10 @@ pub fn run(edit board: Board, request: Request, unused_token: Str, now: Monotoni
     outcome,
     poll: board.id,
     pour: board.pour,
+    lifetime: board.own_lifetime,
     status: board.status(now),
     standings: Station.all.map(
-      station => (station, board.ballot(station).standing(now, board.lifetime))
+      station => (station, board.ballot(station).standing(now, board.lifetime()))
     ),
     challenge,
   }
@@ -291,7 +314,8 @@ fn apply(edit board: Board, request: Request, now: MonotonicTime) -> Outcome {
     (:supervisor, :start(poll, token)) => board.start(poll, token, now)
     (:supervisor, :finish(poll)) => board.finish(poll)
     (:supervisor, :cancel(poll)) => board.cancel(poll)
-    (:station(station), :start(_, _) | :finish(_) | :cancel(_)) => {
+    (:supervisor, :lifetime(poll, lifetime)) => board.set_lifetime(poll, lifetime, now)
+    (:station(station), :start(_, _) | :finish(_) | :cancel(_) | :lifetime(_, _)) => {
       board.hold(station)  // It's no go, and the crew may want the pour stopped.
       return :forbidden
     }

@@ -99,7 +99,7 @@ const warning_interval = 10s
 
 data Options is cli.Cli {
   listen: net.Address,      // where to listen
-  lifetime: Lifetime = 2s,  // how long a go lasts
+  lifetime: Lifetime = 2s,  // how long a go lasts, unless its poll has a lifetime of its own
 }
 
 type Server {
@@ -128,6 +128,7 @@ fn log_change(poll_number: Int, before: Phase, after: Phase) {
 
 fn Server.carry_out(edit self, request: Request) -> Reply {
   previous = @board.id
+  had_own_lifetime = @board.own_lifetime is not none
   token = codec.hex(Random.bytes(16))
   now = read_steady_clock()
 
@@ -137,6 +138,10 @@ fn Server.carry_out(edit self, request: Request) -> Reply {
   reply = commands.run(edit @board, request, token, now)
   if @board.id != previous and @board.pour is some(pour) {
     Log.line("poll {@board.id.number} opened for {pour}")
+  }
+
+  if not had_own_lifetime and @board.own_lifetime is some(lifetime) {
+    Log.line("poll {@board.id.number} lifetime set to {lifetime.ms()} ms")
   }
 
   log_change(@board.id.number, phase, @board.phase)

@@ -473,8 +473,17 @@ test "whatever counts as a hold halts a pour at once" {
     poll = ready_poll()
     _ = start_pour(poll)
     station = each("furnace", "mold", "crane")
-    command =
-      each("hold", "abort", "abort 1-0", "start P c0de", "finish P", "cancel P", "finish 1-0")
+    command = each(
+      "hold",
+      "abort",
+      "abort 1-0",
+      "start P c0de",
+      "finish P",
+      "cancel P",
+      "finish 1-0",
+      "lifetime P 4000",
+      "lifetime P 499",
+    )
     expect send(station, command.replace("P", poll))
       .contains(" state=halted by={station} why=hold ")
   })
@@ -639,7 +648,7 @@ test "the supervisor cancels a poll, which only an abort can then change" {
 
 test "the supervisor's commands have to name the current poll" {
   with_server(() => {
-    command = each("start P c0de", "finish P", "cancel P")
+    command = each("start P c0de", "finish P", "cancel P", "lifetime P 4000")
     before = shown("poll")
     expect send("supervisor", command.replace("P", before))
       == "wrong_poll poll={before} state=no_poll"
@@ -654,13 +663,167 @@ test "the supervisor's commands are forbidden to others, and are a station's hol
   with_server(() => {
     first = open_poll("heat-41")
     poll = ready_poll()
-    command = each("start P c0de", "finish P", "cancel P").replace("P", each(poll, first))
+    command = each("start P c0de", "finish P", "cancel P", "lifetime P 4000")
+      .replace("P", each(poll, first))
     expect send("display", command).starts_with("forbidden poll={poll} pour=heat-42 state=ready ")
 
     overtaken = new_go("crane", poll)
     held = "poll={poll} pour=heat-42 state=waiting furnace=go mold=go crane=hold "
     expect send("crane", command).starts_with("forbidden {held}")
     expect send("crane", overtaken).starts_with("stale {held}")
+  })
+}
+
+// Lets the clock reach a time that's counted as a checkpoint's is.
+fn wait_until(ms: Int) { wait(1ms * (ms - checkpoint().at)) }
+
+test "a poll's own lifetime is how long its gos last, and is in every reply" {
+  with_server(() => {
+    poll = open_poll("heat-42")
+    pour = "poll={poll} pour=heat-42 lifetime_ms=4000"
+    expect send("supervisor", "lifetime {poll} 4000")
+      == "ok {pour} state=waiting furnace=silent mold=silent crane=silent"
+    began = checkpoint().at
+    approve_all(poll)
+    wait_until(began + 3000)
+    expect send("display", "ask") == "ok {pour} state=ready for_ms=1000 furnace=go mold=go crane=go"
+    wait_until(began + 4200)
+    expect send("display", "ask")
+      == "ok {pour} state=waiting furnace=lapsed mold=lapsed crane=lapsed"
+    for sender in senders {
+      expect send(sender, "ask now").starts_with("malformed {pour} state=")
+    }
+  })
+}
+
+test "a short lifetime ends gos and challenges sooner" {
+  with_server(() => {
+    poll = open_poll("heat-42")
+    expect send("supervisor", "lifetime {poll} 500").starts_with("ok ")
+    began = checkpoint().at
+    approve_all(poll)
+    wait_until(began + 200)
+    expect shown("state") == "ready"
+    wait_until(began + 700)
+    expect shown("state") == "waiting"
+
+    issued = checkpoint().at
+    delayed = new_go("mold", poll)
+    wait_until(issued + 600)
+    expect send("mold", delayed).starts_with("stale ")
+  })
+}
+
+test "a longer lifetime applies at once in mid-pour" {
+  with_server(() => {
+    poll = open_poll("heat-42")
+    began = checkpoint().at
+    approve_all(poll)
+    _ = start_pour(poll)
+    wait_until(began + 1000)
+    expect send("supervisor", "lifetime {poll} 5000")
+      .starts_with("ok poll={poll} pour=heat-42 lifetime_ms=5000 state=pouring for_ms=4000 ")
+    wait_until(began + 3000)
+    expect shown("state") == "pouring"
+    wait_until(began + 5200)
+    expect send("display", "ask").contains(" state=halted by=furnace why=lapsed ")
+  })
+}
+
+test "a shorter lifetime applies at once too, and can halt the pour" {
+  with_server(() => {
+    poll = open_poll("heat-42")
+    approve_all(poll)
+    command = start_pour(poll)
+    wait(600ms)
+    since = checkpoint()
+    halted = "poll={poll} pour=heat-42 lifetime_ms=500 state=halted by=furnace why=lapsed"
+    expect send("supervisor", "lifetime {poll} 500")
+      == "ok {halted} furnace=lapsed mold=lapsed crane=lapsed"
+    expect poll_log(since) == ["poll 1 lifetime set to 500 ms", "poll 1 halted by furnace (lapsed)"]
+    approve_all(poll)
+    expect send("supervisor", command).starts_with("stale {halted} furnace=go mold=go crane=go ")
+  })
+}
+
+test "a lifetime is set once, and only for its own poll" {
+  with_server(() => {
+    first = open_poll("heat-42")
+    since = checkpoint()
+    pour = "poll={first} pour=heat-42 lifetime_ms=4000 "
+    for _ in 0..2 {
+      expect send("supervisor", "lifetime {first} 4000").starts_with("ok {pour}")
+    }
+
+    expect send("supervisor", "lifetime {first} 8000").starts_with("already_set {pour}")
+    reply = send("supervisor", "open {first} heat-43")
+    second = field(reply, "poll")
+    blank = "poll={second} pour=heat-43 state=waiting furnace=silent mold=silent crane=silent"
+    expect reply == "ok {blank}"
+    expect send("supervisor", "lifetime {first} 4000") == "wrong_poll {blank}"
+    began = checkpoint().at
+    approve_all(second)
+    wait_until(began + 1000)
+    expect shown("for_ms") == "1000"
+
+    own = "ok poll={second} pour=heat-43 lifetime_ms=8000 "
+    expect send("supervisor", "lifetime {second} 8000").starts_with(own)
+    expect send("supervisor", "open {first} heat-43").starts_with(own)  // It's a late copy.
+    expect poll_log(since) == [
+      "poll 1 lifetime set to 4000 ms",
+      "poll 2 opened for heat-43",
+      "poll 2 lifetime set to 8000 ms",
+    ]
+  })
+}
+
+test "of two lifetimes that race while the stations vote, just one is set" {
+  with_server(() => {
+    poll = open_poll("heat-42")
+    udp_connect_to("detour", 8090)
+    since = checkpoint()
+    simulate(only: [], () => {
+      (first, second, _) = tasks.all(
+        () => exchange(
+          "detour",
+          signed_by("supervisor", "supervisor t0 lifetime {poll} 4000"),
+          timeout: 1s,
+        ),
+        () => send("supervisor", "lifetime {poll} 8000"),
+        () => approve_all(poll),
+      )
+      winner = shown("lifetime_ms")
+      expect field(first, "lifetime_ms") == winner and field(second, "lifetime_ms") == winner
+      expect first.starts_with("server t0 ok ") == (winner == "4000")
+      expect second.starts_with("ok ") == (winner == "8000")
+    })
+
+    expect poll_log(since) == ["poll 1 lifetime set to {shown("lifetime_ms")} ms"]
+  })
+}
+
+test "a lifetime has to be digits alone, from 500 to 60000" {
+  with_server(() => {
+    poll = open_poll("heat-42")
+    blank = "state=waiting furnace=silent mold=silent crane=silent"
+    for rest in [" 499", " 60001", " 4s", " +4000", "", " 4000 ms"] {
+      expect send("supervisor", "lifetime {poll}{rest}")
+        == "malformed poll={poll} pour=heat-42 {blank}"
+    }
+
+    expect send("supervisor", "lifetime {poll} 60000")
+      == "ok poll={poll} pour=heat-42 lifetime_ms=60000 {blank}"
+  })
+}
+
+test "the server's own lifetime can be set too, and an ended poll's can't" {
+  with_server(() => {
+    poll = open_poll("heat-42")
+    pour = "poll={poll} pour=heat-42 lifetime_ms=2000"
+    expect send("supervisor", "lifetime {poll} 2000").starts_with("ok {pour} ")
+    expect send("supervisor", "lifetime {poll} 4000").starts_with("already_set {pour} ")
+    expect send("supervisor", "cancel {poll}") == "ok {pour} state=canceled"
+    expect send("supervisor", "lifetime {poll} {each(2000, 4000)}") == "ended {pour} state=canceled"
   })
 }
 

@@ -45,11 +45,13 @@ pub type Refusal =
   | not_ready    // It would start a pour that some station doesn't approve.
   | busy         // It would replace a poll whose pour is under way.
   | not_started  // It would finish a pour that never began.
+  | already_set  // It would change a lifetime that the supervisor has set.
 
 pub type Board {
-  pub readonly lifetime: Lifetime,
+  pub readonly default_lifetime: Lifetime,
   pub readonly id: PollId,
-  pub readonly pour: Pour? = none,                      // none until the first poll is opened
+  pub readonly own_lifetime: Lifetime? = none,  // none until the supervisor sets this poll's
+  pub readonly pour: Pour? = none,  // none until the first poll is opened
   pub readonly ballots: [Ballot; 3] = blank_ballots(),  // by station
   pub readonly phase: Phase = :polling,
   pub readonly halts: Int = 0,  // how often it has gone from pouring to halted
@@ -69,7 +71,16 @@ pub type Board {
       and (@id != old @id or @pour == old @pour)
   }
 
-  claim every method { @lifetime == old @lifetime }
+  claim every method { @default_lifetime == old @default_lifetime }
+
+  // A lifetime that's been set lasts just as long as its poll does.
+  claim every method {
+    if @id != old @id {
+      @own_lifetime is none
+    } else {
+      old @own_lifetime is none or @own_lifetime == old @own_lifetime
+    }
+  }
 
   // An abort lasts as long as its poll does.
   claim every method {
@@ -84,11 +95,13 @@ pub type Board {
 fn blank_ballots() -> [Ballot; 3] { [Ballot.new(), Ballot.new(), Ballot.new()] }
 
 pub fn Board.new(run: Int, lifetime: Lifetime) -> Board {
-  claim result.id.run == run and result.lifetime == lifetime
+  claim result.id.run == run and result.default_lifetime == lifetime
   claim result.pour is none and result.phase is :polling and result.is_blank()
 
-  Board { lifetime, id: PollId { run, number: 0 } }
+  Board { default_lifetime: lifetime, id: PollId { run, number: 0 } }
 }
+
+pub fn Board.lifetime(self) -> Lifetime { @own_lifetime else @default_lifetime }
 
 pub fn Board.ballot(self, station: Station) -> read Ballot { @ballots[Int(station)] }
 
@@ -96,6 +109,7 @@ pub fn Board.is_open(self) -> Bool { @pour is not none and not @phase.has_ended(
 
 pub spec fn Board.is_blank(self) -> Bool {
   @halts == 0
+    and @own_lifetime is none
     and @start_challenges.open.is_empty()
     and every ballot in @ballots { ballot.latest is :silent and ballot.challenges.is_empty() }
 }
@@ -104,13 +118,14 @@ pub spec fn Board.is_blank(self) -> Bool {
 pub spec fn Board.is_same_poll_as(self, other: Board) -> Bool {
   @id == other.id
     and @pour == other.pour
+    and @own_lifetime == other.own_lifetime
     and @phase == other.phase
     and @halts == other.halts
     and identical(@ballots, other.ballots)
 }
 
 pub spec fn Board.has_recent_go(self, station: Station, now: MonotonicTime) -> Bool {
-  @ballot(station).latest is :go(since) and ballots.is_recent(since, now, @lifetime)
+  @ballot(station).latest is :go(since) and ballots.is_recent(since, now, @lifetime())
 }
 
 pub spec fn Board.all_approve(self, now: MonotonicTime) -> Bool {
@@ -131,13 +146,13 @@ pub spec fn Board.accepts_go(
   now: MonotonicTime,
 ) -> Bool {
   poll == @id and @is_open() and any challenge in @ballot(station).challenges {
-    challenge.token == token and ballots.is_recent(challenge.issued, now, @lifetime)
+    challenge.token == token and ballots.is_recent(challenge.issued, now, @lifetime())
   }
 }
 
 pub spec fn Board.gave_supervisor(self, token: Str, now: MonotonicTime) -> Bool {
   any challenge in @start_challenges.open {
-    challenge.token == token and ballots.is_recent(challenge.last_given, now, @lifetime)
+    challenge.token == token and ballots.is_recent(challenge.last_given, now, @lifetime())
   }
 }
 
@@ -171,7 +186,7 @@ pub fn Board.phase_at(self, now: MonotonicTime) -> Phase {
 fn Board.first_to_lapse(self, now: MonotonicTime) -> Station? {
   var first: Station? = none, oldest = now
   for station in Station.all {
-    since = @ballot(station).lapsed_go(now, @lifetime) else continue
+    since = @ballot(station).lapsed_go(now, @lifetime()) else continue
     if first is none or since < oldest {
       first = station
       oldest = since
@@ -196,7 +211,7 @@ pub fn Board.status(self, now: MonotonicTime) -> Status {
 
   // A display that trusts the answer for as long as it says never outlasts an approval.
   claim if result is :ready(left) | :pouring(left) {
-    0s < left <= @lifetime and every later: MonotonicTime {
+    0s < left <= @lifetime() and every later: MonotonicTime {
       if now <= later and later - now < left { @all_approve(later) }
     }
   }
@@ -204,13 +219,13 @@ pub fn Board.status(self, now: MonotonicTime) -> Status {
   // It's what's left of the oldest of them, so a display doesn't go out early either.
   claim if result is :ready(left) | :pouring(left) {
     every station: Station {
-      @ballot(station).latest is :go(since) and left <= @lifetime - (now - since)
+      @ballot(station).latest is :go(since) and left <= @lifetime() - (now - since)
     }
   }
 
   claim if result is :ready(left) | :pouring(left) {
     any ballot in @ballots {
-      ballot.latest is :go(since) and left == @lifetime - (now - since)
+      ballot.latest is :go(since) and left == @lifetime() - (now - since)
     }
   }
 
@@ -227,9 +242,9 @@ pub fn Board.status(self, now: MonotonicTime) -> Status {
 
 // Returns how much longer all three stations approve, or none if they don't now.
 fn Board.approval_left(self, now: MonotonicTime) -> Duration? {
-  var shortest: Duration = @lifetime
+  var shortest: Duration = @lifetime()
   for ballot in @ballots {
-    shortest = min(shortest, try ballot.approval_left(now, @lifetime))
+    shortest = min(shortest, try ballot.approval_left(now, @lifetime()))
   }
 
   shortest
@@ -268,6 +283,7 @@ pub fn Board.open(edit self, replaced: PollId, pour: Pour) {
     if @phase.is_under_way() { fail Refusal.busy }
     @id.number += 1
     @pour = pour
+    @own_lifetime = none
     @ballots = blank_ballots()
     @phase = :polling
     @halts = 0
@@ -293,13 +309,13 @@ pub fn Board.issue_challenge(
   claim every other: Station { @ballot(other).latest == (old self).ballot(other).latest }
 
   if not @is_open() { return none }
-  @ballots[Int(station)].issue_challenge(unused_token, now, @lifetime)
+  @ballots[Int(station)].issue_challenge(unused_token, now, @lifetime())
 }
 
 // Returns the token for the supervisor's next start, or none if the pour can't be started now.
 pub fn Board.issue_start_challenge(edit self, unused_token: Str, now: MonotonicTime) -> Text? {
   if not @is_open() or @phase is :pouring or @approval_left(now) is none { return none }
-  @start_challenges.issue(unused_token, now, @lifetime)
+  @start_challenges.issue(unused_token, now, @lifetime())
 }
 
 fn Board.check_is_current(self, poll: PollId) {
@@ -314,7 +330,7 @@ pub fn Board.go(edit self, station: Station, poll: PollId, token: Str, now: Mono
 
   @check_is_current(poll)
   if @phase.has_ended() { fail Refusal.ended }
-  if not @ballots[Int(station)].go(token, now, @lifetime) { fail Refusal.stale }
+  if not @ballots[Int(station)].go(token, now, @lifetime()) { fail Refusal.stale }
 }
 
 // A hold names no poll, so that a station can stop a pour even if it has lost track of them.
@@ -339,13 +355,24 @@ pub fn Board.abort(edit self, station: Station, poll: PollId) {
   if @phase is not :aborted(_) { @phase = :aborted(station) }
 }
 
+// Gives the poll a lifetime of its own. That can be done only once, so that no late or repeated
+// request changes it.
+pub fn Board.set_lifetime(edit self, poll: PollId, lifetime: Lifetime, now: MonotonicTime) {
+  @check_is_current(poll)
+  if @phase.has_ended() { fail Refusal.ended }
+  if @own_lifetime == lifetime { return }
+  if @own_lifetime is not none { fail Refusal.already_set }
+  @own_lifetime = lifetime
+  @notice_lapse(now)  // A shorter lifetime may be a break.
+}
+
 // Begins the pour, or resumes a halted one.
 pub fn Board.start(edit self, poll: PollId, token: Str, now: MonotonicTime) {
   @check_is_current(poll)
   if @phase.has_ended() { fail Refusal.ended }
   if @phase is :pouring { return }
   if @approval_left(now) is none { fail Refusal.not_ready }
-  if not @start_challenges.accepts(token, now, @lifetime) { fail Refusal.stale }
+  if not @start_challenges.accepts(token, now, @lifetime()) { fail Refusal.stale }
   @phase = :pouring
 }
 

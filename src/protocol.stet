@@ -1,5 +1,5 @@
 // The text of requests and replies. Each is one line of ASCII words.
-import ./ballots { Standing }
+import ./ballots { Lifetime, Standing }
 import ./polls { PollId, Pour, Refusal, Station, Status }
 
 pub type Sender = supervisor | display | station(Station)
@@ -16,6 +16,7 @@ pub type Command =
   | start(poll: PollId, token: Text)
   | finish(poll: PollId)
   | cancel(poll: PollId)
+  | lifetime(poll: PollId, lifetime: Lifetime)
 
 pub data Request {
   sender: Sender,
@@ -30,6 +31,7 @@ pub data Reply {
   outcome: Outcome,
   poll: PollId,
   pour: Pour?,
+  lifetime: Lifetime?,  // none unless the supervisor has set this poll's
   status: Status,
   standings: List<(Station, Standing)>,
   challenge: Text?,  // for a station's next go, or the supervisor's next start
@@ -60,6 +62,14 @@ fn parse_poll_id(word: Str) -> PollId? {
 
 fn format_poll_id(id: PollId) -> Text { "{id.run.hex(16)}-{id.number}" }
 
+fn parse_lifetime(word: Str) -> Lifetime? {
+  claim every lifetime: Lifetime {
+    (result == lifetime) == (word.parse_digits(10) is some(ms) and ms * 1000 == lifetime.micros())
+  }
+
+  Lifetime.of(Duration.from_ms(try word.parse_digits(10)))
+}
+
 // Whether these are a command's words in README.md's table.
 spec fn spells(words: [Str], command: Command) -> Bool {
   match command {
@@ -78,6 +88,10 @@ spec fn spells(words: [Str], command: Command) -> Bool {
       and words[2] == token
     :finish(poll) => words.size == 2 and words[0] == "finish" and parse_poll_id(words[1]) == poll
     :cancel(poll) => words.size == 2 and words[0] == "cancel" and parse_poll_id(words[1]) == poll
+    :lifetime(poll, lifetime) => words.size == 3
+      and words[0] == "lifetime"
+      and parse_poll_id(words[1]) == poll
+      and parse_lifetime(words[2]) == lifetime
   }
 }
 
@@ -93,6 +107,7 @@ fn parse_command(words: [Str]) -> Command? {
     ["start", poll, token] => :start(try parse_poll_id(poll), token)
     ["finish", poll] => :finish(try parse_poll_id(poll))
     ["cancel", poll] => :cancel(try parse_poll_id(poll))
+    ["lifetime", poll, ms] => :lifetime(try parse_poll_id(poll), try parse_lifetime(ms))
     else => none
   }
 }
@@ -121,6 +136,12 @@ pub fn parse_request(line: Str) -> Request? {
 // A reply's text, as README.md lays it out.
 spec fn reply_text(reply: Reply) -> [u8] {
   pour = if reply.pour is some(name) { " pour={name}".bytes } else { [] }
+  lifetime = if reply.lifetime is some(own) {
+    " lifetime_ms={own.micros().floor_div(1000)}".bytes
+  } else {
+    []
+  }
+
   standings = if reply.status is :waiting | :ready(_) | :pouring(_) | :halted(_, _) {
     standings_text(reply.standings)
   } else {
@@ -132,6 +153,7 @@ spec fn reply_text(reply: Reply) -> [u8] {
     + outcome_text(reply.outcome)
     + " poll={format_poll_id(reply.poll)}".bytes
     + pour
+    + lifetime
     + " ".bytes
     + status_text(reply.status)
     + standings
@@ -165,6 +187,7 @@ spec fn outcome_text(outcome: Outcome) -> [u8] {
     :refused(:not_ready) => "not_ready".bytes
     :refused(:busy) => "busy".bytes
     :refused(:not_started) => "not_started".bytes
+    :refused(:already_set) => "already_set".bytes
     :forbidden => "forbidden".bytes
     :malformed => "malformed".bytes
   }
@@ -214,6 +237,7 @@ pub fn format_reply(reply: Reply) -> Text {
 
   var line = "server {reply.tag} {format_outcome(reply.outcome)} poll={format_poll_id(reply.poll)}"
   if reply.pour is some(pour) { line.add(" pour={pour}") }
+  if reply.lifetime is some(lifetime) { line.add(" lifetime_ms={lifetime.ms()}") }
   line.add(" {format_status(reply.status)}")
   if reply.status is :waiting | :ready(_) | :pouring(_) | :halted(_, _) {
     for (station, standing) in reply.standings { line.add(" {station.name}={standing.name}") }

@@ -12,6 +12,7 @@ test "a pour's name can't add a field to a reply" {
     outcome: :refused(:stale),
     poll: PollId { run: 255, number: 12 },
     pour: "state=ready",
+    lifetime: none,
     status: :waiting,
     standings: [(:furnace, :go), (:mold, :lapsed), (:crane, :hold)],
     challenge: "c0de",
@@ -38,4 +39,17 @@ test parse_poll_id {
   "ff-1-2"                  => none
   "100000000000000ff-1"     => none
   "ff-18446744073709551617" => none
+}
+
+test parse_lifetime {
+  "500"                          => 500ms
+  "60000"                        => 1m
+  "0000000000000000000000004000" => 4s
+  "499"                          => none
+  "60001"                        => none
+  "-4000"                        => none
+  "4_000"                        => none
+  "4000.0"                       => none
+  "9223372036854775807"          => none
+  "18446744073709555616"         => none
 }

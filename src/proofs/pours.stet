@@ -9,7 +9,10 @@ pub fn break_ends_pouring(
   moment: MonotonicTime,
   later: [Arrival],
 ) -> Bool fails nothing {
-  proved require if board.ballot(station).latest is :go(since) { moment - since >= board.lifetime }
+  proved require if board.ballot(station).latest is :go(since) {
+    moment - since >= board.lifetime()
+  }
+
   proved require every arrival in later { arrival.now >= moment }
   claim result
 
