@@ -13,7 +13,11 @@ pub const challenge_interval = 100ms
 
 pub data Challenge { token: Text, issued: MonotonicTime }
 
-pub type LatestVote = silent | hold | go(since: MonotonicTime)
+pub type LatestVote =
+  | silent
+  | hold
+  | go(since: MonotonicTime)
+  | lapsed  // a go that had run out before the lifetime changed
 
 // What a display is told about a station. It has lapsed if its latest vote is a go that has run
 // out.
@@ -60,8 +64,15 @@ pub fn Ballot.standing(self, now: MonotonicTime, lifetime: Lifetime) -> Standing
   match @latest {
     :silent => :silent
     :hold => :hold
+    :lapsed => :lapsed
     :go(_) => if @approval_left(now, lifetime) is none { :lapsed } else { :go }
   }
+}
+
+// Ends a go or a challenge for good if it has run out, so that no longer lifetime can revive it.
+pub fn Ballot.drop_expired(edit self, now: MonotonicTime, lifetime: Lifetime) {
+  if @lapsed_go(now, lifetime) is not none { @latest = :lapsed }
+  @challenges.retain(challenge => time_left(challenge.issued, now, lifetime) is not none)
 }
 
 // Returns the token for the station's next go. `unused_token` has to be new and unpredictable.

@@ -70,7 +70,7 @@ spec fn right_standing(board: Board, station: Station, now: MonotonicTime) -> St
   match board.ballot(station).latest {
     :silent => :silent
     :hold => :hold
-    :go(_) => :lapsed
+    :go(_) | :lapsed => :lapsed
   }
 }
 

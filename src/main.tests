@@ -746,6 +746,35 @@ test "a shorter lifetime applies at once too, and can halt the pour" {
   })
 }
 
+test "a longer lifetime brings back no go or challenge that has run out" {
+  with_server(() => {
+    poll = ready_poll()
+    delayed = new_go("mold", poll)
+    wait(2s)
+    approve("crane", poll)
+    standing = "lifetime_ms=60000 state=waiting furnace=lapsed mold=lapsed crane=go"
+    expect send("supervisor", "lifetime {poll} 60000") == "ok poll={poll} pour=heat-42 {standing}"
+    expect send("mold", delayed).starts_with("stale poll={poll} pour=heat-42 {standing} ")
+    approve_all(poll)
+    expect shown("state") == "ready"
+  })
+}
+
+test "a longer lifetime doesn't cover up a lapse that no request arrived during" {
+  with_server(() => {
+    poll = ready_poll()
+    command = start_pour(poll)
+    wait(2s)
+    since = checkpoint()
+    halted = "poll={poll} pour=heat-42 lifetime_ms=60000 state=halted by=furnace why=lapsed "
+    expect send("supervisor", "lifetime {poll} 60000").starts_with("ok {halted}")
+    expect poll_log(since)
+      == ["poll 1 halted by furnace (lapsed)", "poll 1 lifetime set to 60000 ms"]
+    approve_all(poll)
+    expect send("supervisor", command).starts_with("stale {halted}")
+  })
+}
+
 test "a lifetime is set once, and only for its own poll" {
   with_server(() => {
     first = open_poll("heat-42")

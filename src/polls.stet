@@ -362,6 +362,12 @@ pub fn Board.set_lifetime(edit self, poll: PollId, lifetime: Lifetime, now: Mono
   if @phase.has_ended() { fail Refusal.ended }
   if @own_lifetime == lifetime { return }
   if @own_lifetime is not none { fail Refusal.already_set }
+
+  // What has run out stays so. Otherwise ready could come back while a station is silent.
+  previous = @lifetime()
+  for edit ballot in @ballots { ballot.drop_expired(now, previous) }
+  @start_challenges.drop_expired(now, previous)
+
   @own_lifetime = lifetime
   @notice_lapse(now)  // A shorter lifetime may be a break.
 }

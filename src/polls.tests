@@ -69,3 +69,24 @@ test "the shortest lapse before the first start withdraws the supervisor's chall
   expect board.start(board.id, token, at(2s)) fails Refusal.stale
   expect board.status(at(2s)) == :ready(1s) and board.halts == 0
 }
+
+test "a longer lifetime extends a go up to its last microsecond, and no later" {
+  var board = ready_board([0s, 1us, 1s])
+  board.set_lifetime(board.id, 5s, at(2s))
+  expect board.ballot(:furnace).approval_left(at(2s), 5s) is none
+  expect board.ballot(:mold).approval_left(at(5s), 5s) == 1us
+}
+
+test "a longer lifetime extends only the challenges that haven't run out" {
+  var board = ready_board([0s, 0s, 0s])
+  expired_start = board.start_challenge_at(0s)
+  open_start = board.start_challenge_at(1s)
+  for station in Station.all { board.approve_at(1s, station) }
+
+  open_go = board.issue_challenge(:mold, "late", at(1500ms)) else panic("the poll isn't open")
+  board.set_lifetime(board.id, 5s, at(2s))
+  expect board.start(board.id, expired_start, at(2s)) fails Refusal.stale
+  board.start(board.id, open_start, at(5s))
+  board.go(:mold, board.id, open_go, at(5s))
+  expect board.status(at(5s)) == :pouring(1s)
+}

@@ -33,7 +33,7 @@ pub fn StartChallenges.issue(
     }
   }
 
-  @open.retain(challenge => time_left(challenge.last_given, now, lifetime) is not none)
+  @drop_expired(now, lifetime)
   if edit @open.last() is some(newest) and now - newest.issued < challenge_interval {
     newest.last_given = now
     return newest.token
@@ -51,6 +51,10 @@ pub fn StartChallenges.accepts(self, token: Str, now: MonotonicTime, lifetime: L
   @open.any(challenge => {
     challenge.token == token and time_left(challenge.last_given, now, lifetime) is not none
   })
+}
+
+pub fn StartChallenges.drop_expired(edit self, now: MonotonicTime, lifetime: Lifetime) {
+  @open.retain(challenge => time_left(challenge.last_given, now, lifetime) is not none)
 }
 
 pub fn StartChallenges.withdraw_all(edit self) { @open.clear() }
