@@ -26,6 +26,10 @@ pub type Standing = silent | hold | go | lapsed
 pub type Ballot {
   pub readonly latest: LatestVote = :silent,
   pub readonly challenges: List<Challenge> = [],
+
+  // A display has been told that the approval lasts until then, and may hear nothing more. So it
+  // doesn't run out sooner, even if the lifetime is shortened.
+  pub readonly promised_until: MonotonicTime = MonotonicTime.distant_past(),
 }
   // The challenges are in the order that they were issued.
   claim every later in 0..@challenges.size {
@@ -39,6 +43,10 @@ pub spec fn is_recent(time: MonotonicTime, now: MonotonicTime, lifetime: Lifetim
   0 <= (now - time).micros() < lifetime.micros()
 }
 
+pub spec fn Ballot.approves(self, now: MonotonicTime, lifetime: Lifetime) -> Bool {
+  @latest is :go(since) and (is_recent(since, now, lifetime) or since <= now < @promised_until)
+}
+
 // Returns none once something that dates from `since` has run out.
 pub fn time_left(since: MonotonicTime, now: MonotonicTime, lifetime: Lifetime) -> Duration? {
   age = now - since
@@ -47,17 +55,25 @@ pub fn time_left(since: MonotonicTime, now: MonotonicTime, lifetime: Lifetime) -
 
 // Returns how much longer the station's approval lasts, or none if it has none now.
 pub fn Ballot.approval_left(self, now: MonotonicTime, lifetime: Lifetime) -> Duration? {
-  claim (result is not none) == (@latest is :go(since) and is_recent(since, now, lifetime))
-  claim if result is some(left) and @latest is :go(since) { left == lifetime - (now - since) }
+  claim (result is not none) == @approves(now, lifetime)
+  claim if result is some(left) and @latest is :go(since) {
+    left == max(lifetime - (now - since), @promised_until - now)
+  }
 
   :go(since) = @latest else return none
-  time_left(since, now, lifetime)
+  left = max(lifetime - (now - since), @promised_until - now)
+  if since <= now and left > 0s { left } else { none }
 }
 
-// Returns the date of the station's latest vote, if that's a go that has run out.
+// Returns when the station's latest vote ran out, if that's a go that has.
 pub fn Ballot.lapsed_go(self, now: MonotonicTime, lifetime: Lifetime) -> MonotonicTime? {
   :go(since) = @latest else return none
-  if time_left(since, now, lifetime) is none { since } else { none }
+  if @approval_left(now, lifetime) is not none { return none }
+  max(since + lifetime, @promised_until)
+}
+
+pub fn Ballot.promise(edit self, until: MonotonicTime) {
+  @promised_until = max(@promised_until, until)
 }
 
 pub fn Ballot.standing(self, now: MonotonicTime, lifetime: Lifetime) -> Standing {
@@ -152,4 +168,5 @@ pub fn Ballot.hold(edit self) {
 
   @latest = :hold
   @challenges.clear()
+  @promised_until = MonotonicTime.distant_past()
 }

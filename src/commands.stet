@@ -281,7 +281,10 @@ pub fn run(edit board: Board, request: Request, unused_token: Str, now: Monotoni
   challenge = match request.sender {
     :station(station) => board.issue_challenge(station, unused_token, now)
     :supervisor => board.issue_start_challenge(unused_token, now)
-    :display => none
+    :display => {
+      board.promise_display(now)
+      none
+    }
   }
 
   Reply {

@@ -746,6 +746,25 @@ test "a shorter lifetime applies at once too, and can halt the pour" {
   })
 }
 
+test "a shorter lifetime ends no approval before the answer that a display has" {
+  with_server(() => {
+    poll = open_poll("heat-42")
+    began = checkpoint().at
+    approve_all(poll)
+    (state, after) = each(("ready", "waiting"), ("pouring", "halted"))
+    if state == "pouring" { _ = start_pour(poll) }
+    wait_until(began + 1000)
+    expect shown("for_ms") == "1000"
+
+    pour = "ok poll={poll} pour=heat-42 lifetime_ms=500"
+    expect send("supervisor", "lifetime {poll} 500").starts_with("{pour} state={state} for_ms=500 ")
+    wait_until(began + 1800)
+    expect send("display", "ask").starts_with("{pour} state={state} for_ms=200 ")
+    wait_until(began + 2000)
+    expect shown("state") == after
+  })
+}
+
 test "a longer lifetime brings back no go or challenge that has run out" {
   with_server(() => {
     poll = ready_poll()

@@ -111,7 +111,11 @@ pub spec fn Board.is_blank(self) -> Bool {
   @halts == 0
     and @own_lifetime is none
     and @start_challenges.open.is_empty()
-    and every ballot in @ballots { ballot.latest is :silent and ballot.challenges.is_empty() }
+    and every ballot in @ballots {
+      ballot.latest is :silent
+        and ballot.challenges.is_empty()
+        and ballot.promised_until == MonotonicTime.distant_past()
+    }
 }
 
 // Whether the two differ in nothing but the supervisor's challenges.
@@ -125,7 +129,7 @@ pub spec fn Board.is_same_poll_as(self, other: Board) -> Bool {
 }
 
 pub spec fn Board.has_recent_go(self, station: Station, now: MonotonicTime) -> Bool {
-  @ballot(station).latest is :go(since) and ballots.is_recent(since, now, @lifetime())
+  @ballot(station).approves(now, @lifetime())
 }
 
 pub spec fn Board.all_approve(self, now: MonotonicTime) -> Bool {
@@ -163,7 +167,9 @@ pub spec fn Board.lapsed_first(self, station: Station, now: MonotonicTime) -> Bo
     and not @has_recent_go(station, now)
     and every other: Station {
       if @ballot(other).latest is :go(other_since) and not @has_recent_go(other, now) {
-        since < other_since or (since == other_since and Int(station) <= Int(other))
+        end = max(since + @lifetime(), @ballot(station).promised_until)
+        other_end = max(other_since + @lifetime(), @ballot(other).promised_until)
+        end < other_end or (end == other_end and Int(station) <= Int(other))
       }
     }
 }
@@ -184,12 +190,12 @@ pub fn Board.phase_at(self, now: MonotonicTime) -> Phase {
 }
 
 fn Board.first_to_lapse(self, now: MonotonicTime) -> Station? {
-  var first: Station? = none, oldest = now
+  var first: Station? = none, earliest = now
   for station in Station.all {
-    since = @ballot(station).lapsed_go(now, @lifetime()) else continue
-    if first is none or since < oldest {
+    ran_out = @ballot(station).lapsed_go(now, @lifetime()) else continue
+    if first is none or ran_out < earliest {
       first = station
-      oldest = since
+      earliest = ran_out
     }
   }
 
@@ -216,16 +222,19 @@ pub fn Board.status(self, now: MonotonicTime) -> Status {
     }
   }
 
-  // It's what's left of the oldest of them, so a display doesn't go out early either.
+  // It's what's left of the first of them to run out, up to a lifetime, so a display doesn't go out
+  // early either.
   claim if result is :ready(left) | :pouring(left) {
     every station: Station {
-      @ballot(station).latest is :go(since) and left <= @lifetime() - (now - since)
+      @ballot(station).latest is :go(since)
+        and left <= max(@lifetime() - (now - since), @ballot(station).promised_until - now)
     }
   }
 
   claim if result is :ready(left) | :pouring(left) {
     any ballot in @ballots {
-      ballot.latest is :go(since) and left == @lifetime() - (now - since)
+      ballot.latest is :go(since)
+        and left == min(@lifetime(), max(@lifetime() - (now - since), ballot.promised_until - now))
     }
   }
 
@@ -240,7 +249,7 @@ pub fn Board.status(self, now: MonotonicTime) -> Status {
   }
 }
 
-// Returns how much longer all three stations approve, or none if they don't now.
+// Returns how much longer all three stations approve, up to a lifetime, or none if they don't now.
 fn Board.approval_left(self, now: MonotonicTime) -> Duration? {
   var shortest: Duration = @lifetime()
   for ballot in @ballots {
@@ -248,6 +257,13 @@ fn Board.approval_left(self, now: MonotonicTime) -> Duration? {
   }
 
   shortest
+}
+
+// Records for how long the reply that a display is about to get lets it show ready or pouring.
+pub fn Board.promise_display(edit self, now: MonotonicTime) {
+  if @status(now) is :ready(left) | :pouring(left) {
+    for edit ballot in @ballots { ballot.promise(now + left) }
+  }
 }
 
 // Records a break that has begun since the last request. This has to come before each request,

@@ -90,3 +90,50 @@ test "a longer lifetime extends only the challenges that haven't run out" {
   board.go(:mold, board.id, open_go, at(5s))
   expect board.status(at(5s)) == :pouring(1s)
 }
+
+// A display has been told that the pour goes on until 2s, and the lifetime is then cut to 500 ms.
+fn shortened_board() -> Board {
+  var board = pouring_board([0s, 0s, 900ms])
+  board.promise_display(at(1s))
+  board.set_lifetime(board.id, 500ms, at(1s))
+  board
+}
+
+test "a promise to a display lasts just as long as it said, however often the display asks" {
+  var board = shortened_board()
+  for time in [1s, 1600ms, 2s - 1us] { board.promise_display(at(time)) }
+
+  expect board.status(at(2s - 1us)) == :pouring(1us)
+  expect Station.all.all(station => board.ballot(station).standing(at(2s), 500ms) is :lapsed)
+}
+
+test "a newer go doesn't cut a promise short, and outlasts it only by the new lifetime" {
+  var board = shortened_board()
+  board.approve_at(1100ms, :crane)
+  board.approve_at(1800ms, :furnace)
+  board.approve_at(1800ms, :mold)
+  expect board.status(at(2s - 1us)) == :pouring(1us)
+  expect board.status(at(2s)) == :halted(:crane, :lapsed)
+  expect board.ballot(:mold).approval_left(at(2s), 500ms) == 300ms
+}
+
+test "a hold ends the promise for its own station, which can then be the first to lapse" {
+  var board = shortened_board()
+  board.hold(:mold)
+  expect board.status(at(1s)) == :halted(:mold, :hold)
+  board.approve_at(1100ms, :mold)
+  token = board.start_challenge_at(1100ms)
+  board.start(board.id, token, at(1100ms))
+  expect board.status(at(1600ms - 1us)) == :pouring(1us)
+  expect board.status(at(each(1600ms, 1h))) == :halted(:mold, :lapsed)
+}
+
+test "no promise carries into a new poll" {
+  var board = ready_board([0s, 0s, 0s])
+  board.set_lifetime(board.id, 1m, at(0s))
+  board.promise_display(at(0s))
+  board.open(board.id, "heat-43")
+  for station in Station.all { board.approve_at(0s, station) }
+
+  expect board.status(at(2s - 1us)) == :ready(1us) and board.status(at(2s)) == :waiting
+}
