@@ -3,7 +3,7 @@
 // see. The judging knows nothing of challenges, and calls none of the server's rules.
 import random
 
-const lifetime = 2s
+const default_lifetime = 2s
 const stations: List<Text> = ["furnace", "mold", "crane"]
 
 data Sent { sender: Text, command: Text, at: Duration }
@@ -18,7 +18,7 @@ data Heard { poll: Text = "0-0", challenge: Text = "none" }
 
 type Foundry {
   rng: random.Rng,
-  board: Board = Board.new(1, lifetime),
+  board: Board = Board.new(1, default_lifetime),
   now: Duration = 0s,
   tokens_made: Int = 0,
   sent: List<Sent> = [],
@@ -34,6 +34,11 @@ type Foundry {
   started_polls: Set<Text> = Set(),
   ended_polls: Set<Text> = Set(),
   resumes: Int = 0,
+  does_set_lifetimes: Bool,
+  lifetimes: Map<Text, Duration> = Map(),  // by poll, for those that have their own
+  promises: Map<Text, Duration> = Map(),  // by station, how long a display may rely on its approval
+  last_reply: Text = "",
+  kept_promises: Int = 0,  // how often a lifetime was set to less than a display had been told
 }
 
 fn field(line: Str, name: Str) -> Text? {
@@ -66,17 +71,25 @@ fn Foundry.send_garbled(edit self, sender: Str) {
   @send(sender, garbled)
 }
 
-fn Foundry.is_recent_go(self, sent: Sent, poll: Str) -> Bool {
+fn Foundry.lifetime_of(self, poll: Str) -> Duration { @lifetimes.get(poll) else default_lifetime }
+
+fn Foundry.is_promised(self, station: Str) -> Bool {
+  @promises.get(station) is some(until) and @now < until
+}
+
+fn Foundry.is_recent_go(self, sent: Sent, poll: Str, lifetime: Duration) -> Bool {
   sent.is_go() and sent.command.starts_with("go {poll} ") and @now - sent.at < lifetime
 }
 
 // Whether a recent go has arrived, and nothing else that the station sent after it has. These
 // stations never just ask.
 fn Foundry.really_approves(self, station: Str, poll: Str) -> Bool {
+  own = @lifetime_of(poll)
+  lifetime = if @is_promised(station) { max(own, default_lifetime) } else { own }
   for tag, sent in reverse @sent {
     if sent.sender != station or not @delivered.has(tag) { continue }
     if not sent.is_go() { return false }
-    if @is_recent_go(sent, poll) { return true }
+    if @is_recent_go(sent, poll, lifetime) { return true }
   }
 
   false
@@ -114,6 +127,37 @@ fn Foundry.judge_pour(edit self, tag: Int, poll: Str, state: Str) {
   expect @start_tag is some(start) and start >= @sent_before_break
 }
 
+// A poll's lifetime is the first that the supervisor's requests bring while it's open.
+fn Foundry.judge_lifetime(edit self, request: Sent, poll: Str, reply: Str) {
+  is_open = field(reply, "furnace") is not none
+  if request.sender == "supervisor"
+      and request.command.strip_prefix("lifetime {poll} ")?.to_int() is some(ms)
+      and is_open
+      and not @lifetimes.has(poll) {
+    @lifetimes[poll] = 1ms * ms
+    if @promises.any((_, until) => until > @now + 1ms * ms) { @kept_promises += 1 }
+  }
+
+  expect field(reply, "lifetime_ms") == @lifetimes.get(poll).map(lifetime => "{lifetime.ms()}")
+}
+
+// No approval runs out while a display may still rely on it, and none comes back without a go.
+fn Foundry.judge_standings(edit self, request: Sent, reply: Str) {
+  if not request.is_go() { @promises.swap_remove(request.sender) }
+  for station in stations {
+    if @is_promised(station) { expect field(reply, station) != "lapsed" }
+    if field(reply, station) == "go" and field(@last_reply, station) != "go" {
+      expect request.sender == station and request.is_go()
+    }
+
+    if request.sender == "display" and field(reply, "for_ms")?.to_int() is some(ms) {
+      @promises[station] = max(@promises.get(station) else 0s, @now + 1ms * ms)
+    }
+  }
+
+  @last_reply = reply
+}
+
 // Returns the reply, once it has been judged.
 fn Foundry.serve(edit self, tag: Int) -> Text {
   line = "{@sent[tag].sender} {tag} {@sent[tag].command}"
@@ -122,8 +166,11 @@ fn Foundry.serve(edit self, tag: Int) -> Text {
   now = MonotonicTime.distant_past() + @now
   reply = protocol.format_reply(run(edit @board, request, "token{@tokens_made}", now))
   poll = field(reply, "poll") else panic("no poll in {reply}")
+  if field(@last_reply, "poll") != poll { @promises.clear() }
   @look_for_break(poll)
   @delivered.add(tag)
+  @judge_lifetime(@sent[tag], poll, reply)
+  @judge_standings(@sent[tag], reply)
   @look_for_break(poll)
   @judge_pour(tag, poll, field(reply, "state") else panic("no state in {reply}"))
 
@@ -175,6 +222,19 @@ fn Foundry.send_pour_command(edit self) {
   if sender == "supervisor" or not command.starts_with("open ") { @send(sender, command) }
 }
 
+// Most are sent while the display is on, since that's when a change can do harm.
+fn Foundry.send_lifetime(edit self) {
+  if @now >= @ready_until and @rng.below(100) > 0 { return }
+  sender: Text = match @rng.below(10) {
+    0 => stations[@rng.below(3)]
+    1 => "display"
+    else => "supervisor"
+  }
+
+  ms = [500, 500, 500, 777, 2000, 4000, 60_000][@rng.below(7)]
+  @send(sender, "lifetime {@heard_by(sender).poll} {ms}")
+}
+
 fn Foundry.step(edit self) {
   station = stations[@rng.below(3)]
   match @rng.below(400) {
@@ -188,6 +248,7 @@ fn Foundry.step(edit self) {
     140..=141 => @now += 50ms * @rng.below(45)
     142..=143 => @send_garbled(station)
     144..=179 if @does_pour => @send_pour_command()
+    180..=199 if @does_set_lifetimes => @send_lifetime()
     else => {
       if @in_flight.is_empty() { return }
 
@@ -200,8 +261,9 @@ fn Foundry.step(edit self) {
   }
 
   if @now < @ready_until {
+    longest = max(@lifetime_of(@ready_poll), default_lifetime)
     expect stations.all(
-      name => @sent.any(sent => sent.sender == name and @is_recent_go(sent, @ready_poll))
+      name => @sent.any(sent => sent.sender == name and @is_recent_go(sent, @ready_poll, longest))
     )
   }
 }
@@ -235,8 +297,8 @@ fn Foundry.expect_recovery(edit self) {
   expect field(@round_trip(), "for_ms") == "2000"
 }
 
-fn run_foundry(seed: Int, does_pour: Bool = false) -> Foundry {
-  var foundry = Foundry { rng: random.new(seed), does_pour }
+fn run_foundry(seed: Int, does_pour: Bool = false, does_set_lifetimes: Bool = false) -> Foundry {
+  var foundry = Foundry { rng: random.new(seed), does_pour, does_set_lifetimes }
   for _ in 0..(if does_pour { 4000 } else { 1500 }) { foundry.step() }
 
   foundry.expect_recovery()
@@ -261,4 +323,17 @@ test "those pours are often halted and resumed" {
   for seed in 0..20 { resumes += run_foundry(seed, does_pour: true).resumes }
 
   expect resumes > 30
+}
+
+test "neither is wrong when the supervisor sets lifetimes" (seed: u32, does_pour: Bool) {
+  _ = run_foundry(seed, does_pour, does_set_lifetimes: true)
+}
+
+test "those lifetimes are often shorter than what a display was told" {
+  var kept_promises = 0
+  for seed in 0..20 {
+    kept_promises += run_foundry(seed, true, does_set_lifetimes: true).kept_promises
+  }
+
+  expect kept_promises > 5
 }
