@@ -47,6 +47,10 @@ pub spec fn Ballot.approves(self, now: MonotonicTime, lifetime: Lifetime) -> Boo
   @latest is :go(since) and (is_recent(since, now, lifetime) or since <= now < @promised_until)
 }
 
+pub spec fn Ballot.is_same_vote_as(self, other: Ballot) -> Bool {
+  @latest == other.latest and identical(@challenges, other.challenges)
+}
+
 // Returns none once something that dates from `since` has run out.
 pub fn time_left(since: MonotonicTime, now: MonotonicTime, lifetime: Lifetime) -> Duration? {
   age = now - since
@@ -87,6 +91,21 @@ pub fn Ballot.standing(self, now: MonotonicTime, lifetime: Lifetime) -> Standing
 
 // Ends a go or a challenge for good if it has run out, so that no longer lifetime can revive it.
 pub fn Ballot.drop_expired(edit self, now: MonotonicTime, lifetime: Lifetime) {
+  claim @promised_until == old @promised_until
+  claim if old @latest is :go(_) and not (old self).approves(now, lifetime) {
+    @latest is :lapsed
+  } else {
+    @latest == old @latest
+  }
+
+  claim every challenge in @challenges {
+    (old @challenges).has(challenge) and is_recent(challenge.issued, now, lifetime)
+  }
+
+  claim every challenge in old @challenges {
+    if is_recent(challenge.issued, now, lifetime) { @challenges.has(challenge) }
+  }
+
   if @lapsed_go(now, lifetime) is not none { @latest = :lapsed }
   @challenges.retain(challenge => time_left(challenge.issued, now, lifetime) is not none)
 }

@@ -1,5 +1,5 @@
 // Decides who may do what, and carries out each request.
-part proofs/histories, proofs/pours
+part proofs/histories, proofs/lifetimes, proofs/pours
 
 import ./ballots { Lifetime, Standing }
 import ./polls { Board, Phase, PollId, Station }
@@ -58,11 +58,24 @@ spec fn right_phase(board: Board, request: Request, now: MonotonicTime) -> Phase
     (:supervisor, some(:start(_, _))) if is_ok => :pouring
     (:supervisor, some(:finish(_))) if is_ok => :finished
     (:supervisor, some(:cancel(_))) if is_ok => :canceled
+    (:supervisor, some(:lifetime(_, asked))) if is_ok and phase is :pouring =>
+      board.with_lifetime(asked).phase_at(now)
     (:station(station), some(:abort(_))) if is_ok and phase is not :aborted(_) => :aborted(station)
     (:station(station), _) if counts_as_hold(request) and phase is :pouring =>
       :halted(station, :hold)
     else => phase
   }
+}
+
+// The lifetime that a request gives to a poll that had none of its own.
+spec fn lifetime_set_by(board: Board, request: Request, now: MonotonicTime) -> Lifetime? {
+  if request.command is some(:lifetime(_, asked))
+      and board.own_lifetime is none
+      and right_outcome(board, request, now) is :ok {
+    return asked
+  }
+
+  none
 }
 
 spec fn right_standing(board: Board, station: Station, now: MonotonicTime) -> Standing {
@@ -118,8 +131,10 @@ pub fn run(edit board: Board, request: Request, unused_token: Str, now: Monotoni
 
   // A break withdraws all of the supervisor's challenges, even if this very request ends it. The
   // only one that's added or renewed is the one in a reply to the supervisor.
-  spec is_unbroken =
-    (old board).all_approve(now) and not (request.sender is :station(_) and counts_as_hold(request))
+  spec new_lifetime = lifetime_set_by(old board, request, now)
+  spec is_unbroken = (old board).all_approve(now)
+    and (if new_lifetime is some(own) { (old board).with_lifetime(own).all_approve(now) })
+    and not (request.sender is :station(_) and counts_as_hold(request))
   claim every challenge in board.start_challenges.open {
     (is_unbroken and (old board).start_challenges.open.has(challenge))
       or (request.sender is :supervisor
@@ -138,6 +153,7 @@ pub fn run(edit board: Board, request: Request, unused_token: Str, now: Monotoni
   claim every challenge in (old board).start_challenges.open {
     if is_unbroken
         and board.id == old board.id
+        and ballots.is_recent(challenge.last_given, now, (old board).lifetime())
         and ballots.is_recent(challenge.last_given, now, board.lifetime()) {
       board.start_challenges.open.has(challenge)
         or (request.sender is :supervisor and result.challenge == some(challenge.token))
@@ -164,12 +180,65 @@ pub fn run(edit board: Board, request: Request, unused_token: Str, now: Monotoni
     board.own_lifetime is none
   }
 
+  // Setting it keeps just the gos and challenges that hadn't run out, with their dates.
+  claim every station: Station {
+    if new_lifetime is not none {
+      if (old board).ballot(station).latest is :go(_)
+          and not (old board).has_recent_go(station, now) {
+        board.ballot(station).latest is :lapsed
+      } else {
+        board.ballot(station).latest == (old board).ballot(station).latest
+      }
+    }
+  }
+
+  claim every station: Station {
+    every challenge in (old board).ballot(station).challenges {
+      if new_lifetime is not none {
+        board.ballot(station).challenges.has(challenge)
+          == ballots.is_recent(challenge.issued, now, (old board).lifetime())
+      }
+    }
+  }
+
+  claim every challenge in board.start_challenges.open {
+    if new_lifetime is not none {
+      ballots.is_recent(challenge.last_given, now, (old board).lifetime())
+    }
+  }
+
+  // An approval is promised for just as long as a display has been told, until its station holds.
+  claim every station: Station {
+    board.ballot(station).promised_until
+      == if board.id != old board.id
+          or (request.sender == :station(station) and counts_as_hold(request)) {
+            MonotonicTime.distant_past()
+          } else if request.sender is :display and result.status is :ready(left) | :pouring(left) {
+            max((old board).ballot(station).promised_until, now + left)
+          } else {
+            (old board).ballot(station).promised_until
+          }
+  }
+
+  // No reply outlasts a go's lifetime, unless an earlier one to a display already did.
+  claim every station: Station {
+    if result.status is :ready(left) | :pouring(left) {
+      board.ballot(station).latest is :go(since)
+        and (left <= board.lifetime() - (now - since)
+          or left <= (old board).ballot(station).promised_until - now)
+    }
+  }
+
   // Only the supervisor can open a poll.
   claim if request.sender is not :supervisor { board.id == old board.id }
 
-  // A display's request changes nothing that time alone hadn't. Nor does a request that the
-  // supervisor is turned down for, apart from the challenge in its reply.
-  claim if request.sender is :display { identical(board, as_of(old board, now)) }
+  // Apart from that promise, a display's request changes nothing that time alone hadn't. Nor does a
+  // request that the supervisor is turned down for, apart from the challenge in its reply.
+  claim if request.sender is :display {
+    board.is_same_poll_as(as_of(old board, now))
+      and identical(board.start_challenges, as_of(old board, now).start_challenges)
+  }
+
   claim if request.sender is :supervisor and result.outcome is not :ok {
     board.is_same_poll_as(as_of(old board, now))
   }
@@ -188,10 +257,11 @@ pub fn run(edit board: Board, request: Request, unused_token: Str, now: Monotoni
     board.id == old board.id and board.pour == old board.pour
   }
 
-  // Within a poll, a request leaves every other station's vote and challenges as they were.
+  // Within a poll, any request but the one that sets its lifetime leaves every other station's vote
+  // and challenges as they were.
   claim every station: Station {
-    if board.id == old board.id and request.sender != :station(station) {
-      identical(board.ballot(station), (old board).ballot(station))
+    if board.id == old board.id and request.sender != :station(station) and new_lifetime is none {
+      board.ballot(station).is_same_vote_as((old board).ballot(station))
     }
   }
 
@@ -278,6 +348,48 @@ pub fn run(edit board: Board, request: Request, unused_token: Str, now: Monotoni
 
   board.notice_lapse(now)
   outcome = apply(edit board, request, now) catch refusal { :refused(refusal) }
+  prove every station: Station {
+    if board.id == old board.id
+        and board.own_lifetime == old board.own_lifetime
+        and request.sender != :station(station) {
+      identical(board.ballot(station), (old board).ballot(station))
+    }
+  }
+
+  prove every station: Station {
+    board.ballot(station).promised_until
+      == if board.id != old board.id
+          or (request.sender == :station(station) and counts_as_hold(request)) {
+            MonotonicTime.distant_past()
+          } else {
+            (old board).ballot(station).promised_until
+          }
+  }
+
+  prove every station: Station {
+    every challenge in board.ballot(station).challenges {
+      board.id == old board.id and (old board).ballot(station).challenges.has(challenge)
+    }
+  }
+
+  prove every station: Station {
+    if board.ballot(station).latest is :go(since) {
+      board.id == old board.id
+        and (board.ballot(station).latest == (old board).ballot(station).latest
+          or (request.sender == :station(station)
+            and request.command is some(:go(poll, token))
+            and poll == board.id
+            and (old board).had_issued(station, token, since)))
+    }
+  }
+
+  prove every kept in board.start_challenges.open {
+    if new_lifetime is not none {
+      ballots.is_recent(kept.last_given, now, (old board).lifetime())
+    }
+  }
+
+  spec applied = board
   challenge = match request.sender {
     :station(station) => board.issue_challenge(station, unused_token, now)
     :supervisor => board.issue_start_challenge(unused_token, now)
@@ -285,6 +397,36 @@ pub fn run(edit board: Board, request: Request, unused_token: Str, now: Monotoni
       board.promise_display(now)
       none
     }
+  }
+
+  prove every station: Station {
+    board.ballot(station).latest == applied.ballot(station).latest
+  }
+
+  prove every station: Station {
+    if request.sender != :station(station) {
+      identical(board.ballot(station).challenges, applied.ballot(station).challenges)
+    }
+  }
+
+  prove every station: Station {
+    every kept in board.ballot(station).challenges {
+      applied.ballot(station).challenges.has(kept)
+        or (request.sender == :station(station)
+          and kept.token == unused_token
+          and kept.issued == now
+          and challenge == some(kept.token))
+    }
+  }
+
+  prove every station: Station {
+    if request.sender is not :display {
+      board.ballot(station).promised_until == applied.ballot(station).promised_until
+    }
+  }
+
+  prove every kept in board.start_challenges.open {
+    applied.start_challenges.open.has(kept) or kept.last_given == now
   }
 
   Reply {

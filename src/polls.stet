@@ -118,14 +118,18 @@ pub spec fn Board.is_blank(self) -> Bool {
     }
 }
 
-// Whether the two differ in nothing but the supervisor's challenges.
+// Whether the two differ in nothing but the supervisor's challenges and what displays were told.
 pub spec fn Board.is_same_poll_as(self, other: Board) -> Bool {
   @id == other.id
     and @pour == other.pour
     and @own_lifetime == other.own_lifetime
     and @phase == other.phase
     and @halts == other.halts
-    and identical(@ballots, other.ballots)
+    and every station: Station { @ballot(station).is_same_vote_as(other.ballot(station)) }
+}
+
+pub spec fn Board.with_lifetime(self, lifetime: Lifetime) -> Board {
+  Board { ..self, own_lifetime: lifetime }
 }
 
 pub spec fn Board.has_recent_go(self, station: Station, now: MonotonicTime) -> Bool {
@@ -261,8 +265,19 @@ fn Board.approval_left(self, now: MonotonicTime) -> Duration? {
 
 // Records for how long the reply that a display is about to get lets it show ready or pouring.
 pub fn Board.promise_display(edit self, now: MonotonicTime) {
+  claim @status(now) == (old self).status(now)
+  claim @is_same_poll_as(old self) and identical(@start_challenges, old @start_challenges)
+  claim every station: Station {
+    @ballot(station).promised_until
+      == if @status(now) is :ready(left) | :pouring(left) {
+        max((old self).ballot(station).promised_until, now + left)
+      } else {
+        (old self).ballot(station).promised_until
+      }
+  }
+
   if @status(now) is :ready(left) | :pouring(left) {
-    for edit ballot in @ballots { ballot.promise(now + left) }
+    for station in Station.all { @ballots[Int(station)].promise(now + left) }
   }
 }
 
@@ -374,14 +389,20 @@ pub fn Board.abort(edit self, station: Station, poll: PollId) {
 // Gives the poll a lifetime of its own. That can be done only once, so that no late or repeated
 // request changes it.
 pub fn Board.set_lifetime(edit self, poll: PollId, lifetime: Lifetime, now: MonotonicTime) {
+  claim if @own_lifetime == old @own_lifetime { identical(self, old self) }
+  claim if @own_lifetime != old @own_lifetime and (old self).all_approve(now) {
+    @phase == (old self).with_lifetime(lifetime).phase_at(now)
+  }
+
   @check_is_current(poll)
   if @phase.has_ended() { fail Refusal.ended }
   if @own_lifetime == lifetime { return }
   if @own_lifetime is not none { fail Refusal.already_set }
 
   // What has run out stays so. Otherwise ready could come back while a station is silent.
+  @notice_lapse(now)
   previous = @lifetime()
-  for edit ballot in @ballots { ballot.drop_expired(now, previous) }
+  for station in Station.all { @ballots[Int(station)].drop_expired(now, previous) }
   @start_challenges.drop_expired(now, previous)
 
   @own_lifetime = lifetime

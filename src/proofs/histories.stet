@@ -94,7 +94,8 @@ pub fn malformed_is_a_hold(edit board: Board, arrival: Arrival) -> ProofOnly<Boo
 
 // If a station falls silent, no reply lets a display show ready or pouring for more than a lifetime
 // after that, however its gos are delayed or repeated. Each of them quotes a token from before
-// then.
+// then. The lifetime is the one in the reply, or else the server's. If it has been shortened, a
+// reply may also go as far as one that a display had under the server's.
 pub fn silence_ends_ready(
   run_id: Int,
   lifetime: Lifetime,
@@ -117,15 +118,32 @@ pub fn silence_ends_ready(
   claim result
 
   var board = Board.new(run_id, lifetime)
+  var told_until = MonotonicTime.distant_past()
   for arrival in history {
+    invariant board.default_lifetime == lifetime
+    invariant told_until - silent_since <= lifetime
+    invariant board.ballot(station).promised_until <= told_until
+      or (board.own_lifetime is some(own)
+        and board.ballot(station).promised_until - silent_since <= own)
     invariant if board.ballot(station).latest is :go(since) { since <= silent_since }
     invariant every challenge in board.ballot(station).challenges {
       if quoted.has(challenge.token) { challenge.issued <= silent_since }
     }
 
-    if play(edit board, arrival).status is :ready(left) | :pouring(left)
-        and arrival.now - silent_since > lifetime - left {
-      return false
+    spec promised_before = board.ballot(station).promised_until
+    reply = play(edit board, arrival)
+    if reply.status is :ready(left) | :pouring(left) {
+      prove board.ballot(station).latest is :go(since) and since <= silent_since
+      prove arrival.now - silent_since <= board.lifetime() - left
+        or left <= promised_before - arrival.now
+      if reply.lifetime is some(own) {
+        if arrival.now - silent_since > own - left and left > told_until - arrival.now {
+          return false
+        }
+      } else {
+        if arrival.now - silent_since > lifetime - left { return false }
+        if arrival.request.sender is :display { told_until = max(told_until, arrival.now + left) }
+      }
     }
   }
 

@@ -10,7 +10,7 @@ pub fn break_ends_pouring(
   later: [Arrival],
 ) -> Bool fails nothing {
   proved require if board.ballot(station).latest is :go(since) {
-    moment - since >= board.lifetime()
+    moment - since >= board.lifetime() and moment >= board.ballot(station).promised_until
   }
 
   proved require every arrival in later { arrival.now >= moment }
