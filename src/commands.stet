@@ -348,6 +348,8 @@ pub fn run(edit board: Board, request: Request, unused_token: Str, now: Monotoni
 
   board.notice_lapse(now)
   outcome = apply(edit board, request, now) catch refusal { :refused(refusal) }
+
+  // These steps tell the prover what the command has changed.
   prove every station: Station {
     if board.id == old board.id
         and board.own_lifetime == old board.own_lifetime
@@ -399,6 +401,7 @@ pub fn run(edit board: Board, request: Request, unused_token: Str, now: Monotoni
     }
   }
 
+  // These tell it how little a new challenge or a promise adds to that.
   prove every station: Station {
     board.ballot(station).latest == applied.ballot(station).latest
   }

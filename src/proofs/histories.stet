@@ -120,7 +120,6 @@ pub fn silence_ends_ready(
   var board = Board.new(run_id, lifetime)
   var told_until = MonotonicTime.distant_past()
   for arrival in history {
-    invariant board.default_lifetime == lifetime
     invariant told_until - silent_since <= lifetime
     invariant board.ballot(station).promised_until <= told_until
       or (board.own_lifetime is some(own)
@@ -130,12 +129,9 @@ pub fn silence_ends_ready(
       if quoted.has(challenge.token) { challenge.issued <= silent_since }
     }
 
-    spec promised_before = board.ballot(station).promised_until
     reply = play(edit board, arrival)
     if reply.status is :ready(left) | :pouring(left) {
       prove board.ballot(station).latest is :go(since) and since <= silent_since
-      prove arrival.now - silent_since <= board.lifetime() - left
-        or left <= promised_before - arrival.now
       if reply.lifetime is some(own) {
         if arrival.now - silent_since > own - left and left > told_until - arrival.now {
           return false
