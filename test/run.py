@@ -141,12 +141,36 @@ def check_a_whole_pour():
         threads[station].join()
 
 
+def check_the_longest_lifetime():
+    poll, _, threads, silenced = open_and_approve()
+    room = 512 - len(sign("supervisor", f"supervisor {'t' * 64} lifetime {poll} "))
+    assert send("supervisor", f"lifetime {poll} {'9' * room}")["outcome"] == "malformed"
+    longest = f"lifetime {poll} {'60000'.zfill(room)}"
+    reply = send("supervisor", longest)
+    assert (reply["outcome"], reply["lifetime_ms"]) == ("ok", "60000"), reply
+    start(poll)
+    for station in STATIONS:
+        silenced[station].set()
+        threads[station].join()
+
+    flood(sign("supervisor", f"supervisor old lifetime {poll} 500"))
+    time.sleep(LIFETIME)  # The server's own lifetime would have halted the pour by now.
+    shown = send("display", "ask")
+    assert (shown["lifetime_ms"], shown["state"]) == ("60000", "pouring"), shown
+
+    reply = send("furnace", f"lifetime {poll} 500")  # Its reply has the most fields that one can.
+    assert (reply["outcome"], reply["state"], reply["why"]) == ("forbidden", "halted", "hold"), reply
+    assert send("supervisor", f"finish {poll}")["halts"] == "1"
+    assert "lifetime_ms" not in send("supervisor", f"open {poll} next")
+
+
 check_bad_settings()
 process = subprocess.Popen(COMMAND + ["--lifetime", f"{LIFETIME}s"], env=ENV, stdout=subprocess.PIPE, text=True)
 try:
     address = ("127.0.0.1", int(process.stdout.readline().rpartition(":")[2]))
     check_an_abort()
     check_a_whole_pour()
+    check_the_longest_lifetime()
     process.terminate()
     assert process.wait(20) == 0
 finally:
