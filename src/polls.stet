@@ -101,7 +101,12 @@ pub fn Board.new(run: Int, lifetime: Lifetime) -> Board {
   Board { default_lifetime: lifetime, id: PollId { run, number: 0 } }
 }
 
-pub fn Board.lifetime(self) -> Lifetime { @own_lifetime else @default_lifetime }
+pub fn Board.lifetime(self) -> Lifetime {
+  // The other claims call this, so they wouldn't see a slip in it.
+  claim if @own_lifetime is some(own) { result == own } else { result == @default_lifetime }
+
+  @own_lifetime else @default_lifetime
+}
 
 pub fn Board.ballot(self, station: Station) -> read Ballot { @ballots[Int(station)] }
 
