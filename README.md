@@ -8,7 +8,7 @@ Each party shares a key of at least 16 bytes with the server. The server won't s
     for party in SUPERVISOR DISPLAY FURNACE MOLD CRANE; do export ${party}_KEY=$(openssl rand -hex 16); done
     tmp/main --listen 127.0.0.1:9000 &
 
-`--lifetime` sets how long a go lasts, from 500ms to 1m, and is 2s by default. Nothing is saved, so a restart ends the poll, even in mid-pour.
+`--lifetime` sets how long a go lasts, from 500ms to 1m, and is 2s by default. The supervisor can give one poll a different lifetime. Nothing is saved, so a restart ends the poll, even in mid-pour.
 
 This plays every part of a whole pour, in the same bash shell:
 
@@ -22,12 +22,13 @@ This plays every part of a whole pour, in the same bash shell:
     start() { say supervisor start $poll $(say supervisor ask | field challenge); }
 
     poll=$(say supervisor open $(say supervisor ask | field poll) heat-42 | field poll)
+    say supervisor lifetime $poll 4000  # for this poll only
     approve                       # state=ready, after the third go
     start                         # state=pouring
     say crane hold                # state=halted by=crane why=hold
     approve                       # still halted, though all three approve
     start                         # state=pouring
-    sleep 2; say display ask      # state=halted with why=lapsed, since the stations fell silent
+    sleep 4; say display ask      # state=halted with why=lapsed, since the stations fell silent
     approve; start                # state=pouring
     say supervisor finish $poll   # state=finished halts=2
     say mold abort $poll          # state=aborted by=mold, since a crew may see a runout late
@@ -48,6 +49,7 @@ SENDER is `supervisor`, `display`, `furnace`, `mold` or `crane`. TAG is any word
 | `start POLL CHALLENGE` | the supervisor | Begins the pour, or resumes a halted one. If it's already pouring, this changes nothing, whatever the challenge. |
 | `finish POLL` | the supervisor | Ends a poll that's pouring or halted. |
 | `cancel POLL` | the supervisor | Ends POLL, whether or not it has started. |
+| `lifetime POLL MS` | the supervisor | Sets how long gos and challenges last in POLL, once. MS is from 500 to 60000 milliseconds, in digits alone. Repeating the same number gets `ok`, and changes nothing. |
 | `go POLL CHALLENGE` | a station | Approves POLL. |
 | `hold` | a station | Withdraws its approval, and every challenge that it has been given. |
 | `abort POLL` | a station | Ends POLL for good, even if it was finished or canceled. If that isn't the current poll, it counts as a hold. |
@@ -56,12 +58,13 @@ SENDER is `supervisor`, `display`, `furnace`, `mold` or `crane`. TAG is any word
 |-|-|
 | `ok` | It's done. |
 | `wrong_poll` | POLL isn't the current poll, or there's none to vote on. |
-| `ended` | The go, start, finish or cancel is for a poll that's finished, canceled or aborted. But a `finish` of a finished poll, or a `cancel` of a canceled one, gets `ok`. |
+| `ended` | The go, start, finish, cancel or lifetime is for a poll that's finished, canceled or aborted. But a `finish` of a finished poll, or a `cancel` of a canceled one, gets `ok`. |
 | `not_ready` | The start came while some station had no recent go. |
 | `stale` | The challenge is unknown, has run out or was withdrawn. For a go, it may also be that it or a later one has been used. |
 | `not_started` | The finish came before any start. |
 | `busy` | The open would replace a poll that's pouring or halted. |
-| `forbidden` | This sender can't give that command. A station's `start`, `finish` or `cancel` counts as a hold. |
+| `already_set` | The poll's lifetime has been set to another number. |
+| `forbidden` | This sender can't give that command. A station's `start`, `finish`, `cancel` or `lifetime` counts as a hold. |
 | `malformed` | The command is missing or can't be read. From a station, it counts as a hold. |
 
 Whatever the outcome, the reply says how things now stand:
@@ -75,17 +78,21 @@ Whatever the outcome, the reply says how things now stand:
     poll=ID pour=heat-42 state=canceled
     poll=ID pour=heat-42 state=aborted by=mold
 
-A station that hasn't voted is `silent`, and one whose go has run out is `lapsed`. A poll is open until it's finished, canceled or aborted. While it's open, a reply to a station also has `challenge=TOKEN`. So does a reply to the supervisor while the poll is ready, or is halted with all three approving.
+Once a poll's lifetime has been set, every reply about it has `lifetime_ms=MS` straight after `pour`. A station that hasn't voted is `silent`, and one whose go has run out is `lapsed`. A poll is open until it's finished, canceled or aborted. While it's open, a reply to a station also has `challenge=TOKEN`. So does a reply to the supervisor while the poll is ready, or is halted with all three approving.
 
 **A break halts the pour.** A *break* is any moment when some station has no recent go, even if no request arrives during it. The poll stays halted until a new start, and never shows ready or waiting again. `by` names the station that caused the break, and in a tie the first of furnace, mold and crane. `why` is `lapsed`, or `hold` for anything that counts as one. Neither changes during that halt. `halts` counts the times that the poll went from pouring to halted. Before the first start, a break only means waiting.
 
 **How a go proves that it's recent.** A challenge is random, so a go that quotes one was sent after the server issued it. The go's lifetime runs from that moment, on the server's own steady clock, so a delay only shortens it. That clock is the time since its machine started, which goes on counting while the machine is suspended. After a hold, a go needs a challenge that was issued after the hold arrived, so it can't be the older of the two.
 
+**A poll's own lifetime** can be set while it's waiting, ready, pouring or halted, and the next poll starts with the server's again. It applies at once to the gos and challenges that are already there, so the crews needn't approve again. A shorter one can halt the pour, if a go is already older than that. There are two exceptions:
+- **A shorter lifetime doesn't cut off an answer that a display has been given,** since the display may hear nothing more. The approvals last until that answer's `for_ms` has run out, which is at most the server's own lifetime later. A hold or an abort still counts at once, and no new `for_ms` is more than MS. For a short lifetime to apply throughout, set it before the poll is ready.
+- **A longer lifetime doesn't bring back a go or a challenge that has run out.** That station stays `lapsed` until its next go.
+
 **The supervisor** starts with a challenge that it was given in this poll, less than a lifetime ago, with no break since. So no late or repeated start resumes a halted pour. A `stale` reply has a new challenge, but the supervisor's program mustn't answer it by itself: there may have been a break, and a person has to decide whether to carry on. While it waits for a reply, it repeats the same start.
 
-**A station** sends its crew's current vote several times in each lifetime (every 250 ms suits the default), with the challenge from its latest reply, and keeps on while the poll is pouring or halted. A go or an abort names the poll that the crew decided on. When the id changes, the station holds until the crew approves the new poll. It repeats an abort until a reply says `aborted` *of that poll*, since a late reply may be about an earlier one. If a reply shows another poll while the danger lasts, it aborts that too.
+**A station** sends its crew's current vote several times in each lifetime (every 250 ms suits the default, and `lifetime_ms` says if the poll has another), with the challenge from its latest reply, and keeps on while the poll is pouring or halted. A go or an abort names the poll that the crew decided on. When the id changes, the station holds until the crew approves the new poll. It repeats an abort until a reply says `aborted` *of that poll*, since a late reply may be about an earlier one. If a reply shows another poll while the danger lasts, it aborts that too.
 
-**A station's `malformed` request counts as its `hold`,** since the crew may have been trying to stop the pour. The server doesn't guess at the words, so `abort`, `hold gas-leak`, `HOLD`, `go POLL` and `ask now` all withdraw the station's approval and every challenge that it has been given. Only the outcome differs from the reply to a hold. The station can approve again, with the challenge in that reply or a later one. Such a request never ends the poll, even `abort POLL ladle-leak`, so an abort has to be exactly `abort POLL`. A malformed request from the supervisor or a display changes nothing. Nor does a datagram that the server ignores because it's badly signed, too long, not UTF-8, or has no valid sender and tag.
+**A station's `malformed` request counts as its `hold`,** since the crew may have been trying to stop the pour. The server doesn't guess at the words, so `abort`, `hold gas-leak`, `HOLD`, `go POLL` and `ask now` all withdraw the station's approval and every challenge that it has been given. Only the outcome differs from the reply to a hold. The station can approve again, with the challenge in that reply or a later one. Such a request never ends the poll, even `abort POLL ladle-leak`, so an abort has to be exactly `abort POLL`. A malformed request from the supervisor or a display does no more than an `ask`. Nothing is changed by a datagram that the server ignores because it's badly signed, too long, not UTF-8, or has no valid sender and tag.
 
 **A display** asks as often, and uses only the first reply to its latest question. It shows ready, beside the pour's name, for no more than `for_ms` from when it *sent* that question. So if the server or the network goes quiet, ready goes out by itself. A hold or an abort reaches the display with the next reply, and if those are lost, ready can stay on for what's left of the lifetime.
 
@@ -95,20 +102,22 @@ A station that hasn't voted is `silent`, and one whose go has run out is `lapsed
 The numbers are those of the rules in NOTES.md.
 
 **For every request** (src/commands.stet, src/polls.stet, src/ballots.stet and src/starts.stet):
-- The answer is ready or pouring exactly when a poll is open and isn't halted, and each station's latest counted vote is a go that hasn't run out. The time that it gives is what's left of the oldest of the three. (1, 6, 12)
-- A go counts exactly when it names the open poll and quotes a recent challenge that its station can still answer. It's dated from that challenge, and uses up that one and all that are older. No challenge is ever renewed or brought back. (2, 3)
-- A station's hold, abort, start, finish, cancel or malformed request takes ready or pouring away, and withdraws all of its earlier challenges. (3, 8, 12)
+- The answer is ready or pouring exactly when a poll is open and isn't halted, and each station's latest counted vote is a go that hasn't run out. The time that it gives is what's left of the first of the three to run out, up to a lifetime. (1, 6, 12)
+- A go runs out a lifetime after its challenge, or when the answers that a display has had in this poll since that station's last hold do, if that's later. (1, 6)
+- A go counts exactly when it names the open poll and quotes a recent challenge that its station can still answer. It's dated from that challenge, and uses up that one and all that are older. No challenge is ever given a new date or brought back. (2, 3)
+- A station's hold, abort, start, finish, cancel, lifetime or malformed request takes ready or pouring away, and withdraws all of its earlier challenges. (3, 8, 12)
 - A station's malformed request has just the effect of its hold, and the same reply but for the outcome (src/proofs/histories.stet). (8)
 - A poll shows as aborted exactly when a station has aborted it, and stays so, naming the first to do it, until a new poll replaces it. No id is used twice while the server runs. (4)
-- A poll is opened exactly when the supervisor names the current one and that isn't pouring or halted. It has no approvals, challenges or halts. (5, 7)
+- A poll is opened exactly when the supervisor names the current one and that isn't pouring or halted. It has no approvals, challenges, halts or lifetime of its own. (5, 7, 14)
 - A poll is started, finished or canceled exactly when the supervisor's command for that gets `ok`. (12)
+- A poll's lifetime is set exactly when the supervisor's command for that gets `ok`, and each reply gives it. Until then it's the server's. Setting it keeps the gos and the stations' challenges that hadn't run out, and brings back no go or challenge that had. (13, 14)
 - A pour is halted exactly when there's a break. The halt names the station whose go ran out first, or else the one that held, and it's counted once. (10, 12)
 - A break withdraws all of the supervisor's challenges. Without one, each lasts in its poll for a lifetime from the last reply that had it. (10)
-- Only a station's own go can give it an approval. Within a poll, nobody else's request changes its vote or its challenges, and its own vote isn't changed by a question, a refused go or a forbidden `open`. A display's request changes nothing that time alone hadn't. Nor does one that the supervisor is turned down for, apart from the challenge in its reply. (7, 9)
+- Only a station's own go can give it an approval. Within a poll, nobody else's request changes its vote or its challenges, apart from the one that sets the lifetime, and its own vote isn't changed by a question, a refused go or a forbidden `open`. A display's request changes nothing that time alone hadn't, apart from recording how long it was told to show ready or pouring. Nor does one that the supervisor is turned down for, apart from the challenge in its reply. (7, 9)
 - The reply has the request's tag, the outcome in the table above and the right word for each station. While a poll is open, a station gets a challenge that it can answer and that's under 100 ms old. The supervisor gets one exactly when the poll is ready, or is halted with all three approving. Nobody gets one at any other time.
 
-**For any number of requests, in any order** (src/proofs/histories.stet and src/proofs/pours.stet). The first two suppose that a new challenge is never one that a station had already quoted or been given.
-- If a station falls silent, no reply lets a display show ready or pouring for more than a lifetime after that, however its gos are delayed or repeated. (1, 2, 6, 12)
+**For any number of requests, in any order** (src/proofs/). The first two suppose that a new challenge is never one that a station had already quoted or been given.
+- If a station falls silent, no reply lets a display show ready or pouring for more than a lifetime after that, however its gos are delayed or repeated. That's the lifetime in the reply, or else the server's. After a shorter one is set, a reply may also go as far as one that a display had under the server's. (1, 2, 6, 12, 14)
 - Once a request that counts as a station's hold has arrived, nothing that the station sent earlier makes any poll ready or pouring. (3, 8, 12)
 - Once a station has been answered `malformed`, no poll is ready or pouring until it sends a go with a challenge that it was given in that reply or a later one. (8)
 - An approval is never replaced by an older one, as long as the steady clock doesn't go backward. (3)
@@ -119,6 +128,9 @@ The numbers are those of the rules in NOTES.md.
 - Once a poll has shown pouring, it never shows ready or waiting.
 - Once a poll has shown finished, canceled or aborted, every reply about it says the same or says aborted, and has no challenge. (11)
 - A poll is never pouring, finished or canceled unless the supervisor has sent that very command and named the poll in it. (12)
+- A reply about a poll has no lifetime until the supervisor has been answered `ok` for one that named that poll. From then on each has that very one. (13, 14)
+- While an answer lets a display show ready or pouring, no approval behind it runs out, whatever lifetime is set. It ends only with its station's hold or the next poll. This supposes that the steady clock doesn't go backward, and so does the next. (6)
+- Once a station's go has run out, no poll is ready or pouring until it sends another that counts, whatever lifetime is set. (1)
 
 **From the socket to the rules, and back** (src/main.stet, src/signing.stet and src/protocol.stet):
 - A request is carried out exactly when it passes the signature check. It passes only if all of it was read from text that's signed with its own sender's key, and it's read just as its words spell it. (7, 9)
@@ -139,4 +151,4 @@ The server exits unless every key is set, is long enough and differs from the ot
 - That a flood doesn't grow the lists of challenges.
 - Restarts, the log and the exit codes.
 
-Tests run the protocol over a network that loses, repeats and reorders datagrams, with stations that garble some commands, and judge each answer, and a display, by what the crews and the supervisor really sent. A script runs the built server through floods and a whole pour.
+Tests run the protocol over a network that loses, repeats and reorders datagrams, with stations that garble some commands and a supervisor that sets lifetimes, and judge each answer, and a display, by what the crews and the supervisor really sent. A script runs the built server through floods, a whole pour and a change of lifetime.
