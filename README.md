@@ -85,7 +85,7 @@ Once a poll's lifetime has been set, every reply about it has `lifetime_ms=MS` s
 **How a go proves that it's recent.** A challenge is random, so a go that quotes one was sent after the server issued it. The go's lifetime runs from that moment, on the server's own steady clock, so a delay only shortens it. That clock is the time since its machine started, which goes on counting while the machine is suspended. After a hold, a go needs a challenge that was issued after the hold arrived, so it can't be the older of the two.
 
 **A poll's own lifetime** can be set while it's waiting, ready, pouring or halted, and the next poll starts with the server's again. It applies at once to the gos and challenges that are already there, so the crews needn't approve again. A shorter one can halt the pour, if a go is already older than that. There are two exceptions:
-- **A shorter lifetime doesn't cut off an answer that a display has been given,** since the display may hear nothing more. The approvals last until that answer's `for_ms` has run out, which is at most the server's own lifetime later. A hold or an abort still counts at once, and no new `for_ms` is more than MS. For a short lifetime to apply throughout, set it before the poll is ready.
+- **A shorter lifetime doesn't cut off an answer that a display has been given,** since the display may hear nothing more. The approvals last until that answer's `for_ms` has run out, which is at most the server's own lifetime later. A hold or an abort still counts at once, and no new `for_ms` is more than MS. For a short lifetime to apply throughout, set it before the poll is first ready.
 - **A longer lifetime doesn't bring back a go or a challenge that has run out.** That station stays `lapsed` until its next go.
 
 **The supervisor** starts with a challenge that it was given in this poll, less than a lifetime ago, with no break since. So no late or repeated start resumes a halted pour. A `stale` reply has a new challenge, but the supervisor's program mustn't answer it by itself: there may have been a break, and a person has to decide whether to carry on. While it waits for a reply, it repeats the same start.
@@ -99,47 +99,56 @@ Once a poll's lifetime has been set, every reply about it has `lifetime_ms=MS` s
 **Pouring runs out just as ready does, and the display then has to show stop.** It shows pouring for no more than `for_ms` from when it sent the question. If no newer reply says pouring by then, it shows stop, without waiting to be told `halted`: the server or the network may be down while metal is moving. It shows stop at once if a reply says anything else of that pour, or is about another poll, as after a restart.
 
 ## What's proved
-The numbers are those of the rules in NOTES.md.
+The numbers are those of the rules in NOTES.md. A go is *recent* until it *runs out*, which is a lifetime after its challenge was issued.
+
+**There's one exception to that, and the rules below all allow for it.** After a shorter lifetime is set, no go runs out before the answers that a display already has. That's at most the server's own lifetime later, and a hold still counts at once. Until then, new replies can still say ready or pouring, and a start can succeed, on gos that are older than `lifetime_ms`. Gos that are kept in this way run out together, so a halt counts them as a tie.
 
 **For every request** (src/commands.stet, src/polls.stet, src/ballots.stet and src/starts.stet):
-- The answer is ready or pouring exactly when a poll is open and isn't halted, and each station's latest counted vote is a go that hasn't run out. The time that it gives is what's left of the first of the three to run out, up to a lifetime. (1, 6, 12)
-- A go runs out a lifetime after its challenge, or when the answers that a display has had in this poll since that station's last hold do, if that's later. (1, 6)
-- A go counts exactly when it names the open poll and quotes a recent challenge that its station can still answer. It's dated from that challenge, and uses up that one and all that are older. No challenge is ever given a new date or brought back. (2, 3)
+- The answer is ready or pouring exactly when a poll is open and isn't halted, and each station's latest counted vote is a recent go. `for_ms` is the time until the first of the three runs out, and is never more than a lifetime. (1, 6, 12)
+- A go counts exactly when it names the open poll, and quotes one of its station's challenges that hasn't run out, been used or been withdrawn. It's dated from that challenge, and uses up that one and all that are older. A station's challenge is never given a new date or brought back. (2, 3)
 - A station's hold, abort, start, finish, cancel, lifetime or malformed request takes ready or pouring away, and withdraws all of its earlier challenges. (3, 8, 12)
 - A station's malformed request has just the effect of its hold, and the same reply but for the outcome (src/proofs/histories.stet). (8)
-- A poll shows as aborted exactly when a station has aborted it, and stays so, naming the first to do it, until a new poll replaces it. No id is used twice while the server runs. (4)
-- A poll is opened exactly when the supervisor names the current one and that isn't pouring or halted. It has no approvals, challenges, halts or lifetime of its own. (5, 7, 14)
+- A poll shows as aborted exactly when a station has aborted it. It stays so, naming the first to do it, until a new poll replaces it. No id is used twice while the server runs. (4)
+- A poll is opened exactly when the supervisor's `open` names the current one and that isn't pouring or halted. The new poll has no approvals, challenges, halts or lifetime of its own. (5, 7, 14)
 - A poll is started, finished or canceled exactly when the supervisor's command for that gets `ok`. (12)
-- A poll's lifetime is set exactly when the supervisor's command for that gets `ok`, and each reply gives it. Until then it's the server's. Setting it keeps the gos and the stations' challenges that hadn't run out, and brings back no go or challenge that had. (13, 14)
+- A poll's lifetime is the server's until the supervisor's `lifetime` gets `ok`. Gos and the stations' challenges keep their dates, and are then judged by the new lifetime. No go or challenge that had run out comes back. (13, 14)
 - A pour is halted exactly when there's a break. The halt names the station whose go ran out first, or else the one that held, and it's counted once. (10, 12)
-- A break withdraws all of the supervisor's challenges. Without one, each lasts in its poll for a lifetime from the last reply that had it. (10)
-- Only a station's own go can give it an approval. Within a poll, nobody else's request changes its vote or its challenges, apart from the one that sets the lifetime, and its own vote isn't changed by a question, a refused go or a forbidden `open`. A display's request changes nothing that time alone hadn't, apart from recording how long it was told to show ready or pouring. Nor does one that the supervisor is turned down for, apart from the challenge in its reply. (7, 9)
-- The reply has the request's tag, the outcome in the table above and the right word for each station. While a poll is open, a station gets a challenge that it can answer and that's under 100 ms old. The supervisor gets one exactly when the poll is ready, or is halted with all three approving. Nobody gets one at any other time.
+- A break withdraws all of the supervisor's challenges. Without a break, each lasts in its poll for a lifetime from the last reply that had it. (10)
+- Only a station's own go can give it an approval. Within a poll, nobody else can change its vote or its challenges, except the supervisor by setting the lifetime. Its own question, refused go or forbidden `open` leaves its vote as it was. (7, 9)
+- A display's request changes nothing, but the server remembers how long it told the display to show ready or pouring. A request that the supervisor is turned down for changes nothing, but its reply may have a challenge. (7, 9)
+- The reply has the request's tag, the outcome in the table above and the right word for each station.
+- While a poll is open, a station gets a challenge that it can answer and that's under 100 ms old. The supervisor gets one exactly when the poll is ready, or is halted with all three approving. Nobody gets one at any other time.
 
-**For any number of requests, in any order** (src/proofs/). The first two suppose that a new challenge is never one that a station had already quoted or been given.
-- If a station falls silent, no reply lets a display show ready or pouring for more than a lifetime after that, however its gos are delayed or repeated. That's the lifetime in the reply, or else the server's. After a shorter one is set, a reply may also go as far as one that a display had under the server's. (1, 2, 6, 12, 14)
+**For any number of requests, in any order** (src/proofs/):
+- If a station falls silent, no reply lets a display show ready or pouring for more than a lifetime after that, however its gos are delayed or repeated. That's the reply's `lifetime_ms`, or else the server's lifetime. (1, 2, 6, 12, 14)
 - Once a request that counts as a station's hold has arrived, nothing that the station sent earlier makes any poll ready or pouring. (3, 8, 12)
 - Once a station has been answered `malformed`, no poll is ready or pouring until it sends a go with a challenge that it was given in that reply or a later one. (8)
-- An approval is never replaced by an older one, as long as the steady clock doesn't go backward. (3)
+- Once a station's go has run out, no poll is ready or pouring until another of its gos arrives and counts, whatever lifetime is set. That may be a delayed go, if its challenge hasn't run out. (1)
+- No go runs out while a display's answer that rests on it still has time left, whatever lifetime is set. This doesn't cover the `for_ms` in a reply to a station or the supervisor. (6)
+- An approval is never replaced by an older one. (3)
 - After an abort, every reply about that poll says so. (4)
 - A poll is never ready or pouring unless each station has itself sent a go that names it. (5, 7)
-- After a break, even one that no request arrived during, no poll is pouring until the supervisor sends a start with a challenge that was first issued after it. This too supposes that the steady clock doesn't go backward. (10)
+- After a break, even one that no request arrived during, no poll is pouring until the supervisor sends a start with a challenge that was first issued after it. (10)
 - A halt shows, with the same station and cause, until the supervisor starts the pour again or the poll ends. (10)
 - Once a poll has shown pouring, it never shows ready or waiting.
 - Once a poll has shown finished, canceled or aborted, every reply about it says the same or says aborted, and has no challenge. (11)
 - A poll is never pouring, finished or canceled unless the supervisor has sent that very command and named the poll in it. (12)
-- A reply about a poll has no lifetime until the supervisor has been answered `ok` for one that named that poll. From then on each has that very one. (13, 14)
-- While an answer lets a display show ready or pouring, no approval behind it runs out, whatever lifetime is set. It ends only with its station's hold or the next poll. This supposes that the steady clock doesn't go backward, and so does the next. (6)
-- Once a station's go has run out, no poll is ready or pouring until it sends another that counts, whatever lifetime is set. (1)
+- A reply about a poll has no `lifetime_ms` until the supervisor's `lifetime` for that poll has got `ok`. From then on, every reply about it has that very number. (13, 14)
 
 **From the socket to the rules, and back** (src/main.stet, src/signing.stet and src/protocol.stet):
-- A request is carried out exactly when it passes the signature check. It passes only if all of it was read from text that's signed with its own sender's key, and it's read just as its words spell it. (7, 9)
-- Each request gets a token of 16 random bytes and the time since the machine started, counting any sleep, both taken after it arrived. (2, 3)
-- A run's ids begin with one of 2^63 - 1 random numbers. The run starts with no poll and with the lifetime that it was given, and nothing but a request changes its state. (4, 5)
-- A reply's text is laid out as above, and `for_ms` is the time that's left, rounded down. (6)
+- A request is carried out exactly when it passes the signature check. It passes only if all of it is signed with its own sender's key, and it's read just as its words spell it. (7, 9)
+- A new challenge is 16 random bytes, and the clock counts any time that the machine was asleep. Both are read after the request has arrived. (2, 3)
+- Each time the server starts, its ids begin with one of 2^63 - 1 random numbers. It starts with no poll and with the lifetime that it was given, and nothing but a request changes what it has recorded. (4, 5)
+- A reply's text is laid out as above, and `for_ms` is rounded down. (6)
 - No datagram is sent but that text, signed for the party that asked, to the address that it asked from. Nothing is signed for a request that fails the check, and the compiler keeps the program from reading a key.
 
-**Where the proofs stop.** That a challenge can't be guessed, and that ids differ after a restart, rest on the system's random numbers. Freshness rests on its steady clock keeping time. A virtual machine's may stop while it's paused, and restoring a snapshot would bring back the poll as it then was, even one that has since been aborted. So stop the server before you do either. The HMAC is the runtime's, and is trusted. Stations, displays and the supervisor's program aren't part of this program, and the rules depend on their doing as described above.
+**Where the proofs stop.**
+- A hold or an abort counts only once it has arrived and passed the signature check. One that's lost, too long or not UTF-8 changes nothing, and the station's last go stands until it runs out.
+- The rules are about the server's replies. A display that misses them can still show ready or pouring for the rest of its `for_ms`, even after a hold, an abort or the end of the poll.
+- Only a go and a start have to be recent. A late `open`, `finish`, `cancel` or `lifetime` takes effect if it names the current poll and is allowed by then.
+- That a challenge never repeats and can't be guessed, and that ids differ after a restart, rest on the system's random numbers. The HMAC is the runtime's, and is trusted.
+- Freshness rests on the steady clock keeping time, and never going backward. A virtual machine's may stop while it's paused, and restoring a snapshot would bring back the poll as it then was, even one that has since been aborted. So stop the server before you do either.
+- Stations, displays and the supervisor's program aren't part of this program, and the rules depend on their doing as described above.
 
 ## What's checked at the start
 The server exits unless every key is set, is long enough and differs from the others, and the lifetime is in range. These checks are tested, and not proved.
@@ -147,7 +156,7 @@ The server exits unless every key is set, is long enough and differs from the ot
 ## What's only tested
 - That a properly signed request of up to 512 bytes does pass the check, and that its reply does get sent.
 - Writing and reading a poll's id, the parties' names, and which variable holds whose key.
-- That the lifetime is 2s by default.
+- That the lifetime is 2s by default, and that a poll's own has to be from 500 to 60000 ms.
 - That a flood doesn't grow the lists of challenges.
 - Restarts, the log and the exit codes.
 
