@@ -26,3 +26,30 @@ README.md or NOTES.md names each of these gaps. I saw each one happen, and each 
 4. **A signed hold or abort is ignored if it isn't UTF-8 or is over 512 bytes.** The crane's `hold fuité` in UTF-8 counts as a hold. In Latin-1 it got no reply, and the display still got `state=pouring`. An `abort P` with a 500-byte reason left the poll ready. Only the go's running out then stops the pour, which can now take a minute. Should anything that a station has signed count as its hold?
 
 You've already settled that a recorded hold counts, and that `abort P reason` is only a hold. Both work as NOTES.md says.
+
+## 2027-01-06, at 497d13f
+**No bug found.** I looked where the review above didn't. The code is the same, so its four points still stand.
+
+### What I tried
+All on the built server, over loopback:
+- A separate model of the rules, which kept the two exceptions for a poll's own lifetime. It judged 200,000 replies to random requests on the real clock, with lapses, repeats, old challenges and messages for earlier polls, and the log lines of 1,400 polls. None differed. A run was cut short if it came within 12 ms of a deadline, so this says nothing of the exact edges.
+- A kill and a restart under load, and then every earlier datagram again, both before and after a new poll was opened. 48 pauses of 6 s in mid-pour, under load, each of which ended in a halt.
+- Floods of forged and of recorded requests in mid-pour, and a reply sent back to the server.
+- Other spellings of a poll's id, numbers at the 64-bit limits, a missing tag, tabs, CR LF, NUL, and pour names such as `state=ready`.
+- Keys in files, of 2,048 and 2,049 bytes, and two that differ but give the same HMAC, which are refused. Odd values of `--lifetime` and `--listen`.
+- Output to a full disk, a closed pipe, and a terminal that's stopped or hung up. Other signals.
+
+I didn't try a real suspend, an address other than loopback, or the runtime's sets of keys for rotation.
+
+### For the owner to decide
+I saw each of these happen. The worst is first. P is the open poll.
+
+1. **A long lifetime also lets a display miss an abort for that long.** After `lifetime P 60000`, a display got `state=pouring for_ms=59997`, and the crane aborted at once. If the display's later replies are lost, README.md lets it show pouring for that whole minute. README.md names this gap, but a supervisor who lengthens the lifetime because of a bad network is the one who's likeliest to meet it. Should `for_ms` be capped, or a display show stop after a few unanswered questions?
+2. **A start that the supervisor has given up on can begin the pour up to a minute later.** A `start P C` was held back under the default lifetime. A second later the supervisor sent `lifetime P 60000`, and the stations kept approving. The start arrived 56 s after it was sent, and got `ok state=pouring`. The ticket asks for this. But the supervisor can't withdraw a start, except by canceling the poll or having a station hold.
+3. **A stranger with no key can halt a pour by flooding the port.** Two processes sent badly signed requests as fast as they could, while the stations sent go every 250 ms. 99 of 360 gos got no reply, and after 24 s the pour was `halted by=furnace why=lapsed`. With no flood, all 360 were answered. Halting is the safe side, but a hold or an abort can be lost in the same way. Should README.md say to keep strangers off the network?
+4. **A key in a file silently wins over the one in the environment.** With a file `CRANE_KEY` in the folder that `STET_KEYS` names, and another key in the variable `CRANE_KEY`, the file's key was accepted and the variable's wasn't. The server gave no warning at the start. The runtime's docs say that the folder is /run/secrets by default. README.md mentions only the variables, so someone who replaces a leaked key there could leave the old one working.
+5. **A late abort leaves no trace once the next poll is open.** After `finish P` and `open P heat-43`, the mold's `abort P` got `wrong_poll` and counted as a hold, as README.md says. But the log has no line for it, and its last word on that pour is `finished`. A crew that sees a runout late has to abort the new poll for anyone to be told.
+
+Two smaller things:
+- A recorded `ask` from a display, even one from before the poll was opened, holds off a shorter lifetime just as a live display does (point 1 of the review above). So anyone who overheard one can cause that delay.
+- If standard output is full or closed, the server works, but exits with 101 after a stop signal, where NOTES.md says 0. That's the runtime's way of reporting lost output, so I don't count it as a bug.
