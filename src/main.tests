@@ -28,6 +28,10 @@ fn signed_by(sender: Str, line: Str) -> Text {
   "{line} {codec.hex(sha256.hmac_bytes(key_of(sender), line))}\n"
 }
 
+fn signed_bytes(sender: Str, line: [u8]) -> List<u8> {
+  concat([line, " {codec.hex(sha256.hmac_bytes(key_of(sender), line))}\n"])
+}
+
 // Sends one datagram from the named client, and returns the reply, which is empty if none came.
 fn exchange(client: Str, datagram: [u8], timeout: Duration = 100ms) -> Text {
   write_bytes(client, datagram, timeout).bytes().utf8_lossy()
@@ -87,6 +91,13 @@ fn start_pour(poll: Str) -> Text {
   command = new_start(poll)
   expect send("supervisor", command).starts_with("ok poll={poll} pour=heat-42 state=pouring ")
   command
+}
+
+fn pouring_poll() -> Text {
+  poll = open_poll("heat-42")
+  approve_all(poll)
+  _ = start_pour(poll)
+  poll
 }
 
 // Returns what the log has said about polls.
@@ -1047,6 +1058,49 @@ test "nobody else's mistake, and no command that's forbidden, puts a station on 
 
     reply = send("furnace", "open {poll} heat-43")
     expect reply.starts_with("forbidden {ready}") and field(reply, "furnace") == "go"
+  })
+}
+
+// The crane's stops that have a valid tag, but are in Latin-1 or too long.
+fn unreadable_stops(poll: Str) -> List<List<u8>> {
+  [
+    concat(["crane t1 hold fuit", [0xe9]]),
+    concat(["crane t1 abort {poll} ", "x".repeat(500)]),
+    concat(["crane t1 abort {poll} ", "x".repeat(60_000)]),
+  ]
+}
+
+fn untagged_stops() -> List<List<u8>> {
+  [concat(["crane ", "t".repeat(65), " hold"]), copy "crane".bytes]
+}
+
+test "a station's datagram that's too long or isn't UTF-8 is malformed, and halts the pour" {
+  with_server(() => {
+    poll = pouring_poll()
+    expect exchange("crane", signed_bytes("crane", unreadable_stops(poll)[each(0..3)]))
+      .starts_with("server t1 malformed poll={poll} pour=heat-42 state=halted by=crane why=hold ")
+  })
+}
+
+test "a station's datagram with no valid tag gets no reply, and halts the pour" {
+  with_server(() => {
+    _ = pouring_poll()
+    expect exchange("crane", signed_bytes("crane", untagged_stops()[each(0..2)])) == ""
+    expect send("display", "ask").contains(" state=halted by=crane why=hold ")
+  })
+}
+
+test "nobody else's unreadable datagram halts the pour" {
+  with_server(() => {
+    poll = pouring_poll()
+    for line in unreadable_stops(poll) + untagged_stops() {
+      expect exchange("crane", signed_bytes("mold", line)) == ""
+    }
+
+    expect exchange("crane", exchange("crane", signed_by("crane", "crane t1 ask"))) == ""
+    expect send("supervisor", "finish {poll} {"x".repeat(500)}").starts_with("malformed ")
+    reply = send("display", "ask")
+    expect field(reply, "state") == "pouring" and reply.ends_with(" furnace=go mold=go crane=go")
   })
 }
 
