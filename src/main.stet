@@ -89,6 +89,9 @@ claim before Udp.reply(_, _, datagram) {
 
 claim never uses Udp except [Udp.receive, Udp.reply, net.listen_udp]
 
+// No datagram is dropped for its size, since it may be a stop. UDP's largest has 65,527 bytes.
+claim before Udp.receive(_, _, room) { room >= 65_527 }
+
 const max_datagram_size = 512
 
 // A reply that can't be sent at once is dropped, so that it doesn't hold up the next request.

@@ -1,5 +1,6 @@
 // These tests run the real main on a simulated network and clock.
 import sha256
+import sim
 import tasks
 import unix
 import server/scenarios {
@@ -1101,6 +1102,67 @@ test "nobody else's unreadable datagram halts the pour" {
     expect send("supervisor", "finish {poll} {"x".repeat(500)}").starts_with("malformed ")
     reply = send("display", "ask")
     expect field(reply, "state") == "pouring" and reply.ends_with(" furnace=go mold=go crane=go")
+  })
+}
+
+table Party  | is_station: Bool {
+  supervisor | false
+  display    | false
+  furnace    | true
+  mold       | true
+  crane      | true
+}
+
+type UdpSize = Int where 513 <= it <= 65_507
+
+// A way to make a request unreadable.
+type Flaw =
+  | too_long(size: UdpSize, filler: u8)
+  | not_utf8(reason: List<u8>)
+  | long_tag
+  | unprintable_tag(tail: List<u8>)
+  | name_alone
+
+fn Flaw.keeps_tag(self) -> Bool { self is :too_long(_, _) | :not_utf8(_) }
+
+fn Flaw.line(self, sender: Str, command: Str) -> List<u8> {
+  whole = "{sender} t1 {command}"
+  match self {
+    :too_long(size, filler) =>
+      concat([whole, " ", List.filled(size - signed_by(sender, "{whole} ").size, filler)])
+    :not_utf8(reason) => concat([whole, [0xff], reason])
+    :long_tag => concat([sender, " ", "t".repeat(65), " ", command])
+    :unprintable_tag(tail) => concat([sender, " t", [0x7f], tail, " ", command])
+    :name_alone => copy sender.bytes
+  }
+}
+
+test "an unreadable datagram is a hold just when a station signed it, and does nothing else" (
+  sender: Party,
+  forger: Party?,
+  flaw: Flaw,
+) {
+  with_server(() => {
+    poll = pouring_poll()
+    command = sim.one_of(["ask", "hold", "abort P", "go P c0de", "finish P", "cancel P"])
+    signer = forger else sender
+    reply = exchange(
+      sender.name,
+      signed_bytes(signer.name, flaw.line(sender.name, command.replace("P", poll))),
+    )
+    state: Text = if signer == sender and sender.is_station {
+      " state=halted by={sender.name} why=hold "
+    } else {
+      " state=pouring "
+    }
+
+    if signer == sender and flaw.keeps_tag() {
+      expect reply.starts_with("server t1 malformed poll={poll} pour=heat-42{state}")
+    } else {
+      expect reply == ""
+    }
+
+    expect send("display", "ask").contains(state)
   })
 }
 

@@ -72,6 +72,17 @@ pub fn Keyring.verified_request(self, datagram: [u8]) -> Request {
       and protocol.parse_request(signed_line) == some(result)
   }
 
+  // Whatever is signed in a station's name has its signature checked, however little else of it can
+  // be read. That leaves out a datagram that's too long only by blanks that aren't signed.
+  spec parts = datagram.trim_end().cut_last(' ')
+  claim if parts.0.words().get(0) is some(name)
+      and Station.all.any(station => name == station.name)
+      and parts.1 is some(hex)
+      and codec.from_hex(hex) is not none
+      and (datagram.size <= 512 or datagram.trim_end().size >= 512) {
+    keys.verify called
+  }
+
   // Once its signature has passed, nothing else turns a request away.
   claim if keys.verify returned some(_) { succeeds }
 
