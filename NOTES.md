@@ -3,6 +3,7 @@
 ## Open questions
 - **May a shorter lifetime cut off what a display has already been told?** The ticket says that it applies at once. But a display that was told `for_ms=2000` may hear nothing more, and would then show ready or pouring after the approvals had run out, against rule 6. So for now they last until that answer runs out, which is at most the server's own lifetime later.
 - **Should a longer lifetime bring back a go that has already run out?** Counted from its challenge, it could be recent again. But ready would then come back with no word from a station whose silence took it away, against rule 1. So for now it stays lapsed, and a challenge that has run out stays stale.
+- **Is a station's `ask`, `go` or `open` a hold if it's over 512 bytes only by blanks after its signature?** The ticket says that any signed datagram of that size is. But those blanks aren't signed, so a stranger could add them to a copy and hold the station, against rule 9. So for now it's ignored, and any other command that's padded is a hold. One newline counts as the station's own, so an `ask`, `go` or `open` that fills all 512 bytes without one can still be padded into a hold.
 
 ## Rules that must always hold
 1. Ready shows only while the furnace, the mold and the crane have each last voted go, and recently. A station that falls silent takes it away, and time counts even while the server's machine is asleep.
@@ -12,7 +13,7 @@
 5. A new poll starts with no approvals, and a go for an old poll never counts in it.
 6. A delayed or repeated answer never keeps a display on ready or pouring after the approvals behind it have run out.
 7. A vote counts only if its own station signed it, and only the supervisor can open a poll.
-8. A station's request that's answered `malformed` counts as its hold, and never ends the poll. No poll is then ready or pouring until that station sends a go with a challenge that it was given in that reply or later.
+8. Whatever a station signs in its own name and the server can't read counts as its hold, and never ends the poll. No poll is then ready or pouring until that station sends a go with a challenge that it was given since.
 9. Nobody can put a station on hold with a message that the station didn't sign.
 10. Pouring shows only if there's been no break since the server issued the challenge of the start that began or resumed it. So no late or repeated message restarts a halted pour. A *break* is any moment when some station has no recent go, even if no request arrives during it.
 11. A poll that's finished, canceled or aborted never shows ready or pouring again.

@@ -40,7 +40,7 @@ A request is one datagram of up to 512 bytes, and gets one reply. Both are a lin
     SENDER TAG COMMAND SIGNATURE
     server TAG OUTCOME NAME=VALUE… SIGNATURE
 
-SENDER is `supervisor`, `display`, `furnace`, `mold` or `crane`. TAG is any word of up to 64 bytes that the sender has never used before. SIGNATURE is the HMAC-SHA-256, in hex, of all that comes before the last space, and its key is the text of the sender's key, or the bytes that it spells if it begins with `hex:` or `base64:`. A datagram that isn't properly signed gets no reply, and a client has to ignore a reply that isn't. Any request is safe to repeat. A refusal isn't remembered, though, so a late copy of a `finish` that got `not_started`, or of an `open` that got `busy`, takes effect if it's allowed by then.
+SENDER is `supervisor`, `display`, `furnace`, `mold` or `crane`. TAG is any word of up to 64 printable ASCII characters that the sender has never used before. SIGNATURE is the HMAC-SHA-256, in hex, of all that comes before the last space, and its key is the text of the sender's key, or the bytes that it spells if it begins with `hex:` or `base64:`. A datagram that isn't properly signed gets no reply, and a client has to ignore a reply that isn't. Any request is safe to repeat. A refusal isn't remembered, though, so a late copy of a `finish` that got `not_started`, or of an `open` that got `busy`, takes effect if it's allowed by then.
 
 | Command | From | What it does |
 |-|-|-|
@@ -65,7 +65,7 @@ SENDER is `supervisor`, `display`, `furnace`, `mold` or `crane`. TAG is any word
 | `busy` | The open would replace a poll that's pouring or halted. |
 | `already_set` | The poll's lifetime has been set to another number. |
 | `forbidden` | This sender can't give that command. A station's `start`, `finish`, `cancel` or `lifetime` counts as a hold. |
-| `malformed` | The command is missing or can't be read. From a station, it counts as a hold. |
+| `malformed` | The command is missing or can't be read, or the datagram is over 512 bytes or isn't UTF-8. From a station, it counts as a hold. |
 
 Whatever the outcome, the reply says how things now stand:
 
@@ -92,7 +92,9 @@ Once a poll's lifetime has been set, every reply about it has `lifetime_ms=MS` s
 
 **A station** sends its crew's current vote several times in each lifetime (every 250 ms suits the default, and `lifetime_ms` says if the poll has another), with the challenge from its latest reply, and keeps on while the poll is pouring or halted. A go or an abort names the poll that the crew decided on. When the id changes, the station holds until the crew approves the new poll. It repeats an abort until a reply says `aborted` *of that poll*, since a late reply may be about an earlier one. If a reply shows another poll while the danger lasts, it aborts that too.
 
-**A station's `malformed` request counts as its `hold`,** since the crew may have been trying to stop the pour. The server doesn't guess at the words, so `abort`, `hold gas-leak`, `HOLD`, `go POLL` and `ask now` all withdraw the station's approval and every challenge that it has been given. Only the outcome differs from the reply to a hold. The station can approve again, with the challenge in that reply or a later one. Such a request never ends the poll, even `abort POLL ladle-leak`, so an abort has to be exactly `abort POLL`. A malformed request from the supervisor or a display does no more than an `ask`. Nothing is changed by a datagram that the server ignores because it's badly signed, too long, not UTF-8, or has no valid sender and tag.
+**A station's `malformed` request counts as its `hold`,** since the crew may have been trying to stop the pour. The server doesn't guess at the words, so `abort`, `hold gas-leak`, `HOLD`, `go POLL` and `ask now` all withdraw the station's approval and every challenge that it has been given. Only the outcome differs from the reply to a hold. The station can approve again, with the challenge in that reply or a later one. Such a request never ends the poll, even `abort POLL ladle-leak`, so an abort has to be exactly `abort POLL`. A malformed request from the supervisor or a display does no more than an `ask`.
+
+**A datagram with no valid tag gets no reply,** but it's a hold too if its first word is a station's name and that station has signed it. Nothing is changed by one that's badly signed or names no sender. Anyone can add blanks after a signature, so a station's `ask`, `go` or `open` is ignored if it's over 512 bytes only by those, apart from one newline.
 
 **A display** asks as often, and uses only the first reply to its latest question. It shows ready, beside the pour's name, for no more than `for_ms` from when it *sent* that question. So if the server or the network goes quiet, ready goes out by itself. A hold or an abort reaches the display with the next reply, and if those are lost, ready can stay on for what's left of the lifetime.
 
@@ -116,7 +118,7 @@ The numbers are those of the rules in NOTES.md. A go is *recent* until it *runs 
 - A break withdraws all of the supervisor's challenges. Without a break, each lasts in its poll for a lifetime from the last reply that had it. (10)
 - Only a station's own go can give it an approval. Within a poll, nobody else can change its vote or its challenges, except the supervisor by setting the lifetime. Its own question, refused go or forbidden `open` leaves its vote as it was. (7, 9)
 - A display's request changes nothing, but the server remembers how long it told the display to show ready or pouring. A request that the supervisor is turned down for changes nothing, but its reply may have a challenge. (7, 9)
-- The reply has the request's tag, the outcome in the table above and the right word for each station.
+- The reply has the outcome in the table above and the right word for each station.
 - While a poll is open, a station gets a challenge that it can answer and that's under 100 ms old. The supervisor gets one exactly when the poll is ready, or is halted with all three approving. Nobody gets one at any other time.
 
 **For any number of requests, in any order** (src/proofs/):
@@ -137,13 +139,14 @@ The numbers are those of the rules in NOTES.md. A go is *recent* until it *runs 
 
 **From the socket to the rules, and back** (src/main.stet, src/signing.stet and src/protocol.stet):
 - A request is carried out exactly when it passes the signature check. It passes only if all of it is signed with its own sender's key, and it's read just as its words spell it. (7, 9)
+- No datagram is dropped for its size. One that begins with a station's name and ends with a signature has that checked, unless it's too long only by blanks after it. If it passes, and is too long, isn't UTF-8 or has no valid tag, it's carried out as that station's malformed request. (8)
 - A new challenge is 16 random bytes, and the clock counts any time that the machine was asleep. Both are read after the request has arrived. (2, 3)
 - Each time the server starts, its ids begin with one of 2^63 - 1 random numbers. It starts with no poll and with the lifetime that it was given, and nothing but a request changes what it has recorded. (4, 5)
-- A reply's text is laid out as above, and `for_ms` is rounded down. (6)
+- A reply's text is laid out as above, with its request's tag, and `for_ms` is rounded down. (6)
 - No datagram is sent but that text, signed for the party that asked, to the address that it asked from. Nothing is signed for a request that fails the check, and the compiler keeps the program from reading a key.
 
 **Where the proofs stop.**
-- A hold or an abort counts only once it has arrived and passed the signature check. One that's lost, too long or not UTF-8 changes nothing, and the station's last go stands until it runs out.
+- A hold or an abort counts only once it has arrived and passed the signature check. One that's lost changes nothing, and the station's last go stands until it runs out.
 - The rules are about the server's replies. A display that misses them can still show ready or pouring for the rest of its `for_ms`, even after a hold, an abort or the end of the poll.
 - Only a go and a start have to be recent. A late `open`, `finish`, `cancel` or `lifetime` takes effect if it names the current poll and is allowed by then.
 - That a challenge never repeats and can't be guessed, and that ids differ after a restart, rest on the system's random numbers. The HMAC is the runtime's, and is trusted.
@@ -154,7 +157,8 @@ The numbers are those of the rules in NOTES.md. A go is *recent* until it *runs 
 The server exits unless every key is set, is long enough and differs from the others, and the lifetime is in range. These checks are tested, and not proved.
 
 ## What's only tested
-- That a properly signed request of up to 512 bytes does pass the check, and that its reply does get sent.
+- That a properly signed request does pass the check, and that its reply does get sent.
+- That blanks after a signature neither hide a station's stop nor turn its `ask`, `go` or `open` into one.
 - Writing and reading a poll's id, the parties' names, and which variable holds whose key.
 - That the lifetime is 2s by default, and that a poll's own has to be from 500 to 60000 ms.
 - That a flood doesn't grow the lists of challenges.

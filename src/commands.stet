@@ -105,7 +105,7 @@ fn as_of(take board: Board, now: MonotonicTime) -> Board {
 pub fn run(edit board: Board, request: Request, unused_token: Str, now: MonotonicTime) -> Reply {
   // The reply tells how things stand after the request.
   claim result.status == board.status(now) and result.poll == board.id and result.pour == board.pour
-  claim result.tag == request.tag and result.outcome == right_outcome(old board, request, now)
+  claim result.outcome == right_outcome(old board, request, now)
   claim board.phase == right_phase(old board, request, now)
   claim result.standings == [
     (:furnace, right_standing(board, :furnace, now)),
@@ -433,7 +433,6 @@ pub fn run(edit board: Board, request: Request, unused_token: Str, now: Monotoni
   }
 
   Reply {
-    tag: request.tag,
     outcome,
     poll: board.id,
     pour: board.pour,

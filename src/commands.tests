@@ -161,10 +161,10 @@ fn Foundry.judge_standings(edit self, request: Sent, reply: Str) {
 // Returns the reply, once it has been judged.
 fn Foundry.serve(edit self, tag: Int) -> Text {
   line = "{@sent[tag].sender} {tag} {@sent[tag].command}"
-  request = protocol.parse_request(line) else panic("not a request: {line}")
+  request = protocol.parse_request(line, line.size) else panic("not a request: {line}")
   @tokens_made += 1
   now = MonotonicTime.distant_past() + @now
-  reply = protocol.format_reply(run(edit @board, request, "token{@tokens_made}", now))
+  reply = protocol.format_reply("{tag}", run(edit @board, request, "token{@tokens_made}", now))
   poll = field(reply, "poll") else panic("no poll in {reply}")
   if field(@last_reply, "poll") != poll { @promises.clear() }
   @look_for_break(poll)

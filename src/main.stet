@@ -62,11 +62,13 @@ claim before commands.run(board, _, _, _) {
   }
 }
 
-// What's signed is the text of the rules' reply, and it's signed for the party that asked.
+// What's signed is the text of the rules' reply, with the request's tag, and it's signed for the
+// party that asked.
 claim before Keyring.signed(_, receiver, line) inside Server.answer {
   last commands.run(_, request, _, _) returned reply
     and receiver == request.sender
-    and line == protocol.format_reply(reply)
+    and request.tag is some(tag)
+    and line == protocol.format_reply(tag, reply)
 }
 
 // Nothing else is signed for anyone to see, so a forger can't learn the right signature.
@@ -92,7 +94,7 @@ claim never uses Udp except [Udp.receive, Udp.reply, net.listen_udp]
 // No datagram is dropped for its size, since it may be a stop. UDP's largest has 65,527 bytes.
 claim before Udp.receive(_, _, room) { room >= 65_527 }
 
-const max_datagram_size = 512
+const max_datagram_size = 65_535
 
 // A reply that can't be sent at once is dropped, so that it doesn't hold up the next request.
 const reply_timeout = 10ms
@@ -151,13 +153,14 @@ fn Server.carry_out(edit self, request: Request) -> Reply {
   reply
 }
 
-// Returns the reply, or none if the datagram isn't a signed request.
+// Returns the reply, or none if the datagram isn't a signed request with a tag.
 fn Server.answer(edit self, datagram: [u8]) -> Text? {
   // No signed request is skipped, so a hold or an abort that arrives is carried out.
   claim Keyring.verified_request(_, datagram) called
   claim after Keyring.verified_request(_, _) returned request { commands.run(_, request) called }
   claim if succeeds {
-    (result is not none) == (Keyring.verified_request returned _)
+    (result is not none)
+      == (last Keyring.verified_request returned request and request.tag is not none)
   }
 
   claim if succeeds and result is some(signed) { last Keyring.signed returned signed }
@@ -172,7 +175,7 @@ fn Server.answer(edit self, datagram: [u8]) -> Text? {
   }
 
   reply = @carry_out(request)
-  @keyring.signed(request.sender, protocol.format_reply(reply))
+  @keyring.signed(request.sender, protocol.format_reply(try request.tag, reply))
 }
 
 // Answers datagrams one at a time, until it's canceled or the socket fails.
@@ -186,8 +189,17 @@ fn Server.serve(edit self, socket: net.Socket) {
     after Udp.receive(_, _, _) returned :ok(_, _) { Server.answer called }
   }
 
+  var datagram = List<u8>()
+  datagram.reserve(max_datagram_size + 1)  // Receiving is slower with less room than this.
   loop {
-    var datagram = List<u8>()
+    // This is for the claim that each request finds the board as the one before left it.
+    invariant if commands.run called {
+      last commands.run(left, _, _, _) returned _ and identical(@board, left)
+    } else {
+      identical(@board, old @board)
+    }
+
+    datagram.clear()
     match Udp.receive(socket, edit datagram, max_datagram_size) {
       :ok(_, peer) => {
         answer = @answer(datagram) catch keys.CheckError(:canceled) { return }

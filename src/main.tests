@@ -989,7 +989,8 @@ test "a request can have 512 bytes, and no more" {
     line = "display t1 ask"
     longest = line + " ".repeat(512 - signed_by("display", line).size)
     expect exchange("display", signed_by("display", longest)).starts_with("server t1 ok ")
-    expect exchange("display", signed_by("display", "{longest} ")) == ""
+    expect exchange("display", signed_by("display", "{longest} "))
+      .starts_with("server t1 malformed ")
   })
 }
 
@@ -1166,14 +1167,28 @@ test "an unreadable datagram is a hold just when a station signed it, and does n
   })
 }
 
-test "a station's datagram that gets no reply isn't a hold, even if it's signed" {
-  with_server(() => {
-    _ = ready_poll()
-    for line in ["crane", "crane {"t".repeat(65)} abort", "crane t1 abort{" ".repeat(600)}"] {
-      expect exchange("crane", signed_by("crane", line)) == ""
-    }
+// Returns the crane's request with blanks after its signature, which anyone could have added.
+fn padded(command: Str) -> Text {
+  signed_by("crane", "crane t1 {command}").pad_end(each(513, 65_507), each(' ', '\n'))
+}
 
-    expect shown("state") == "ready"
+test "padding a station's request can't turn it into a hold" {
+  with_server(() => {
+    poll = pouring_poll()
+    longest_ask = "ask".pad_end(512 - signed_by("crane", "crane t1 ").size)
+    command = each("ask", longest_ask, new_go("crane", poll), "open {poll} heat-43")
+    expect exchange("crane", padded(command)) == ""
+    expect shown("state") == "pouring"
+  })
+}
+
+test "a padded stop is still a hold, and doesn't end the poll" {
+  with_server(() => {
+    poll = pouring_poll()
+    expect exchange(
+      "crane",
+      padded(each("hold", "abort P", "abort", "finish P").replace("P", poll)),
+    ).starts_with("server t1 malformed poll={poll} pour=heat-42 state=halted by=crane why=hold ")
   })
 }
 
@@ -1184,7 +1199,6 @@ test "a datagram that isn't a request gets no reply" {
     }
 
     expect exchange("display", [0xff, 0]) == ""
-    expect exchange("display", signed_by("display", "display t1 ask{" ".repeat(600)}")) == ""
     expect send("display", "ask").starts_with("ok ")
   })
 }

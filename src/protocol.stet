@@ -2,6 +2,8 @@
 import ./ballots { Lifetime, Standing }
 import ./polls { PollId, Pour, Refusal, Station, Status }
 
+pub const max_request_size = 512
+
 pub type Sender = supervisor | display | station(Station)
 
 // A word that the sender chooses and the reply repeats, so that a late reply can be told apart.
@@ -20,14 +22,13 @@ pub type Command =
 
 pub data Request {
   sender: Sender,
-  tag: Tag,
+  tag: Tag?,          // none if a station's has no valid one, and so can't be answered
   command: Command?,  // none if it's malformed
 }
 
 pub type Outcome = ok | refused(Refusal) | forbidden | malformed
 
 pub data Reply {
-  tag: Tag,
   outcome: Outcome,
   poll: PollId,
   pour: Pour?,
@@ -45,14 +46,23 @@ pub fn Sender.name(self) -> Str {
   }
 }
 
-fn parse_sender(word: Str) -> Sender? {
+fn parse_sender(word: [u8]) -> Sender? {
   claim every sender: Sender { (result == sender) == (word == sender.name()) }
 
-  match word {
+  match try word.utf8() {
     "supervisor" => :supervisor
     "display" => :display
-    else => :station(try Station.from_name(word))
+    name => :station(try Station.from_name(name))
   }
+}
+
+// A line's tag is its second word.
+fn parse_tag(line: [u8]) -> Tag? {
+  claim every tag: Tag {
+    (result == tag) == (line.words().get(1) is some(word) and word == tag)
+  }
+
+  Tag.of(try (try line.words().get(1)).utf8())
 }
 
 fn parse_poll_id(word: Str) -> PollId? {
@@ -112,29 +122,45 @@ fn parse_command(words: [Str]) -> Command? {
   }
 }
 
-// Returns none if the line doesn't begin with a sender and a tag. A reply never does, so two
-// servers can't be made to answer each other forever.
-pub fn parse_request(line: Str) -> Request? {
-  spec said = line.words().list()
-  claim every request: Request {
-    (result == request)
-      == (said.size >= 2
-        and said[0] == request.sender.name()
-        and said[1] == request.tag
-        and parse_command(said[2..]) == request.command)
+// Reads the signed part of a datagram of `size` bytes. Returns none unless it begins with a
+// station's name, or with another sender's and a tag. A reply never does, so two servers can't be
+// made to answer each other forever.
+pub fn parse_request(line: [u8], size: Int) -> Request? {
+  claim every sender: Sender {
+    (result is some(request) and request.sender == sender)
+      == (line.words().get(0) is some(name)
+        and name == sender.name()
+        and (sender is :station(_) or parse_tag(line) is not none))
   }
 
-  words = line.words().list()
-  [sender, tag, ..] = words[..] else return none
-  Request {
-    sender: try parse_sender(sender),
-    tag: try Tag.of(tag),
-    command: parse_command(words[2..]),
+  // No command is read from a datagram that's too long, isn't UTF-8 or has no valid tag.
+  claim if result is some(request) {
+    request.tag == parse_tag(line)
+      and if size <= 512
+          and request.tag is not none
+          and line.utf8() is some(text)
+          and text.words().list().size >= 2 {
+            request.command == parse_command(text.words().list()[2..])
+          } else {
+            request.command is none
+          }
   }
+
+  sender = try parse_sender(try line.words().get(0))
+  tag = parse_tag(line)
+  if tag is none and sender is not :station(_) { return none }
+  if size <= max_request_size and tag is not none and line.utf8() is some(text) {
+    words = text.words().list()
+    if words.size >= 2 {
+      return Request { sender, tag, command: parse_command(words[2..]) }
+    }
+  }
+
+  Request { sender, tag, command: none }
 }
 
 // A reply's text, as README.md lays it out.
-spec fn reply_text(reply: Reply) -> [u8] {
+spec fn reply_text(tag: Tag, reply: Reply) -> [u8] {
   pour = if reply.pour is some(name) { " pour={name}".bytes } else { [] }
   lifetime = if reply.lifetime is some(own) {
     " lifetime_ms={own.micros().floor_div(1000)}".bytes
@@ -149,7 +175,7 @@ spec fn reply_text(reply: Reply) -> [u8] {
   }
 
   challenge = if reply.challenge is some(token) { " challenge={token}".bytes } else { [] }
-  "server {reply.tag} ".bytes
+  "server {tag} ".bytes
     + outcome_text(reply.outcome)
     + " poll={format_poll_id(reply.poll)}".bytes
     + pour
@@ -232,10 +258,10 @@ fn format_status(status: Status) -> Text {
   }
 }
 
-pub fn format_reply(reply: Reply) -> Text {
-  claim result == reply_text(reply)
+pub fn format_reply(tag: Tag, reply: Reply) -> Text {
+  claim result == reply_text(tag, reply)
 
-  var line = "server {reply.tag} {format_outcome(reply.outcome)} poll={format_poll_id(reply.poll)}"
+  var line = "server {tag} {format_outcome(reply.outcome)} poll={format_poll_id(reply.poll)}"
   if reply.pour is some(pour) { line.add(" pour={pour}") }
   if reply.lifetime is some(lifetime) { line.add(" lifetime_ms={lifetime.ms()}") }
   line.add(" {format_status(reply.status)}")

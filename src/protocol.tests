@@ -8,7 +8,6 @@ test format_status {
 
 test "a pour's name can't add a field to a reply" {
   reply = Reply {
-    tag: "t1",
     outcome: :refused(:stale),
     poll: PollId { run: 255, number: 12 },
     pour: "state=ready",
@@ -18,7 +17,7 @@ test "a pour's name can't add a field to a reply" {
     challenge: "c0de",
   }
 
-  expect format_reply(reply)
+  expect format_reply("t1", reply)
     == "server t1 stale poll=00000000000000ff-12 pour=state=ready state=waiting"
       + " furnace=go mold=lapsed crane=hold challenge=c0de"
   expect Pour.of("a state=ready") is none and Tag.of("a state=ready") is none

@@ -4,7 +4,7 @@ import codec
 import keys { Key }
 import settings
 import ./polls { Station }
-import ./protocol { Request, Sender }
+import ./protocol { Request, Sender, max_request_size }
 
 pub type Keyring { supervisor: Key, display: Key, furnace: Key, mold: Key, crane: Key }
 
@@ -61,15 +61,24 @@ spec fn Keyring.gives(self, sender: Sender, key: Key) -> Bool {
   }
 }
 
+// Anyone can add blanks after a signature. If that made a station's request too long, and so turned
+// it into a hold, a stranger could hold the station with a copy of its go. One newline is taken to
+// be the station's own.
+fn is_padded_into_hold(datagram: [u8], line: [u8]) -> Bool {
+  datagram.trim_end().size < max_request_size < datagram.size
+    and protocol.parse_request(line, max_request_size) is some(unpadded)
+    and unpadded.sender is :station(_)
+    and unpadded.command is some(:ask | :go(_, _) | :open(_, _))
+}
+
 // Returns the datagram's request, if the sender that it names has signed it.
 pub fn Keyring.verified_request(self, datagram: [u8]) -> Request {
-  // The whole request was read from text whose signature passed, under its own sender's key.
+  // The whole request was read from bytes whose signature passed, under its own sender's key.
   claim if succeeds {
     last keys.verify(key, message, _) returned some(_)
       and @gives(result.sender, key)
       and datagram.starts_with(message)
-      and message.utf8() is some(signed_line)
-      and protocol.parse_request(signed_line) == some(result)
+      and protocol.parse_request(message, datagram.size) == some(result)
   }
 
   // Whatever is signed in a station's name has its signature checked, however little else of it can
@@ -86,9 +95,9 @@ pub fn Keyring.verified_request(self, datagram: [u8]) -> Request {
   // Once its signature has passed, nothing else turns a request away.
   claim if keys.verify returned some(_) { succeeds }
 
-  text = datagram.utf8() else fail Rejection.not_a_request
-  (line, last_word) = text.trim_end().cut_last(' ')
-  request = protocol.parse_request(line) else fail Rejection.not_a_request
+  (line, last_word) = datagram.trim_end().cut_last(' ')
+  request = protocol.parse_request(line, datagram.size) else fail Rejection.not_a_request
+  if is_padded_into_hold(datagram, line) { fail Rejection.not_a_request }
   hex = last_word else fail Rejection.not_a_request
   signature = codec.from_hex(hex) else fail Rejection.bad_signature(request.sender)
   if keys.verify(@key_of(request.sender), line, signature) is none {

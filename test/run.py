@@ -16,7 +16,7 @@ LIFETIME = 1.0
 
 
 def sign(party, line):
-    return f"{line} {hmac.new(KEYS[party].encode(), line.encode(), 'sha256').hexdigest()}\n".encode()
+    return f"{line} {hmac.new(KEYS[party].encode(), line.encode('latin-1'), 'sha256').hexdigest()}\n".encode("latin-1")
 
 
 def send(party, command):
@@ -164,6 +164,23 @@ def check_the_longest_lifetime():
     assert "lifetime_ms" not in send("supervisor", f"open {poll} next")
 
 
+def check_unreadable_stops():
+    poll, _, threads, silenced = open_and_approve()
+    silenced["crane"].set()
+    threads["crane"].join()
+    largest = f"crane t1 abort {poll} ".ljust(65_507 - len(sign("crane", "")), "x")  # as long as UDP allows
+    for line in [largest, "crane t1 hold fuité", f"crane {'t' * 65} hold", "crane"]:
+        while send("crane", f"go {poll} {send('crane', 'ask')['challenge']}")["crane"] != "go":
+            pass
+        with socket.socket(socket.AF_INET, socket.SOCK_DGRAM) as client:
+            client.sendto(sign("crane", line), address)
+        shown = send("display", "ask")
+        assert (shown["state"], shown["crane"]) == ("waiting", "hold"), shown
+    for station in STATIONS:
+        silenced[station].set()
+        threads[station].join()
+
+
 check_bad_settings()
 process = subprocess.Popen(COMMAND + ["--lifetime", f"{LIFETIME}s"], env=ENV, stdout=subprocess.PIPE, text=True)
 try:
@@ -171,6 +188,7 @@ try:
     check_an_abort()
     check_a_whole_pour()
     check_the_longest_lifetime()
+    check_unreadable_stops()
     process.terminate()
     assert process.wait(20) == 0
 finally:
