@@ -777,6 +777,37 @@ test "a shorter lifetime ends no approval before the answer that a display has" 
   })
 }
 
+test "a display is told 2 seconds at most, though the gos last longer" {
+  with_server(() => {
+    poll = open_poll("heat-42")
+    expect send("supervisor", "lifetime {poll} 4000").starts_with("ok ")
+    began = checkpoint().at
+    approve_all(poll)
+    expect send("supervisor", new_start(poll)).contains(" state=pouring for_ms=2000 ")
+    expect send("display", "ask").contains(" state=pouring for_ms=2000 ")
+    wait_until(began + 1000)
+    expect send("display", "ask").contains(" state=pouring for_ms=2000 ")
+    wait_until(began + 3000)
+    expect send("display", "ask").contains(" state=pouring for_ms=1000 ")
+    wait_until(began + 4200)
+    expect send("display", "ask").contains(" state=halted by=furnace why=lapsed ")
+  })
+}
+
+test "a shorter lifetime waits 2 seconds at most, however long the server's is" {
+  with_server(() => {
+    restart_with_lifetime(60_000)
+    poll = pouring_poll()
+    told = checkpoint().at
+    expect shown("for_ms") == "2000"
+    expect send("supervisor", "lifetime {poll} 500").starts_with("ok ")
+    wait_until(told + 1500)
+    expect shown("state") == "pouring"
+    wait_until(told + 2300)
+    expect send("display", "ask").contains(" state=halted by=furnace why=lapsed ")
+  })
+}
+
 test "a longer lifetime brings back no go or challenge that has run out" {
   with_server(() => {
     poll = ready_poll()
