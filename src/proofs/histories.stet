@@ -46,6 +46,32 @@ pub fn hold_is_never_overridden(
   true
 }
 
+// Whichever replies a display gets or misses, none lets it show ready or pouring more than 2
+// seconds after a station's hold or abort has arrived, unless that station approves again.
+pub fn stop_shows_within_2s(
+  edit board: Board,
+  station: Station,
+  known: [Text],
+  earlier: [Arrival],
+  stop: Arrival,
+  later: [Arrival],
+) -> Bool fails nothing {
+  proved require every arrival in earlier { arrival.now <= stop.now }
+  proved require stop.request.sender == :station(station) and counts_as_hold(stop.request)
+  proved require not known.has(stop.unused_token)
+  proved require every arrival in later { knows_only(station, known, arrival) }
+  claim result
+
+  for arrival in earlier {
+    if play(edit board, arrival).status is :ready(left) | :pouring(left)
+        and left - (stop.now - arrival.now) > 2s {
+      return false
+    }
+  }
+
+  hold_is_never_overridden(edit board, station, known, stop, later)
+}
+
 // Once a station has been answered `malformed`, no poll is ready or pouring until it sends a go
 // with a challenge that it was given in that reply or a later one.
 pub fn malformed_ends_ready(
