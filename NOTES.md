@@ -1,8 +1,6 @@
 # Notes
 
 ## Open questions
-- **May a shorter lifetime cut off what a display has already been told?** The ticket says that it applies at once. But a display that was told `for_ms=2000` may hear nothing more, and would then show ready or pouring after the approvals had run out, against rule 6. So for now they last until that answer runs out, which is at most the server's own lifetime later.
-- **Should a longer lifetime bring back a go that has already run out?** Counted from its challenge, it could be recent again. But ready would then come back with no word from a station whose silence took it away, against rule 1. So for now it stays lapsed, and a challenge that has run out stays stale.
 - **Is a station's `ask`, `go` or `open` a hold if it's over 512 bytes only by blanks after its signature?** The ticket says that any signed datagram of that size is. But those blanks aren't signed, so a stranger could add them to a copy and hold the station, against rule 9. So for now it's ignored, and any other command that's padded is a hold. One newline counts as the station's own, so an `ask`, `go` or `open` that fills all 512 bytes without one can still be padded into a hold.
 
 ## Rules that must always hold
@@ -20,12 +18,13 @@
 12. Whatever takes ready away takes pouring away just as soon, and only the supervisor can start, finish or cancel.
 13. Only the supervisor can set a poll's lifetime, and no late or repeated message changes one that's been set.
 14. A lifetime that's set for one poll never applies in another.
+15. No display shows ready or pouring more than 2 seconds after the server has heard a hold or an abort, unless approval has since been given again.
 
 ## Other rules
 - Every pour needs all three stations.
-- A go lasts 2 seconds by default. The supervisor can set an open poll's own lifetime once, from 500 to 60000 ms. It applies at once to gos and challenges, but for the two cases in the open questions.
+- A go lasts 2 seconds by default. The supervisor can set an open poll's own lifetime once, from 500 to 60000 ms. It applies at once to gos and challenges. But a shorter one never cuts off what a display was told, and a longer one never brings back a go or a challenge that has run out.
 - A shorter lifetime can itself be a break, and halt the pour. A longer one never undoes a break.
-- Only an answer to the display holds off a shorter lifetime. That covers a station's later gos too, until it holds.
+- Only an answer to the display holds off a shorter lifetime, for 2 seconds at most. That covers a station's later gos too, until it holds.
 - Every hold counts, even a late or a recorded one, and even in another poll or after a restart. So does a station's malformed request, its abort of an earlier poll, and its `start`, `finish`, `cancel` or `lifetime`. A pour that's held by mistake costs far less than a hold that's refused.
 - Each party has its own key, and signs what it sends.
 - The server isn't to be paused in a virtual machine or restored from a snapshot while it runs. It can't tell that this has happened, and rules 1, 2 and 4 suppose that it hasn't.

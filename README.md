@@ -85,7 +85,7 @@ Once a poll's lifetime has been set, every reply about it has `lifetime_ms=MS` s
 **How a go proves that it's recent.** A challenge is random, so a go that quotes one was sent after the server issued it. The go's lifetime runs from that moment, on the server's own steady clock, so a delay only shortens it. That clock is the time since its machine started, which goes on counting while the machine is suspended. After a hold, a go needs a challenge that was issued after the hold arrived, so it can't be the older of the two.
 
 **A poll's own lifetime** can be set while it's waiting, ready, pouring or halted, and the next poll starts with the server's again. It applies at once to the gos and challenges that are already there, so the crews needn't approve again. A shorter one can halt the pour, if a go is already older than that. There are two exceptions:
-- **A shorter lifetime doesn't cut off an answer that a display has been given,** since the display may hear nothing more. The approvals last until that answer's `for_ms` has run out, which is at most the server's own lifetime later. A hold or an abort still counts at once, and no new `for_ms` is more than MS. For a short lifetime to apply throughout, set it before the poll is first ready.
+- **A shorter lifetime doesn't cut off an answer that a display has been given,** since the display may hear nothing more. The approvals last until that answer's `for_ms` has run out, which is at most 2 seconds later. A hold or an abort still counts at once, and no new `for_ms` is more than MS. For a short lifetime to apply throughout, set it before the poll is first ready.
 - **A longer lifetime doesn't bring back a go or a challenge that has run out.** That station stays `lapsed` until its next go.
 
 **The supervisor** starts with a challenge that it was given in this poll, less than a lifetime ago, with no break since. So no late or repeated start resumes a halted pour. A `stale` reply has a new challenge, but the supervisor's program mustn't answer it by itself: there may have been a break, and a person has to decide whether to carry on. While it waits for a reply, it repeats the same start.
@@ -96,17 +96,17 @@ Once a poll's lifetime has been set, every reply about it has `lifetime_ms=MS` s
 
 **A datagram with no valid tag gets no reply,** but it's a hold too if its first word is a station's name and that station has signed it. Nothing is changed by one that's badly signed or names no sender. Anyone can add blanks after a signature, so a station's `ask`, `go` or `open` is ignored if it's over 512 bytes only by those, apart from one newline.
 
-**A display** asks as often, and uses only the first reply to its latest question. It shows ready, beside the pour's name, for no more than `for_ms` from when it *sent* that question. So if the server or the network goes quiet, ready goes out by itself. A hold or an abort reaches the display with the next reply, and if those are lost, ready can stay on for what's left of the lifetime.
+**A display** asks at least every 250 ms, whatever the lifetime, and uses only the first reply to its latest question. It shows ready, beside the pour's name, for no more than `for_ms` from when it *sent* that question. So if the server or the network goes quiet, ready goes out by itself. A hold or an abort reaches the display with the next reply. If those are lost, ready still goes out within 2 seconds, since `for_ms` is never more than 2000.
 
 **Pouring runs out just as ready does, and the display then has to show stop.** It shows pouring for no more than `for_ms` from when it sent the question. If no newer reply says pouring by then, it shows stop, without waiting to be told `halted`: the server or the network may be down while metal is moving. It shows stop at once if a reply says anything else of that pour, or is about another poll, as after a restart.
 
 ## What's proved
 The numbers are those of the rules in NOTES.md. A go is *recent* until it *runs out*, which is a lifetime after its challenge was issued.
 
-**There's one exception to that, and the rules below all allow for it.** After a shorter lifetime is set, no go runs out before the answers that a display already has. That's at most the server's own lifetime later, and a hold still counts at once. Until then, new replies can still say ready or pouring, and a start can succeed, on gos that are older than `lifetime_ms`. Gos that are kept in this way run out together, so a halt counts them as a tie.
+**There's one exception to that, and the rules below all allow for it.** After a shorter lifetime is set, no go runs out before the answers that a display already has. That's at most 2 seconds later, and a hold still counts at once. Until then, new replies can still say ready or pouring, and a start can succeed, on gos that are older than `lifetime_ms`. Gos that are kept in this way run out together, so a halt counts them as a tie.
 
 **For every request** (src/commands.stet, src/polls.stet, src/ballots.stet and src/starts.stet):
-- The answer is ready or pouring exactly when a poll is open and isn't halted, and each station's latest counted vote is a recent go. `for_ms` is the time until the first of the three runs out, and is never more than a lifetime. (1, 6, 12)
+- The answer is ready or pouring exactly when a poll is open and isn't halted, and each station's latest counted vote is a recent go. `for_ms` is the time until the first of the three runs out, or a lifetime, or 2000, whichever is least. (1, 6, 12, 15)
 - A go counts exactly when it names the open poll, and quotes one of its station's challenges that hasn't run out, been used or been withdrawn. It's dated from that challenge, and uses up that one and all that are older. A station's challenge is never given a new date or brought back. (2, 3)
 - A station's hold, abort, start, finish, cancel, lifetime or malformed request takes ready or pouring away, and withdraws all of its earlier challenges. (3, 8, 12)
 - A station's malformed request has just the effect of its hold, and the same reply but for the outcome (src/proofs/histories.stet). (8)
@@ -124,6 +124,7 @@ The numbers are those of the rules in NOTES.md. A go is *recent* until it *runs 
 **For any number of requests, in any order** (src/proofs/):
 - If a station falls silent, no reply lets a display show ready or pouring for more than a lifetime after that, however its gos are delayed or repeated. That's the reply's `lifetime_ms`, or else the server's lifetime. (1, 2, 6, 12, 14)
 - Once a request that counts as a station's hold has arrived, nothing that the station sent earlier makes any poll ready or pouring. (3, 8, 12)
+- No reply lets a display show ready or pouring more than 2 seconds after a hold or an abort has arrived, unless that station has approved again. (15)
 - Once a station has been answered `malformed`, no poll is ready or pouring until it sends a go with a challenge that it was given in that reply or a later one. (8)
 - Once a station's go has run out, no poll is ready or pouring until another of its gos arrives and counts, whatever lifetime is set. That may be a delayed go, if its challenge hasn't run out. (1)
 - No go runs out while a display's answer that rests on it still has time left, whatever lifetime is set. This doesn't cover the `for_ms` in a reply to a station or the supervisor. (6)
@@ -147,7 +148,7 @@ The numbers are those of the rules in NOTES.md. A go is *recent* until it *runs 
 
 **Where the proofs stop.**
 - A hold or an abort counts only once it has arrived and passed the signature check. One that's lost changes nothing, and the station's last go stands until it runs out.
-- The rules are about the server's replies. A display that misses them can still show ready or pouring for the rest of its `for_ms`, even after a hold, an abort or the end of the poll.
+- The rules are about the server's replies. A display that misses them can still show ready or pouring for the rest of its `for_ms`, which is up to 2 seconds, even after a hold, an abort or the end of the poll.
 - Only a go and a start have to be recent. A late `open`, `finish`, `cancel` or `lifetime` takes effect if it names the current poll and is allowed by then.
 - That a challenge never repeats and can't be guessed, and that ids differ after a restart, rest on the system's random numbers. The HMAC is the runtime's, and is trusted.
 - Freshness rests on the steady clock keeping time, and never going backward. A virtual machine's may stop while it's paused, and restoring a snapshot would bring back the poll as it then was, even one that has since been aborted. So stop the server before you do either.

@@ -193,7 +193,7 @@ fn restart_with_lifetime(lifetime_ms: Int) {
   start(["--listen", "127.0.0.1:8090", "--lifetime", "{lifetime_ms}ms"])
 }
 
-test "a display is told just what's left of the oldest approval, at any lifetime" {
+test "a display is told just what's left of the oldest approval, up to 2 seconds" {
   with_server(() => {
     lifetime_ms = each(500, 1777, default_lifetime_ms, 60_000)
     if lifetime_ms != default_lifetime_ms { restart_with_lifetime(lifetime_ms) }
@@ -206,7 +206,11 @@ test "a display is told just what's left of the oldest approval, at any lifetime
     }
 
     asked_at = checkpoint().at
-    expect shown("for_ms") == "{lifetime_ms - (asked_at - challenged_at)}"
+    expect shown("for_ms") == "{min(lifetime_ms - (asked_at - challenged_at), 2000)}"
+    if lifetime_ms > 2000 {
+      wait_until(challenged_at + lifetime_ms - 1999)
+      expect shown("for_ms") == "1999"
+    }
   })
 }
 
@@ -734,7 +738,7 @@ test "a longer lifetime applies at once in mid-pour" {
     _ = start_pour(poll)
     wait_until(began + 1000)
     expect send("supervisor", "lifetime {poll} 5000")
-      .starts_with("ok poll={poll} pour=heat-42 lifetime_ms=5000 state=pouring for_ms=4000 ")
+      .starts_with("ok poll={poll} pour=heat-42 lifetime_ms=5000 state=pouring for_ms=2000 ")
     wait_until(began + 3000)
     expect shown("state") == "pouring"
     wait_until(began + 5200)

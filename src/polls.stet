@@ -2,6 +2,10 @@
 import ./ballots { Ballot, Lifetime }
 import ./starts { StartChallenges }
 
+// No reply says ready or pouring for longer than this, whatever the lifetime, since a display that
+// hears nothing more would miss an abort for that long.
+const longest_answer = 2s
+
 pub type Station = furnace | mold | crane
 
 // The supervisor's name for a pour, such as "heat-42".
@@ -226,13 +230,13 @@ pub fn Board.status(self, now: MonotonicTime) -> Status {
 
   // A display that trusts the answer for as long as it says never outlasts an approval.
   claim if result is :ready(left) | :pouring(left) {
-    0s < left <= @lifetime() and every later: MonotonicTime {
+    0s < left <= min(@lifetime(), 2s) and every later: MonotonicTime {
       if now <= later and later - now < left { @all_approve(later) }
     }
   }
 
-  // It's what's left of the first of them to run out, up to a lifetime, so a display doesn't go out
-  // early either.
+  // It's what's left of the first of them to run out, up to a lifetime or 2 seconds, so a display
+  // doesn't go out early either.
   claim if result is :ready(left) | :pouring(left) {
     every station: Station {
       @ballot(station).latest is :go(since)
@@ -243,7 +247,10 @@ pub fn Board.status(self, now: MonotonicTime) -> Status {
   claim if result is :ready(left) | :pouring(left) {
     any ballot in @ballots {
       ballot.latest is :go(since)
-        and left == min(@lifetime(), max(@lifetime() - (now - since), ballot.promised_until - now))
+        and left == min(
+          min(@lifetime(), 2s),
+          max(@lifetime() - (now - since), ballot.promised_until - now),
+        )
     }
   }
 
@@ -258,9 +265,9 @@ pub fn Board.status(self, now: MonotonicTime) -> Status {
   }
 }
 
-// Returns how much longer all three stations approve, up to a lifetime, or none if they don't now.
+// Returns how much longer a reply may say that all three stations approve, or none if they don't.
 fn Board.approval_left(self, now: MonotonicTime) -> Duration? {
-  var shortest: Duration = @lifetime()
+  var shortest: Duration = min(@lifetime(), longest_answer)
   for ballot in @ballots {
     shortest = min(shortest, try ballot.approval_left(now, @lifetime()))
   }

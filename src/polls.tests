@@ -133,7 +133,8 @@ test "no promise carries into a new poll" {
   board.set_lifetime(board.id, 1m, at(0s))
   board.promise_display(at(0s))
   board.open(board.id, "heat-43")
+  board.set_lifetime(board.id, 1s, at(0s))
   for station in Station.all { board.approve_at(0s, station) }
 
-  expect board.status(at(2s - 1us)) == :ready(1us) and board.status(at(2s)) == :waiting
+  expect board.status(at(1s - 1us)) == :ready(1us) and board.status(at(1s)) == :waiting
 }
