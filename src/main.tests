@@ -484,6 +484,24 @@ test "a start's challenge is stale after a break, or after a lifetime without on
   })
 }
 
+test "a start's challenge is stale after 2 seconds, however long the lifetime" {
+  with_server(() => {
+    poll = open_poll("heat-42")
+    expect send("supervisor", "lifetime {poll} 60000").starts_with("ok ")
+    approve_all(poll)
+    given_at = checkpoint().at
+    delayed = new_start(poll)
+    wait_until(given_at + 2200)
+    reply = send("supervisor", delayed)
+    pour = "poll={poll} pour=heat-42 lifetime_ms=60000"
+    expect reply.starts_with("stale {pour} state=ready for_ms=2000 ")
+    challenge = field(reply, "challenge")
+    expect not delayed.contains(challenge)
+    wait_until(given_at + 3700)
+    expect send("supervisor", "start {poll} {challenge}").starts_with("ok {pour} state=pouring ")
+  })
+}
+
 test "whatever counts as a hold halts a pour at once" {
   with_server(() => {
     poll = ready_poll()
