@@ -40,6 +40,37 @@ pub fn break_ends_pouring(
   true
 }
 
+// A start never begins or resumes a pour once 2 seconds have passed since the supervisor was last
+// given its challenge, whatever the lifetime is or becomes.
+pub fn late_start_never_pours(
+  run_id: Int,
+  lifetime: Lifetime,
+  token: Text,
+  history: [Arrival],
+) -> Bool fails nothing {
+  claim result
+
+  var board = Board.new(run_id, lifetime)
+  var given = MonotonicTime.distant_past()
+  for arrival in history {
+    invariant every challenge in board.start_challenges.open {
+      if challenge.token == token { challenge.last_given <= given }
+    }
+
+    was_pouring = board.phase is :pouring
+    reply = play(edit board, arrival)
+    is_late = arrival.request.command is some(:start(_, quoted))
+      and quoted == token
+      and arrival.now - given >= 2s
+    if is_late and not was_pouring and reply.status is :pouring(_) { return false }
+    if arrival.request.sender is :supervisor and reply.challenge == some(token) {
+      given = max(given, arrival.now)
+    }
+  }
+
+  true
+}
+
 // Once a reply has said that a poll is halted, each later one gives the same station and cause,
 // until the supervisor starts it or the poll ends.
 pub fn halt_lasts(edit board: Board, first: Arrival, later: [Arrival]) -> Bool fails nothing {
