@@ -33,6 +33,6 @@
 - If several stations abort, the first to arrive is the one that's named. An abort overrides a finish or a cancel too.
 - A halt names the station whose go ran out first, however late the server notices. A go that runs out just as a hold arrives comes before that hold.
 - An abort in mid-pour ends the poll without halting it first.
-- A station that asks again within 100 ms may get the same challenge, so its go can last that much less. So may the supervisor, whose challenge lasts a whole lifetime from the last reply that had it.
+- A station that asks again within 100 ms may get the same challenge, so its go can last that much less. So may the supervisor, whose challenge lasts 2 seconds or the lifetime, whichever is less, from the last reply that had it.
 - The log has a line when a poll is opened, started, halted, finished, canceled or aborted, one with the number when its lifetime is set, and at most one every 10 seconds about a bad signature. A lapse's line waits for the next signed request.
 - The exit code is 0 after a stop signal, 2 for a bad option or key, and 1 if the server can't listen.

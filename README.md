@@ -49,7 +49,7 @@ SENDER is `supervisor`, `display`, `furnace`, `mold` or `crane`. TAG is any word
 | `start POLL CHALLENGE` | the supervisor | Begins the pour, or resumes a halted one. If it's already pouring, this changes nothing, whatever the challenge. |
 | `finish POLL` | the supervisor | Ends a poll that's pouring or halted. |
 | `cancel POLL` | the supervisor | Ends POLL, whether or not it has started. |
-| `lifetime POLL MS` | the supervisor | Sets how long gos and challenges last in POLL, once. MS is from 500 to 60000 milliseconds, in digits alone. Repeating the same number gets `ok`, and changes nothing. |
+| `lifetime POLL MS` | the supervisor | Sets how long gos and challenges last in POLL, once, though the supervisor's challenge never lasts over 2 seconds. MS is from 500 to 60000 milliseconds, in digits alone. Repeating the same number gets `ok`, and changes nothing. |
 | `go POLL CHALLENGE` | a station | Approves POLL. |
 | `hold` | a station | Withdraws its approval, and every challenge that it has been given. |
 | `abort POLL` | a station | Ends POLL for good, even if it was finished or canceled. If that isn't the current poll, it counts as a hold. |
@@ -88,7 +88,7 @@ Once a poll's lifetime has been set, every reply about it has `lifetime_ms=MS` s
 - **A shorter lifetime doesn't cut off an answer that a display has been given,** since the display may hear nothing more. The approvals last until that answer's `for_ms` has run out, which is at most 2 seconds later. A hold or an abort still counts at once, and no new `for_ms` is more than MS. For a short lifetime to apply throughout, set it before the poll is first ready.
 - **A longer lifetime doesn't bring back a go or a challenge that has run out.** That station stays `lapsed` until its next go.
 
-**The supervisor** starts with a challenge that it was given in this poll, less than a lifetime ago, with no break since. So no late or repeated start resumes a halted pour. A `stale` reply has a new challenge, but the supervisor's program mustn't answer it by itself: there may have been a break, and a person has to decide whether to carry on. While it waits for a reply, it repeats the same start.
+**The supervisor** starts with a challenge that it was given in this poll, with no break since. The challenge lasts 2 seconds or the lifetime, whichever is less, so a start that's held up for longer gets `stale`. No late or repeated start resumes a halted pour. A `stale` reply has a new challenge, but the supervisor's program mustn't answer it by itself: there may have been a break, and a person has to decide whether to carry on. While it waits for a reply, it repeats the same start.
 
 **A station** sends its crew's current vote several times in each lifetime (every 250 ms suits the default, and `lifetime_ms` says if the poll has another), with the challenge from its latest reply, and keeps on while the poll is pouring or halted. A go or an abort names the poll that the crew decided on. When the id changes, the station holds until the crew approves the new poll. It repeats an abort until a reply says `aborted` *of that poll*, since a late reply may be about an earlier one. If a reply shows another poll while the danger lasts, it aborts that too.
 
@@ -115,7 +115,7 @@ The numbers are those of the rules in NOTES.md. A go is *recent* until it *runs 
 - A poll is started, finished or canceled exactly when the supervisor's command for that gets `ok`. (12)
 - A poll's lifetime is the server's until the supervisor's `lifetime` gets `ok`. Gos and the stations' challenges keep their dates, and are then judged by the new lifetime. No go or challenge that had run out comes back. (13, 14)
 - A pour is halted exactly when there's a break. The halt names the station whose go ran out first, or else the one that held, and it's counted once. (10, 12)
-- A break withdraws all of the supervisor's challenges. Without a break, each lasts in its poll for a lifetime from the last reply that had it. (10)
+- A break withdraws all of the supervisor's challenges. Without a break, each lasts in its poll for 2 seconds or the lifetime, whichever is less, from the last reply that had it. (10)
 - Only a station's own go can give it an approval. Within a poll, nobody else can change its vote or its challenges, except the supervisor by setting the lifetime. Its own question, refused go or forbidden `open` leaves its vote as it was. (7, 9)
 - A display's request changes nothing, but the server remembers how long it told the display to show ready or pouring. A request that the supervisor is turned down for changes nothing, but its reply may have a challenge. (7, 9)
 - The reply has the outcome in the table above and the right word for each station.
@@ -132,6 +132,7 @@ The numbers are those of the rules in NOTES.md. A go is *recent* until it *runs 
 - After an abort, every reply about that poll says so. (4)
 - A poll is never ready or pouring unless each station has itself sent a go that names it. (5, 7)
 - After a break, even one that no request arrived during, no poll is pouring until the supervisor sends a start with a challenge that was first issued after it. (10)
+- No start begins or resumes a pour once 2 seconds have passed since the last reply that had its challenge, whatever lifetime is set.
 - A halt shows, with the same station and cause, until the supervisor starts the pour again or the poll ends. (10)
 - Once a poll has shown pouring, it never shows ready or waiting.
 - Once a poll has shown finished, canceled or aborted, every reply about it says the same or says aborted, and has no challenge. (11)

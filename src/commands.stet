@@ -149,12 +149,12 @@ pub fn run(edit board: Board, request: Request, unused_token: Str, now: Monotoni
         and any challenge in (old board).start_challenges.open { challenge.token == token })
   }
 
-  // Without a break, none is withdrawn while it's recent.
+  // Without a break, none is withdrawn while it's fresh.
   claim every challenge in (old board).start_challenges.open {
     if is_unbroken
         and board.id == old board.id
-        and ballots.is_recent(challenge.last_given, now, (old board).lifetime())
-        and ballots.is_recent(challenge.last_given, now, board.lifetime()) {
+        and challenge.is_fresh(now, (old board).lifetime())
+        and challenge.is_fresh(now, board.lifetime()) {
       board.start_challenges.open.has(challenge)
         or (request.sender is :supervisor and result.challenge == some(challenge.token))
     }
@@ -202,9 +202,7 @@ pub fn run(edit board: Board, request: Request, unused_token: Str, now: Monotoni
   }
 
   claim every challenge in board.start_challenges.open {
-    if new_lifetime is not none {
-      ballots.is_recent(challenge.last_given, now, (old board).lifetime())
-    }
+    if new_lifetime is not none { challenge.is_fresh(now, (old board).lifetime()) }
   }
 
   // An approval is promised for just as long as a display has been told, until its station holds.
@@ -386,9 +384,7 @@ pub fn run(edit board: Board, request: Request, unused_token: Str, now: Monotoni
   }
 
   prove every kept in board.start_challenges.open {
-    if new_lifetime is not none {
-      ballots.is_recent(kept.last_given, now, (old board).lifetime())
-    }
+    if new_lifetime is not none { kept.is_fresh(now, (old board).lifetime()) }
   }
 
   spec applied = board

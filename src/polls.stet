@@ -169,7 +169,7 @@ pub spec fn Board.accepts_go(
 
 pub spec fn Board.gave_supervisor(self, token: Str, now: MonotonicTime) -> Bool {
   any challenge in @start_challenges.open {
-    challenge.token == token and ballots.is_recent(challenge.last_given, now, @lifetime())
+    challenge.token == token and challenge.is_fresh(now, @lifetime())
   }
 }
 

@@ -13,8 +13,8 @@ fn Board.start_challenge_at(edit self, time: Duration) -> Text {
 }
 
 // Returns a board whose stations approved at these times.
-fn ready_board(times: [Duration; 3]) -> Board {
-  var board = Board.new(1, 2s)
+fn ready_board(times: [Duration; 3], lifetime: Lifetime = 2s) -> Board {
+  var board = Board.new(1, lifetime)
   board.open(board.id, "heat-42")
   for station in Station.all { board.approve_at(times[Int(station)], station) }
 
@@ -86,9 +86,21 @@ test "a longer lifetime extends only the challenges that haven't run out" {
   open_go = board.issue_challenge(:mold, "late", at(1500ms)) else panic("the poll isn't open")
   board.set_lifetime(board.id, 5s, at(2s))
   expect board.start(board.id, expired_start, at(2s)) fails Refusal.stale
-  board.start(board.id, open_start, at(5s))
+  board.start(board.id, open_start, at(3s - 1us))
   board.go(:mold, board.id, open_go, at(5s))
   expect board.status(at(5s)) == :pouring(1s)
+}
+
+test "a longer lifetime extends the supervisor's challenge to 2 seconds, and no further" {
+  var board = ready_board([0s, 0s, 0s], lifetime: 500ms)
+  expired = board.start_challenge_at(0s)
+  open = board.start_challenge_at(400ms)
+  for station in Station.all { board.approve_at(400ms, station) }
+
+  board.set_lifetime(board.id, 1m, at(500ms))
+  expect board.start(board.id, expired, at(500ms)) fails Refusal.stale
+  expect board.start(board.id, open, at(2400ms)) fails Refusal.stale
+  board.start(board.id, open, at(2400ms - 1us))
 }
 
 // A display has been told that the pour goes on until 2s, and the lifetime is then cut to 500 ms.

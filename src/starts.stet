@@ -4,7 +4,20 @@
 // start that quotes one was sent after the latest break, however late or often it arrives.
 import ./ballots { Lifetime, challenge_interval, is_recent, time_left }
 
+// A challenge lasts no longer than this, whatever the lifetime, since the supervisor can't withdraw
+// a start that's held up on its way.
+const longest_lifetime: Lifetime = 2s
+
 pub data Challenge { token: Text, issued: MonotonicTime, last_given: MonotonicTime }
+
+// The claims' own definition of how long a challenge lasts.
+pub spec fn Challenge.is_fresh(self, now: MonotonicTime, lifetime: Lifetime) -> Bool {
+  is_recent(@last_given, now, lifetime) and now - @last_given < 2s
+}
+
+fn Challenge.has_run_out(self, now: MonotonicTime, lifetime: Lifetime) -> Bool {
+  time_left(@last_given, now, min(lifetime, longest_lifetime)) is none
+}
 
 pub type StartChallenges { pub readonly open: List<Challenge> = [] }
 
@@ -18,19 +31,17 @@ pub fn StartChallenges.issue(
   now: MonotonicTime,
   lifetime: Lifetime,
 ) -> Text {
-  // The token lasts a whole lifetime from now, even if it has been given before.
+  // The token's time is counted from now, even if it has been given before.
   claim any challenge in @open { challenge.token == result and challenge.last_given == now }
 
-  // No other is renewed or brought back, and none is withdrawn while it's recent.
+  // No other is renewed or brought back, and none is withdrawn while it's fresh.
   claim every challenge in @open {
     (old @open).has(challenge) or (challenge.token == result and challenge.last_given == now)
   }
 
   claim result == unused_token or any challenge in old @open { challenge.token == result }
   claim every challenge in old @open {
-    if is_recent(challenge.last_given, now, lifetime) and challenge.token != result {
-      @open.has(challenge)
-    }
+    if challenge.is_fresh(now, lifetime) and challenge.token != result { @open.has(challenge) }
   }
 
   @drop_expired(now, lifetime)
@@ -45,16 +56,14 @@ pub fn StartChallenges.issue(
 
 pub fn StartChallenges.accepts(self, token: Str, now: MonotonicTime, lifetime: Lifetime) -> Bool {
   claim result == any challenge in @open {
-    challenge.token == token and is_recent(challenge.last_given, now, lifetime)
+    challenge.token == token and challenge.is_fresh(now, lifetime)
   }
 
-  @open.any(challenge => {
-    challenge.token == token and time_left(challenge.last_given, now, lifetime) is not none
-  })
+  @open.any(challenge => challenge.token == token and not challenge.has_run_out(now, lifetime))
 }
 
 pub fn StartChallenges.drop_expired(edit self, now: MonotonicTime, lifetime: Lifetime) {
-  @open.retain(challenge => time_left(challenge.last_given, now, lifetime) is not none)
+  @open.retain(challenge => not challenge.has_run_out(now, lifetime))
 }
 
 pub fn StartChallenges.withdraw_all(edit self) { @open.clear() }

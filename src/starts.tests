@@ -19,6 +19,14 @@ test "a challenge lasts for less than a lifetime, even once a newer one has been
   expect not challenges.accepts_at(3s, "c")
 }
 
+test "a challenge lasts for 2 seconds or the lifetime, whichever is less" {
+  (own, lasts) = each((500ms, 500ms), (2001ms, 2s), (1m, 2s))
+  var challenges = StartChallenges.new()
+  _ = challenges.issue("a", at(0s), own)
+  expect challenges.accepts("a", at(lasts - 1us), own)
+  expect not challenges.accepts("a", at(lasts), own)
+}
+
 test "a challenge that's given again lasts from then, but isn't given forever" {
   var challenges = StartChallenges.new()
   _ = challenges.issue_at(0s, "a")
