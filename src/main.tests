@@ -38,13 +38,14 @@ fn exchange(client: Str, datagram: [u8], timeout: Duration = 100ms) -> Text {
   write_bytes(client, datagram, timeout).bytes().utf8_lossy()
 }
 
-// Sends a command, and returns what the reply has between its tag and its signature.
-fn send(sender: Str, command: Str) -> Text {
+// Sends a command, and returns what the reply has between its tag and its signature. Sending it
+// again with the same tag makes a copy.
+fn send(sender: Str, command: Str, tag: Str = "t1") -> Text {
   // A simulation makes each of the server's steps a little late, which adds up if requests queue.
-  reply = exchange(sender, signed_by(sender, "{sender} t1 {command}"), timeout: 1s)
+  reply = exchange(sender, signed_by(sender, "{sender} {tag} {command}"), timeout: 1s)
   (line, _) = reply.cut_last(' ')
   expect reply == signed_by(sender, line)
-  line.strip_prefix("server t1 ") else panic("not a reply: {reply}")
+  line.strip_prefix("server {tag} ") else panic("not a reply: {reply}")
 }
 
 fn field(reply: Str, name: Str) -> Text {
@@ -582,6 +583,28 @@ test "no poll can replace one that's pouring or halted" {
     expect send("supervisor", "open {poll} heat-43").starts_with("busy {halted}")
     expect send("supervisor", "cancel {poll}") == "ok poll={poll} pour=heat-42 state=canceled"
     _ = open_poll("heat-43")
+  })
+}
+
+test "a copy of a refused finish or open is refused again, and a new one is judged afresh" {
+  with_server(() => {
+    poll = open_poll("heat-42")
+    pour = "poll={poll} pour=heat-42"
+    expect send("supervisor", "finish {poll}").starts_with("not_started ")
+    approve_all(poll)
+    _ = start_pour(poll)
+    expect send("supervisor", "open {poll} heat-43").starts_with("busy ")
+
+    expect send("supervisor", "finish {poll}").starts_with("not_started {pour} state=pouring ")
+    line = "supervisor t1 finish {poll}"
+    in_capitals = line + signed_by("supervisor", line)[line.size..].upper_ascii()
+    expect exchange("supervisor", in_capitals)
+      .starts_with("server t1 not_started {pour} state=pouring ")
+    expect send("supervisor", "finish {poll}", tag: "t2") == "ok {pour} state=finished halts=0"
+
+    expect send("supervisor", "open {poll} heat-43") == "busy {pour} state=finished halts=0"
+    reply = send("supervisor", "open {poll} heat-43", tag: "t2")
+    expect reply.starts_with("ok ") and reply.contains(" pour=heat-43 state=waiting ")
   })
 }
 
