@@ -39,6 +39,8 @@ type Foundry {
   promises: Map<Text, Duration> = Map(),  // by station, how long a display may rely on its approval
   last_reply: Text = "",
   kept_promises: Int = 0,  // how often a lifetime was set to less than a display had been told
+  refusals: Map<Int, (Text, Text)> = Map(),  // by tag, the outcome and the poll that it was about
+  refused_copies: Int = 0,
 }
 
 fn field(line: Str, name: Str) -> Text? {
@@ -158,6 +160,20 @@ fn Foundry.judge_standings(edit self, request: Sent, reply: Str) {
   @last_reply = reply
 }
 
+// A request that came too soon is refused in the same way for the rest of its poll.
+fn Foundry.judge_copy(edit self, tag: Int, poll: Str, reply: Str) {
+  outcome = reply.words().get(2) else panic("no outcome in {reply}")
+  if @refusals.get(tag) is some((first_outcome, first_poll)) {
+    expect field(@last_reply, "poll") == poll
+    if poll == first_poll {
+      expect outcome == first_outcome
+      @refused_copies += 1
+    }
+  } else if outcome is "not_started" | "busy" {
+    @refusals[tag] = (outcome, poll)
+  }
+}
+
 // Returns the reply, once it has been judged.
 fn Foundry.serve(edit self, tag: Int) -> Text {
   line = "{@sent[tag].sender} {tag} {@sent[tag].command}"
@@ -169,6 +185,7 @@ fn Foundry.serve(edit self, tag: Int) -> Text {
   if field(@last_reply, "poll") != poll { @promises.clear() }
   @look_for_break(poll)
   @delivered.add(tag)
+  @judge_copy(tag, poll, reply)
   @judge_lifetime(@sent[tag], poll, reply)
   @judge_standings(@sent[tag], reply)
   @look_for_break(poll)
@@ -318,11 +335,16 @@ test "pouring is never wrong on a bad network" (seed: u32) {
   _ = run_foundry(seed, does_pour: true)
 }
 
-test "those pours are often halted and resumed" {
-  var resumes = 0
-  for seed in 0..20 { resumes += run_foundry(seed, does_pour: true).resumes }
+test "those pours are often halted and resumed, and meet copies of refused requests" {
+  var resumes = 0, refused_copies = 0
+  for seed in 0..20 {
+    foundry = run_foundry(seed, does_pour: true)
+    resumes += foundry.resumes
+    refused_copies += foundry.refused_copies
+  }
 
   expect resumes > 30
+  expect refused_copies > 10
 }
 
 test "neither is wrong when the supervisor sets lifetimes" (seed: u32, does_pour: Bool) {

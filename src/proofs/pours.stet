@@ -136,6 +136,25 @@ pub fn end_is_final(edit board: Board, first: Arrival, later: [Arrival]) -> Bool
   true
 }
 
+// Once a request has got `not_started` or `busy`, no copy of it ever takes effect, however many
+// others are refused. It gets that same outcome for as long as its poll is current.
+pub fn refusal_stands(edit board: Board, first: Arrival, later: [Arrival]) -> Bool fails nothing {
+  claim result
+
+  answer = play(edit board, first)
+  if answer.outcome is not :refused(:not_started | :busy) { return true }
+  for arrival in later {
+    poll = board.id
+    phase = board.phase_at(arrival.now)
+    reply = play(edit board, arrival)
+    if arrival.request != first.request { continue }
+    if board.id != poll or board.phase != phase { return false }
+    if poll == answer.poll and reply.outcome != answer.outcome { return false }
+  }
+
+  true
+}
+
 // A poll is never pouring, finished or canceled unless the supervisor has sent that very command
 // and named the poll in it, whatever the others send.
 pub fn only_supervisor_runs_a_pour(
