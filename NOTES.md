@@ -19,6 +19,7 @@
 13. Only the supervisor can set a poll's lifetime, and no late or repeated message changes one that's been set.
 14. A lifetime that's set for one poll never applies in another.
 15. No display shows ready or pouring more than 2 seconds after the server has heard a hold or an abort, unless approval has since been given again.
+16. A copy of a `finish` that got `not_started`, or of an `open` that got `busy`, never takes effect.
 
 ## Other rules
 - Every pour needs all three stations.

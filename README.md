@@ -40,7 +40,7 @@ A request is one datagram of up to 512 bytes, and gets one reply. Both are a lin
     SENDER TAG COMMAND SIGNATURE
     server TAG OUTCOME NAME=VALUE… SIGNATURE
 
-SENDER is `supervisor`, `display`, `furnace`, `mold` or `crane`. TAG is any word of up to 64 printable ASCII characters that the sender has never used before. SIGNATURE is the HMAC-SHA-256, in hex, of all that comes before the last space, and its key is the text of the sender's key, or the bytes that it spells if it begins with `hex:` or `base64:`. A datagram that isn't properly signed gets no reply, and a client has to ignore a reply that isn't. Any request is safe to repeat. A refusal isn't remembered, though, so a late copy of a `finish` that got `not_started`, or of an `open` that got `busy`, takes effect if it's allowed by then.
+SENDER is `supervisor`, `display`, `furnace`, `mold` or `crane`. TAG is any word of up to 64 printable ASCII characters that the sender has never used before. SIGNATURE is the HMAC-SHA-256, in hex, of all that comes before the last space, and its key is the text of the sender's key, or the bytes that it spells if it begins with `hex:` or `base64:`. A datagram that isn't properly signed gets no reply, and a client has to ignore a reply that isn't. Any request is safe to repeat.
 
 | Command | From | What it does |
 |-|-|-|
@@ -61,8 +61,8 @@ SENDER is `supervisor`, `display`, `furnace`, `mold` or `crane`. TAG is any word
 | `ended` | The go, start, finish, cancel or lifetime is for a poll that's finished, canceled or aborted. But a `finish` of a finished poll, or a `cancel` of a canceled one, gets `ok`. |
 | `not_ready` | The start came while some station had no recent go. |
 | `stale` | The challenge is unknown, has run out or was withdrawn. For a go, it may also be that it or a later one has been used. |
-| `not_started` | The finish came before any start. |
-| `busy` | The open would replace a poll that's pouring or halted. |
+| `not_started` | The finish came before any start, or is a copy of one that did. |
+| `busy` | The open would replace a poll that's pouring or halted, or is a copy of one that would have. |
 | `already_set` | The poll's lifetime has been set to another number. |
 | `forbidden` | This sender can't give that command. A station's `start`, `finish`, `cancel` or `lifetime` counts as a hold. |
 | `malformed` | The command is missing or can't be read, or the datagram is over 512 bytes or isn't UTF-8. From a station, it counts as a hold. |
@@ -90,6 +90,8 @@ Once a poll's lifetime has been set, every reply about it has `lifetime_ms=MS` s
 
 **The supervisor** starts with a challenge that it was given in this poll, with no break since. The challenge lasts 2 seconds or the lifetime, whichever is less, so a start that's held up for longer gets `stale`. No late or repeated start resumes a halted pour. A `stale` reply has a new challenge, but the supervisor's program mustn't answer it by itself: there may have been a break, and a person has to decide whether to carry on. While it waits for a reply, it repeats the same start.
 
+**A `finish` that got `not_started`, or an `open` that got `busy`, stays refused.** A copy, which has the same tag and command, gets that same outcome for as long as its poll is current, and changes nothing. So to try again, the supervisor uses a new tag. There's no limit on how many are remembered. Each takes about 250 bytes until the next poll is opened, and only the supervisor can add one.
+
 **A station** sends its crew's current vote several times in each lifetime (every 250 ms suits the default, and `lifetime_ms` says if the poll has another), with the challenge from its latest reply, and keeps on while the poll is pouring or halted. A go or an abort names the poll that the crew decided on. When the id changes, the station holds until the crew approves the new poll. It repeats an abort until a reply says `aborted` *of that poll*, since a late reply may be about an earlier one. If a reply shows another poll while the danger lasts, it aborts that too.
 
 **A station's `malformed` request counts as its `hold`,** since the crew may have been trying to stop the pour. The server doesn't guess at the words, so `abort`, `hold gas-leak`, `HOLD`, `go POLL` and `ask now` all withdraw the station's approval and every challenge that it has been given. Only the outcome differs from the reply to a hold. The station can approve again, with the challenge in that reply or a later one. Such a request never ends the poll, even `abort POLL ladle-leak`, so an abort has to be exactly `abort POLL`. A malformed request from the supervisor or a display does no more than an `ask`.
@@ -111,13 +113,13 @@ The numbers are those of the rules in NOTES.md. A go is *recent* until it *runs 
 - A station's hold, abort, start, finish, cancel, lifetime or malformed request takes ready or pouring away, and withdraws all of its earlier challenges. (3, 8, 12)
 - A station's malformed request has just the effect of its hold, and the same reply but for the outcome (src/proofs/histories.stet). (8)
 - A poll shows as aborted exactly when a station has aborted it. It stays so, naming the first to do it, until a new poll replaces it. No id is used twice while the server runs. (4)
-- A poll is opened exactly when the supervisor's `open` names the current one and that isn't pouring or halted. The new poll has no approvals, challenges, halts or lifetime of its own. (5, 7, 14)
+- A poll is opened exactly when the supervisor's `open` names the current one, that isn't pouring or halted, and the request hasn't got `busy` before. The new poll has no approvals, challenges, halts or lifetime of its own. (5, 7, 14)
 - A poll is started, finished or canceled exactly when the supervisor's command for that gets `ok`. (12)
 - A poll's lifetime is the server's until the supervisor's `lifetime` gets `ok`. Gos and the stations' challenges keep their dates, and are then judged by the new lifetime. No go or challenge that had run out comes back. (13, 14)
 - A pour is halted exactly when there's a break. The halt names the station whose go ran out first, or else the one that held, and it's counted once. (10, 12)
 - A break withdraws all of the supervisor's challenges. Without a break, each lasts in its poll for 2 seconds or the lifetime, whichever is less, from the last reply that had it. (10)
 - Only a station's own go can give it an approval. Within a poll, nobody else can change its vote or its challenges, except the supervisor by setting the lifetime. Its own question, refused go or forbidden `open` leaves its vote as it was. (7, 9)
-- A display's request changes nothing, but the server remembers how long it told the display to show ready or pouring. A request that the supervisor is turned down for changes nothing, but its reply may have a challenge. (7, 9)
+- A display's request changes nothing, but the server remembers how long it told the display to show ready or pouring. A request that the supervisor is turned down for changes nothing, but its reply may have a challenge, and a `busy` or a `not_started` is remembered. (7, 9)
 - The reply has the outcome in the table above and the right word for each station.
 - While a poll is open, a station gets a challenge that it can answer and that's under 100 ms old. The supervisor gets one exactly when the poll is ready, or is halted with all three approving. Nobody gets one at any other time.
 
@@ -136,6 +138,7 @@ The numbers are those of the rules in NOTES.md. A go is *recent* until it *runs 
 - A halt shows, with the same station and cause, until the supervisor starts the pour again or the poll ends. (10)
 - Once a poll has shown pouring, it never shows ready or waiting.
 - Once a poll has shown finished, canceled or aborted, every reply about it says the same or says aborted, and has no challenge. (11)
+- A copy of a request that got `not_started` or `busy` never takes effect, however many others are refused. It gets that same outcome for as long as its poll is current. (16)
 - A poll is never pouring, finished or canceled unless the supervisor has sent that very command and named the poll in it. (12)
 - A reply about a poll has no `lifetime_ms` until the supervisor's `lifetime` for that poll has got `ok`. From then on, every reply about it has that very number. (13, 14)
 
@@ -150,7 +153,7 @@ The numbers are those of the rules in NOTES.md. A go is *recent* until it *runs 
 **Where the proofs stop.**
 - A hold or an abort counts only once it has arrived and passed the signature check. One that's lost changes nothing, and the station's last go stands until it runs out.
 - The rules are about the server's replies. A display that misses them can still show ready or pouring for the rest of its `for_ms`, which is up to 2 seconds, even after a hold, an abort or the end of the poll.
-- Only a go and a start have to be recent. A late `open`, `finish`, `cancel` or `lifetime` takes effect if it names the current poll and is allowed by then.
+- Only a go and a start have to be recent. A late `open`, `finish`, `cancel` or `lifetime` takes effect if it names the current poll and is allowed by then, unless it has already got `busy` or `not_started`.
 - That a challenge never repeats and can't be guessed, and that ids differ after a restart, rest on the system's random numbers. The HMAC is the runtime's, and is trusted.
 - Freshness rests on the steady clock keeping time, and never going backward. A virtual machine's may stop while it's paused, and restoring a snapshot would bring back the poll as it then was, even one that has since been aborted. So stop the server before you do either.
 - Stations, displays and the supervisor's program aren't part of this program, and the rules depend on their doing as described above.

@@ -2,7 +2,7 @@
 part proofs/histories, proofs/lifetimes, proofs/pours
 
 import ./ballots { Lifetime, Standing }
-import ./polls { Board, Phase, PollId, Station }
+import ./polls { Board, Phase, PollId, Refusal, Station }
 import ./protocol { Outcome, Reply, Request }
 
 // README.md's table of outcomes, for a request that finds the board like this.
@@ -16,6 +16,11 @@ spec fn right_outcome(board: Board, request: Request, now: MonotonicTime) -> Out
   }
 
   if not is_allowed { return :forbidden }
+  if board.too_soon.has(request) {
+    if command is :open(_, _) { return :refused(:busy) }
+    if command is :finish(_) { return :refused(:not_started) }
+  }
+
   if command is :open(replaced, pour) {
     if replaced == board.id and board.phase is :pouring | :halted(_, _) { return :refused(:busy) }
     is_repeat =
@@ -231,7 +236,8 @@ pub fn run(edit board: Board, request: Request, unused_token: Str, now: Monotoni
   claim if request.sender is not :supervisor { board.id == old board.id }
 
   // Apart from that promise, a display's request changes nothing that time alone hadn't. Nor does a
-  // request that the supervisor is turned down for, apart from the challenge in its reply.
+  // request that the supervisor is turned down for, apart from the challenge in its reply and the
+  // record of the refusal.
   claim if request.sender is :display {
     board.is_same_poll_as(as_of(old board, now))
       and identical(board.start_challenges, as_of(old board, now).start_challenges)
@@ -241,12 +247,22 @@ pub fn run(edit board: Board, request: Request, unused_token: Str, now: Monotoni
     board.is_same_poll_as(as_of(old board, now))
   }
 
-  // A poll is opened exactly when the supervisor names the current one and no pour is under way. It
-  // starts out blank.
+  // Just the requests that get `busy` or `not_started` are remembered, for as long as their poll is
+  // current.
+  claim every other: Request {
+    board.too_soon.has(other)
+      == (board.id == old board.id
+        and ((old board).too_soon.has(other)
+          or (other == request and result.outcome is :refused(:busy | :not_started))))
+  }
+
+  // A poll is opened exactly when the supervisor names the current one and no pour is under way, in
+  // a request that hasn't been refused. It starts out blank.
   claim if request.sender is :supervisor
       and request.command is some(:open(replaced, pour))
       and replaced == old board.id
-      and old board.phase is not :pouring | :halted(_, _) {
+      and old board.phase is not :pouring | :halted(_, _)
+      and not (old board).too_soon.has(request) {
     board.id.number == old board.id.number + 1
       and board.pour == pour
       and board.phase is :polling
@@ -346,6 +362,7 @@ pub fn run(edit board: Board, request: Request, unused_token: Str, now: Monotoni
 
   board.notice_lapse(now)
   outcome = apply(edit board, request, now) catch refusal { :refused(refusal) }
+  if outcome is :refused(:busy | :not_started) { board.remember_too_soon(request) }
 
   // These steps tell the prover what the command has changed.
   prove every station: Station {
@@ -450,6 +467,8 @@ fn apply(edit board: Board, request: Request, now: MonotonicTime) -> Outcome {
 
   match (request.sender, command) {
     (_, :ask) => {}
+    (:supervisor, :open(_, _)) if board.too_soon.has(request) => fail Refusal.busy
+    (:supervisor, :finish(_)) if board.too_soon.has(request) => fail Refusal.not_started
     (:supervisor, :open(replaced, pour)) => board.open(replaced, pour)
     (:station(station), :go(poll, token)) => board.go(station, poll, token, now)
     (:station(station), :hold) => board.hold(station)

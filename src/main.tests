@@ -582,7 +582,7 @@ test "no poll can replace one that's pouring or halted" {
     expect send("furnace", "abort {before}").starts_with("wrong_poll {halted}")
     expect send("supervisor", "open {poll} heat-43").starts_with("busy {halted}")
     expect send("supervisor", "cancel {poll}") == "ok poll={poll} pour=heat-42 state=canceled"
-    _ = open_poll("heat-43")
+    expect send("supervisor", "open {poll} heat-43", tag: "t2").starts_with("ok ")
   })
 }
 
@@ -605,6 +605,39 @@ test "a copy of a refused finish or open is refused again, and a new one is judg
     expect send("supervisor", "open {poll} heat-43") == "busy {pour} state=finished halts=0"
     reply = send("supervisor", "open {poll} heat-43", tag: "t2")
     expect reply.starts_with("ok ") and reply.contains(" pour=heat-43 state=waiting ")
+  })
+}
+
+test "a refusal is only of that command, and lasts as long as its poll" {
+  with_server(() => {
+    first = pouring_poll()
+    expect send("supervisor", "open {first} heat-43").starts_with("busy ")
+    _ = send("crane", "abort {first}")
+    expect send("supervisor", "open {first} heat-43")
+      == "busy poll={first} pour=heat-42 state=aborted by=crane"
+
+    second = open_poll("heat-44")
+    expect send("supervisor", "open {first} heat-43").starts_with("wrong_poll poll={second} ")
+  })
+}
+
+test "a finish that races with its copy and the start gets one outcome" {
+  with_server(() => {
+    poll = ready_poll()
+    udp_connect_to("detour", 8090)
+    udp_connect_to("echo", 8090)
+    command = new_start(poll)
+    finish = signed_by("supervisor", "supervisor t0 finish {poll}")
+    simulate(only: [], () => {
+      (first, _, second) = tasks.all(
+        () => exchange("detour", finish, timeout: 1s),
+        () => send("supervisor", command),
+        () => exchange("echo", finish, timeout: 1s),
+      )
+      outcome: Text = if shown("state") == "finished" { "ok" } else { "not_started" }
+      expect first.starts_with("server t0 {outcome} ")
+        and second.starts_with("server t0 {outcome} ")
+    })
   })
 }
 
@@ -692,7 +725,8 @@ test "the supervisor cancels a poll, which only an abort can then change" {
     }
 
     expect send("crane", go) == "ended {canceled}"
-    expect send("supervisor", "finish {poll}") == "ended {canceled}"
+    expect send("supervisor", "finish {poll}", tag: "t2") == "ended {canceled}"
+    expect send("supervisor", "finish {poll}") == "not_started {canceled}"
     expect send("supervisor", late_start) == "ended {canceled}"
     expect send("crane", "hold") == "ok {canceled}"
 

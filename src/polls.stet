@@ -1,5 +1,6 @@
 // The current poll, and the rules for changing it.
 import ./ballots { Ballot, Lifetime }
+import ./protocol { Request }
 import ./starts { StartChallenges }
 
 // No reply says ready or pouring for longer than this, whatever the lifetime, since a display that
@@ -60,12 +61,20 @@ pub type Board {
   pub readonly phase: Phase = :polling,
   pub readonly halts: Int = 0,  // how often it has gone from pouring to halted
   pub readonly start_challenges: StartChallenges = StartChallenges.new(),
+
+  // The requests that got `busy` or `not_started` in this poll. Unlike other refusals, those would
+  // stop applying as the pour went on, and a late copy would then take effect.
+  pub readonly too_soon: Set<Request> = Set(),
 }
   claim if @pour is none { @phase is :polling }
 
   // While a station is silent or on hold, nothing is pouring and the supervisor has no challenge.
   claim if @phase is :pouring or not @start_challenges.open.is_empty() {
     every ballot in @ballots { ballot.latest is :go(_) }
+  }
+
+  claim every request in @too_soon {
+    request.command is some(:open(poll, _) | :finish(poll)) and poll == @id
   }
 
   // An id is never used for a second poll.
@@ -120,6 +129,7 @@ pub spec fn Board.is_blank(self) -> Bool {
   @halts == 0
     and @own_lifetime is none
     and @start_challenges.open.is_empty()
+    and @too_soon.is_empty()
     and every ballot in @ballots {
       ballot.latest is :silent
         and ballot.challenges.is_empty()
@@ -127,7 +137,8 @@ pub spec fn Board.is_blank(self) -> Bool {
     }
 }
 
-// Whether the two differ in nothing but the supervisor's challenges and what displays were told.
+// Whether the two differ in nothing but the supervisor's challenges and refusals, and what displays
+// were told.
 pub spec fn Board.is_same_poll_as(self, other: Board) -> Bool {
   @id == other.id
     and @pour == other.pour
@@ -331,6 +342,7 @@ pub fn Board.open(edit self, replaced: PollId, pour: Pour) {
     @phase = :polling
     @halts = 0
     @start_challenges.withdraw_all()
+    @too_soon = Set()
   }
 
   // A repeat of the request that opened the current poll succeeds too.
@@ -339,6 +351,12 @@ pub fn Board.open(edit self, replaced: PollId, pour: Pour) {
     and replaced.number + 1 == @id.number
     and @pour == pour
   if not is_current { fail Refusal.wrong_poll }
+}
+
+pub fn Board.remember_too_soon(edit self, request: Request) {
+  proved require request.command is some(:open(poll, _) | :finish(poll)) and poll == @id
+
+  @too_soon.add(request)
 }
 
 // Returns the token for a station's next go, or none if there's nothing to vote on.

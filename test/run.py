@@ -19,11 +19,11 @@ def sign(party, line):
     return f"{line} {hmac.new(KEYS[party].encode(), line.encode('latin-1'), 'sha256').hexdigest()}\n".encode("latin-1")
 
 
-def send(party, command):
+def send(party, command, tag=None):
     """Sends a command until it's answered, and returns the reply's fields."""
     with socket.socket(socket.AF_INET, socket.SOCK_DGRAM) as client:
         client.settimeout(0.25)
-        tag = secrets.token_hex(32)  # as long as a tag can be
+        tag = tag or secrets.token_hex(32)  # as long as a tag can be
         for _ in range(40):
             client.sendto(sign(party, f"{party} {tag} {command}"), address)
             try:
@@ -164,6 +164,24 @@ def check_the_longest_lifetime():
     assert "lifetime_ms" not in send("supervisor", f"open {poll} next")
 
 
+def check_many_refusals():
+    poll, pour, threads, silenced = open_and_approve()
+    tags = [secrets.token_hex(32) for _ in range(5000)]
+
+    def outcomes(command):
+        return {send("supervisor", command, tag)["outcome"] for tag in tags}
+
+    assert outcomes(f"finish {poll}") == {"not_started"}
+    start(poll)
+    assert outcomes(f"open {poll} {pour}") == {"busy"}
+    assert outcomes(f"finish {poll}") == {"not_started"}
+    assert send("supervisor", f"finish {poll}")["state"] == "finished"
+    assert outcomes(f"open {poll} {pour}") == {"busy"}
+    for station in STATIONS:
+        silenced[station].set()
+        threads[station].join()
+
+
 def check_unreadable_stops():
     poll, _, threads, silenced = open_and_approve()
     silenced["crane"].set()
@@ -188,6 +206,7 @@ try:
     check_an_abort()
     check_a_whole_pour()
     check_the_longest_lifetime()
+    check_many_refusals()
     check_unreadable_stops()
     process.terminate()
     assert process.wait(20) == 0

@@ -143,7 +143,17 @@ pub fn refusal_stands(edit board: Board, first: Arrival, later: [Arrival]) -> Bo
 
   answer = play(edit board, first)
   if answer.outcome is not :refused(:not_started | :busy) { return true }
+  prove first.request.sender is :supervisor
+  prove if answer.outcome is :refused(:busy) {
+    first.request.command is some(:open(replaced, _)) and replaced == answer.poll
+  } else {
+    first.request.command == some(:finish(answer.poll))
+  }
+
   for arrival in later {
+    invariant board.id.number > answer.poll.number
+      or (board.id == answer.poll and board.too_soon.has(first.request))
+
     poll = board.id
     phase = board.phase_at(arrival.now)
     reply = play(edit board, arrival)
