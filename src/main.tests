@@ -349,6 +349,22 @@ test "an abort for an earlier poll is only a hold in this one" {
   })
 }
 
+test "the first abort of the poll that was just replaced is logged" {
+  with_server(() => {
+    poll = pouring_poll()
+    expect send("supervisor", "finish {poll}").starts_with("ok ")
+    next = open_poll("heat-43")
+    since = checkpoint()
+    waiting = "wrong_poll poll={next} pour=heat-43 state=waiting furnace=silent mold=hold"
+    for _ in 0..2 {
+      expect send("mold", "abort {poll}").starts_with("{waiting} crane=silent ")
+    }
+
+    expect send("crane", "abort {poll}").starts_with("{waiting} crane=hold ")
+    expect poll_log(since) == ["poll 1 aborted late by mold"]
+  })
+}
+
 test "there's nothing to vote on before the first poll" {
   with_server(() => {
     poll = shown("poll")
