@@ -365,6 +365,56 @@ test "the first abort of the poll that was just replaced is logged" {
   })
 }
 
+// Which poll an abort names.
+type Aim = current | replaced | older | other_run
+
+type PollStep = open | pour | finish | cancel | abort(Party, Aim)
+
+test "the log has one line for each poll's first abort, while it's current or was just replaced" (
+  steps: [PollStep; 12],
+) {
+  with_server(() => {
+    since = checkpoint()
+    run = copy shown("poll").cut('-').0
+    _ = open_poll("heat-42")
+    var number = 1, aborted = Set<Int>(), expected = List<Text>()
+    for index, step in steps {
+      poll = "{run}-{number}"
+      match step {
+        :open => {
+          reply = send("supervisor", "open {poll} heat-42", tag: "t{index}")
+          if reply.starts_with("ok ") { number += 1 }
+        }
+        :pour => if shown("state") == "waiting" {
+          approve_all(poll)
+          _ = start_pour(poll)
+        }
+        :finish => _ = send("supervisor", "finish {poll}", tag: "t{index}")
+        :cancel => _ = send("supervisor", "cancel {poll}")
+        :abort(sender, aim) => {
+          (named_run, named) = match aim {
+            :current => (run[..], number)
+            :replaced => (run[..], number - 1)
+            :older => (run[..], number - 2)
+            :other_run => ("0", number - 1)
+          }
+
+          _ = send(sender.name, "abort {named_run}-{named}")
+          if sender.is_station
+              and aim is :current | :replaced
+              and named > 0
+              and aborted.add(named) {
+            how: Text = if aim is :current { "aborted" } else { "aborted late" }
+            expected.push("poll {named} {how} by {sender.name}")
+          }
+        }
+      }
+    }
+
+    expect poll_log(since).filter(line => line.contains("aborted")) == expected
+  })
+}
+
 test "there's nothing to vote on before the first poll" {
   with_server(() => {
     poll = shown("poll")
