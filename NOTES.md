@@ -2,6 +2,7 @@
 
 ## Open questions
 - **Is a station's `ask`, `go` or `open` a hold if it's over 512 bytes only by blanks after its signature?** The ticket says that any signed datagram of that size is. But those blanks aren't signed, so a stranger could add them to a copy and hold the station, against rule 9. So for now it's ignored, and any other command that's padded is a hold. One newline counts as the station's own, so an `ask`, `go` or `open` that fills all 512 bytes without one can still be padded into a hold.
+- **Is a late abort logged if its poll was already aborted before it was replaced?** The ticket logs the first abort to arrive for that poll, and this one isn't the first. So for now it isn't, and the log names one station for each aborted poll.
 
 ## Rules that must always hold
 1. Ready shows only while the furnace, the mold and the crane have each last voted go, and recently. A station that falls silent takes it away, and time counts even while the server's machine is asleep.
@@ -36,4 +37,5 @@
 - An abort in mid-pour ends the poll without halting it first.
 - A station that asks again within 100 ms may get the same challenge, so its go can last that much less. So may the supervisor, whose challenge lasts 2 seconds or the lifetime, whichever is less, from the last reply that had it.
 - The log has a line when a poll is opened, started, halted, finished, canceled or aborted, one with the number when its lifetime is set, and at most one every 10 seconds about a bad signature. A lapse's line waits for the next signed request.
+- The first abort of the poll that the current one replaced logs `poll N aborted late by STATION`. No later one does, and nor does an abort of an older poll.
 - The exit code is 0 after a stop signal, 2 for a bad option or key, and 1 if the server can't listen.

@@ -52,7 +52,7 @@ SENDER is `supervisor`, `display`, `furnace`, `mold` or `crane`. TAG is any word
 | `lifetime POLL MS` | the supervisor | Sets how long gos and challenges last in POLL, once, though the supervisor's challenge never lasts over 2 seconds. MS is from 500 to 60000 milliseconds, in digits alone. Repeating the same number gets `ok`, and changes nothing. |
 | `go POLL CHALLENGE` | a station | Approves POLL. |
 | `hold` | a station | Withdraws its approval, and every challenge that it has been given. |
-| `abort POLL` | a station | Ends POLL for good, even if it was finished or canceled. If that isn't the current poll, it counts as a hold. |
+| `abort POLL` | a station | Ends POLL for good, even if it was finished or canceled. If that isn't the current poll, it counts as a hold, and it's logged if it's the first abort of the poll that the current one replaced. |
 
 | Outcome | Meaning |
 |-|-|

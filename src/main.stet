@@ -134,6 +134,7 @@ fn log_change(poll_number: Int, before: Phase, after: Phase) {
 fn Server.carry_out(edit self, request: Request) -> Reply {
   previous = @board.id
   had_own_lifetime = @board.own_lifetime is not none
+  unaborted = @board.unaborted_previous
   token = codec.hex(Random.bytes(16))
   now = read_steady_clock()
 
@@ -147,6 +148,12 @@ fn Server.carry_out(edit self, request: Request) -> Reply {
 
   if not had_own_lifetime and @board.own_lifetime is some(lifetime) {
     Log.line("poll {@board.id.number} lifetime set to {lifetime.ms()} ms")
+  }
+
+  if unaborted is some(poll)
+      and @board.unaborted_previous is none
+      and request.sender is :station(station) {
+    Log.line("poll {poll.number} aborted late by {station.name}")
   }
 
   log_change(@board.id.number, phase, @board.phase)

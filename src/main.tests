@@ -365,6 +365,22 @@ test "the first abort of the poll that was just replaced is logged" {
   })
 }
 
+test "no abort is logged as late if the replaced poll was already aborted, or there was none" {
+  with_server(() => {
+    no_poll = shown("poll")
+    first = open_poll("heat-41")
+    since = checkpoint()
+    expect send("crane", "abort {no_poll}").starts_with("wrong_poll ")
+    expect send("mold", "abort {first}").starts_with("ok ")
+    _ = open_poll("heat-42")
+    for station in stations {
+      expect send(station, "abort {first}").starts_with("wrong_poll ")
+    }
+
+    expect poll_log(since) == ["poll 1 aborted by mold", "poll 2 opened for heat-42"]
+  })
+}
+
 // Which poll an abort names.
 type Aim = current | replaced | older | other_run
 

@@ -65,6 +65,9 @@ pub type Board {
   // The requests that got `busy` or `not_started` in this poll. Unlike other refusals, those would
   // stop applying as the pour went on, and a late copy would then take effect.
   pub readonly too_soon: Set<Request> = Set(),
+
+  // The poll that this one replaced, for as long as no abort of it has arrived.
+  pub readonly unaborted_previous: PollId? = none,
 }
   claim if @pour is none { @phase is :polling }
 
@@ -145,6 +148,7 @@ pub spec fn Board.is_same_poll_as(self, other: Board) -> Bool {
     and @own_lifetime == other.own_lifetime
     and @phase == other.phase
     and @halts == other.halts
+    and @unaborted_previous == other.unaborted_previous
     and every station: Station { @ballot(station).is_same_vote_as(other.ballot(station)) }
 }
 
@@ -335,6 +339,7 @@ pub fn Board.open(edit self, replaced: PollId, pour: Pour) {
 
   if replaced == @id {
     if @phase.is_under_way() { fail Refusal.busy }
+    @unaborted_previous = if @pour is none or @phase is :aborted(_) { none } else { @id }
     @id.number += 1
     @pour = pour
     @own_lifetime = none
@@ -412,6 +417,7 @@ pub fn Board.abort(edit self, station: Station, poll: PollId) {
   claim if fails and old @phase is not :aborted(_) { @phase is not :aborted(_) }
 
   @hold(station)
+  if @unaborted_previous == poll { @unaborted_previous = none }
   @check_is_current(poll)
   if @phase is not :aborted(_) { @phase = :aborted(station) }
 }
