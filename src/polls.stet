@@ -76,6 +76,7 @@ pub type Board {
     every ballot in @ballots { ballot.latest is :go(_) }
   }
 
+  // Only an `open` or a `finish` of this very poll is remembered as too soon.
   claim every request in @too_soon {
     request.command is some(:open(poll, _) | :finish(poll)) and poll == @id
   }

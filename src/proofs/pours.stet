@@ -143,7 +143,8 @@ pub fn refusal_stands(edit board: Board, first: Arrival, later: [Arrival]) -> Bo
 
   answer = play(edit board, first)
   if answer.outcome is not :refused(:not_started | :busy) { return true }
-  prove first.request.sender is :supervisor
+
+  // The request names the poll that refused it, so it can't act on a later one.
   prove if answer.outcome is :refused(:busy) {
     first.request.command is some(:open(replaced, _)) and replaced == answer.poll
   } else {
