@@ -108,46 +108,46 @@ The numbers are those of the rules in NOTES.md. A go is *recent* until it *runs 
 **There's one exception to that, and the rules below all allow for it.** After a shorter lifetime is set, no go runs out before the answers that a display already has. That's at most 2 seconds later, and a hold still counts at once. Until then, new replies can still say ready or pouring, and a start can succeed, on gos that are older than `lifetime_ms`. Gos that are kept in this way run out together, so a halt counts them as a tie.
 
 **For every request** (src/commands.stet, src/polls.stet, src/ballots.stet and src/starts.stet):
-- The answer is ready or pouring exactly when a poll is open and isn't halted, and each station's latest counted vote is a recent go. `for_ms` is the time until the first of the three runs out, or a lifetime, or 2000, whichever is least. (1, 6, 12, 15)
-- A go counts exactly when it names the open poll, and quotes one of its station's challenges that hasn't run out, been used or been withdrawn. It's dated from that challenge, and uses up that one and all that are older. A station's challenge is never given a new date or brought back. (2, 3)
-- A station's hold, abort, start, finish, cancel, lifetime or malformed request takes ready or pouring away, and withdraws all of its earlier challenges. (3, 8, 12)
-- A station's malformed request has just the effect of its hold, and the same reply but for the outcome (src/proofs/histories.stet). (8)
-- A poll shows as aborted exactly when a station has aborted it. It stays so, naming the first to do it, until a new poll replaces it. No id is used twice while the server runs. (4)
-- A poll is opened exactly when the supervisor's `open` names the current one, that isn't pouring or halted, and the request hasn't got `busy` before. The new poll has no approvals, challenges, halts or lifetime of its own. (5, 7, 14)
-- A poll is started, finished or canceled exactly when the supervisor's command for that gets `ok`. (12)
-- A poll's lifetime is the server's until the supervisor's `lifetime` gets `ok`. Gos and the stations' challenges keep their dates, and are then judged by the new lifetime. No go or challenge that had run out comes back. (13, 14)
-- A pour is halted exactly when there's a break. The halt names the station whose go ran out first, or else the one that held, and it's counted once. (10, 12)
-- A break withdraws all of the supervisor's challenges. Without a break, each lasts in its poll for 2 seconds or the lifetime, whichever is less, from the last reply that had it. (10)
-- Only a station's own go can give it an approval. Within a poll, nobody else can change its vote or its challenges, except the supervisor by setting the lifetime. Its own question, refused go or forbidden `open` leaves its vote as it was. (7, 9)
-- A display's request changes nothing, but the server remembers how long it told the display to show ready or pouring. A request that the supervisor is turned down for changes nothing, but its reply may have a challenge, and a `busy` or a `not_started` is remembered. (7, 9)
+- The answer is ready or pouring exactly when a poll is open and isn't halted, and each station's latest counted vote is a recent go. `for_ms` is the time until the first of the three runs out, or a lifetime, or 2000, whichever is least. (1, 5)
+- A go counts exactly when it names the open poll, and quotes one of its station's challenges that hasn't run out, been used or been withdrawn. It's dated from that challenge, and uses up that one and all that are older. A station's challenge is never given a new date or brought back. (2)
+- A station's hold, abort, start, finish, cancel, lifetime or malformed request takes ready or pouring away, and withdraws all of its earlier challenges. (1, 2, 7)
+- A station's malformed request has just the effect of its hold, and the same reply but for the outcome (src/proofs/histories.stet). (7)
+- A poll shows as aborted exactly when a station has aborted it. It stays so, naming the first to do it, until a new poll replaces it. No id is used twice while the server runs. (3)
+- A poll is opened exactly when the supervisor's `open` names the current one, that isn't pouring or halted, and the request hasn't got `busy` before. The new poll has no approvals, challenges, halts or lifetime of its own. (4, 6, 9)
+- A poll is started, finished or canceled exactly when the supervisor's command for that gets `ok`. (6)
+- A poll's lifetime is the server's until the supervisor's `lifetime` gets `ok`. Gos and the stations' challenges keep their dates, and are then judged by the new lifetime. No go or challenge that had run out comes back. (9)
+- A pour is halted exactly when there's a break. The halt names the station whose go ran out first, or else the one that held, and it's counted once. (1, 8)
+- A break withdraws all of the supervisor's challenges. Without a break, each lasts in its poll for 2 seconds or the lifetime, whichever is less, from the last reply that had it. (8)
+- Only a station's own go can give it an approval. Within a poll, nobody else can change its vote or its challenges, except the supervisor by setting the lifetime. Its own question, refused go or forbidden `open` leaves its vote as it was. (6)
+- A display's request changes nothing, but the server remembers how long it told the display to show ready or pouring. A request that the supervisor is turned down for changes nothing, but its reply may have a challenge, and a `busy` or a `not_started` is remembered. (6)
 - The reply has the outcome in the table above and the right word for each station.
 - While a poll is open, a station gets a challenge that it can answer and that's under 100 ms old. The supervisor gets one exactly when the poll is ready, or is halted with all three approving. Nobody gets one at any other time.
 
 **For any number of requests, in any order** (src/proofs/):
-- If a station falls silent, no reply lets a display show ready or pouring for more than a lifetime after that, however its gos are delayed or repeated. That's the reply's `lifetime_ms`, or else the server's lifetime. (1, 2, 6, 12, 14)
-- Once a request that counts as a station's hold has arrived, nothing that the station sent earlier makes any poll ready or pouring. (3, 8, 12)
-- No reply lets a display show ready or pouring more than 2 seconds after a hold or an abort has arrived, unless that station has approved again. (15)
-- Once a station has been answered `malformed`, no poll is ready or pouring until it sends a go with a challenge that it was given in that reply or a later one. (8)
+- If a station falls silent, no reply lets a display show ready or pouring for more than a lifetime after that, however its gos are delayed or repeated. That's the reply's `lifetime_ms`, or else the server's lifetime. (1, 2, 5, 9)
+- Once a request that counts as a station's hold has arrived, nothing that the station sent earlier makes any poll ready or pouring. (1, 2, 7)
+- No reply lets a display show ready or pouring more than 2 seconds after a hold or an abort has arrived, unless that station has approved again. (5)
+- Once a station has been answered `malformed`, no poll is ready or pouring until it sends a go with a challenge that it was given in that reply or a later one. (7)
 - Once a station's go has run out, no poll is ready or pouring until another of its gos arrives and counts, whatever lifetime is set. That may be a delayed go, if its challenge hasn't run out. (1)
-- No go runs out while a display's answer that rests on it still has time left, whatever lifetime is set. This doesn't cover the `for_ms` in a reply to a station or the supervisor. (6)
-- An approval is never replaced by an older one. (3)
-- After an abort, every reply about that poll says so. (4)
-- A poll is never ready or pouring unless each station has itself sent a go that names it. (5, 7)
-- After a break, even one that no request arrived during, no poll is pouring until the supervisor sends a start with a challenge that was first issued after it. (10)
+- No go runs out while a display's answer that rests on it still has time left, whatever lifetime is set. This doesn't cover the `for_ms` in a reply to a station or the supervisor. (5)
+- An approval is never replaced by an older one. (2)
+- After an abort, every reply about that poll says so. (3)
+- A poll is never ready or pouring unless each station has itself sent a go that names it. (4, 6)
+- After a break, even one that no request arrived during, no poll is pouring until the supervisor sends a start with a challenge that was first issued after it. (8)
 - No start begins or resumes a pour once 2 seconds have passed since the last reply that had its challenge, whatever lifetime is set.
-- A halt shows, with the same station and cause, until the supervisor starts the pour again or the poll ends. (10)
+- A halt shows, with the same station and cause, until the supervisor starts the pour again or the poll ends. (8)
 - Once a poll has shown pouring, it never shows ready or waiting.
-- Once a poll has shown finished, canceled or aborted, every reply about it says the same or says aborted, and has no challenge. (11)
-- A copy of a request that got `not_started` or `busy` never takes effect, however many others are refused. It gets that same outcome for as long as its poll is current. (16)
-- A poll is never pouring, finished or canceled unless the supervisor has sent that very command and named the poll in it. (12)
-- A reply about a poll has no `lifetime_ms` until the supervisor's `lifetime` for that poll has got `ok`. From then on, every reply about it has that very number. (13, 14)
+- Once a poll has shown finished, canceled or aborted, every reply about it says the same or says aborted, and has no challenge. (3)
+- A copy of a request that got `not_started` or `busy` never takes effect, however many others are refused. It gets that same outcome for as long as its poll is current. (10)
+- A poll is never pouring, finished or canceled unless the supervisor has sent that very command and named the poll in it. (6)
+- A reply about a poll has no `lifetime_ms` until the supervisor's `lifetime` for that poll has got `ok`. From then on, every reply about it has that very number. (9)
 
 **From the socket to the rules, and back** (src/main.stet, src/signing.stet and src/protocol.stet):
-- A request is carried out exactly when it passes the signature check. It passes only if all of it is signed with its own sender's key, and it's read just as its words spell it. (7, 9)
-- No datagram is dropped for its size. One that begins with a station's name and ends with a signature has that checked, unless it's too long only by blanks after it. If it passes, and is too long, isn't UTF-8 or has no valid tag, it's carried out as that station's malformed request. (8)
-- A new challenge is 16 random bytes, and the clock counts any time that the machine was asleep. Both are read after the request has arrived. (2, 3)
-- Each time the server starts, its ids begin with one of 2^63 - 1 random numbers. It starts with no poll and with the lifetime that it was given, and nothing but a request changes what it has recorded. (4, 5)
-- A reply's text is laid out as above, with its request's tag, and `for_ms` is rounded down. (6)
+- A request is carried out exactly when it passes the signature check. It passes only if all of it is signed with its own sender's key, and it's read just as its words spell it. (6)
+- No datagram is dropped for its size. One that begins with a station's name and ends with a signature has that checked, unless it's too long only by blanks after it. If it passes, and is too long, isn't UTF-8 or has no valid tag, it's carried out as that station's malformed request. (7)
+- A new challenge is 16 random bytes, and the clock counts any time that the machine was asleep. Both are read after the request has arrived. (2)
+- Each time the server starts, its ids begin with one of 2^63 - 1 random numbers. It starts with no poll and with the lifetime that it was given, and nothing but a request changes what it has recorded. (3, 4)
+- A reply's text is laid out as above, with its request's tag, and `for_ms` is rounded down. (5)
 - No datagram is sent but that text, signed for the party that asked, to the address that it asked from. Nothing is signed for a request that fails the check, and the compiler keeps the program from reading a key.
 
 **Where the proofs stop.**
