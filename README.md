@@ -34,6 +34,11 @@ This plays every part of a whole pour, in the same bash shell:
     say mold abort $poll          # state=aborted by=mold, since a crew may see a runout late
     kill $!
 
+## Limits
+- **The server belongs on a closed network.** A stranger needs no key to flood its port. The server then loses datagrams, holds and aborts included, and the gos that it loses can halt a pour.
+- **A key in a file silently wins over the variable.** The server first looks for a file with the variable's name, such as CRANE_KEY, in the folder that `STET_KEYS` names, or else in the runtime's default one, /run/secrets. So when you replace a key, check that no file still holds the old one.
+- **Anyone can turn a station's longest request into a hold.** If an `ask`, `go` or `open` fills all 512 bytes with no newline, a copy with a blank added is too long, and counts as that station's hold. So a station ends each request with a newline, within the 512 bytes.
+
 ## The protocol
 A request is one datagram of up to 512 bytes, and gets one reply. Both are a line of ASCII words:
 
