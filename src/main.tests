@@ -365,6 +365,32 @@ test "the first abort of the poll that was just replaced is logged" {
   })
 }
 
+test "a late abort is logged before the halt that it causes" {
+  with_server(() => {
+    first = open_poll("heat-42")
+    expect send("supervisor", "cancel {first}").starts_with("ok ")
+    second = open_poll("heat-43")
+    approve_all(second)
+    expect send("supervisor", new_start(second)).contains(" state=pouring ")
+    since = checkpoint()
+    expect send("mold", "abort {first}")
+      .starts_with("wrong_poll poll={second} pour=heat-43 state=halted by=mold why=hold ")
+    expect poll_log(since) == ["poll 1 aborted late by mold", "poll 2 halted by mold (hold)"]
+  })
+}
+
+test "a late abort that can't be read isn't logged, and the next one is" {
+  with_server(() => {
+    first = open_poll("heat-42")
+    waiting = "poll={open_poll("heat-43")} pour=heat-43 state=waiting furnace=silent mold=hold"
+    since = checkpoint()
+    expect send("mold", "abort {first} runout").starts_with("malformed {waiting} crane=silent ")
+    expect poll_log(since).is_empty()
+    expect send("crane", "abort {first}").starts_with("wrong_poll {waiting} crane=hold ")
+    expect poll_log(since) == ["poll 1 aborted late by crane"]
+  })
+}
+
 test "no abort is logged as late if the replaced poll was already aborted, or there was none" {
   with_server(() => {
     no_poll = shown("poll")
@@ -700,6 +726,20 @@ test "a refusal is only of that command, and lasts as long as its poll" {
 
     second = open_poll("heat-44")
     expect send("supervisor", "open {first} heat-43").starts_with("wrong_poll poll={second} ")
+  })
+}
+
+test "a refused finish doesn't end the next poll, and its tag is free again there" {
+  with_server(() => {
+    first = open_poll("heat-42")
+    expect send("supervisor", "finish {first}", tag: "t1").starts_with("not_started ")
+    second = open_poll("heat-43")
+    approve_all(second)
+    expect send("supervisor", new_start(second)).contains(" state=pouring ")
+    pour = "poll={second} pour=heat-43"
+    expect send("supervisor", "finish {first}", tag: "t1")
+      .starts_with("wrong_poll {pour} state=pouring ")
+    expect send("supervisor", "finish {second}", tag: "t1") == "ok {pour} state=finished halts=0"
   })
 }
 
@@ -1186,6 +1226,19 @@ test "a request can have 512 bytes, and no more" {
   })
 }
 
+test "any blanks can part a request's words, and it needs no newline" {
+  with_server(() => {
+    poll = open_poll("heat-42")
+    approve("furnace", poll)
+    approve("mold", poll)
+    go = new_go("crane", poll).replace("go ", "go  ")
+    ready = "server t1 ok poll={poll} pour=heat-42 state=ready "
+    expect exchange("crane", "{signed_by("crane", "crane  t1\t{go}").trim_end()}\r\n")
+      .starts_with(ready)
+    expect exchange("display", signed_by("display", "display t1 ask").trim_end()).starts_with(ready)
+  })
+}
+
 test "a command that can't be read is reported" {
   with_server(() => {
     for command in [
@@ -1371,6 +1424,17 @@ test "padding a station's request can't turn it into a hold" {
     command = each("ask", longest_ask, new_go("crane", poll), "open {poll} heat-43")
     expect exchange("crane", padded(command)) == ""
     expect shown("state") == "pouring"
+  })
+}
+
+test "a station's request that fills 512 bytes with no newline is a hold once it has one" {
+  with_server(() => {
+    pour = "poll={pouring_poll()} pour=heat-42"
+    too_long = signed_by("crane", "crane t1 ask".pad_end(513 - signed_by("crane", "").size))
+    expect too_long.size == 513 and too_long.trim_end().size == 512
+    expect exchange("crane", too_long.trim_end()).starts_with("server t1 ok {pour} state=pouring ")
+    expect exchange("crane", too_long)
+      .starts_with("server t1 malformed {pour} state=halted by=crane why=hold ")
   })
 }
 
