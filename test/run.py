@@ -38,10 +38,30 @@ def send(party, command, tag=None):
     raise AssertionError(f"no reply to {party} {command}")
 
 
-def keep_approving(station, poll, silenced):
-    reply = send(station, "hold")
-    while not silenced.wait(0.1):
-        reply = send(station, f"go {poll} {reply['challenge']}" if "challenge" in reply else "ask")
+class Crews:
+    """The three stations, each of which keeps approving a poll until it's silenced."""
+
+    def __init__(self, poll):
+        self.silenced = {station: threading.Event() for station in STATIONS}
+        self.threads = {
+            station: threading.Thread(target=self.keep_approving, args=(station, poll), daemon=True)
+            for station in STATIONS
+        }
+        for thread in self.threads.values():
+            thread.start()
+
+    def keep_approving(self, station, poll):
+        reply = send(station, "hold")
+        while not self.silenced[station].wait(0.1):
+            reply = send(station, f"go {poll} {reply['challenge']}" if "challenge" in reply else "ask")
+
+    def silence(self, station):
+        self.silenced[station].set()
+        self.threads[station].join()
+
+    def silence_all(self):
+        for station in STATIONS:
+            self.silence(station)
 
 
 def wait_for_ready():
@@ -64,27 +84,20 @@ def check_bad_settings():
 
 
 def open_and_approve():
-    """Returns the poll, its pour, and the stations' threads with the events that stop them."""
+    """Returns a ready poll, its pour, and the crews that are approving it."""
     pour = "p" * 64  # as long as a name can be
     poll = send("supervisor", f"open {send('supervisor', 'ask')['poll']} {pour}")["poll"]
-    silenced = {station: threading.Event() for station in STATIONS}
-    threads = {
-        station: threading.Thread(target=keep_approving, args=(station, poll, silenced[station]), daemon=True)
-        for station in STATIONS
-    }
-    for thread in threads.values():
-        thread.start()
+    crews = Crews(poll)
     wait_for_ready()
-    return poll, pour, threads, silenced
+    return poll, pour, crews
 
 
 def check_an_abort():
-    poll, pour, threads, silenced = open_and_approve()
+    poll, pour, crews = open_and_approve()
     flood(sign("crane", "crane old ask"))
     wait_for_ready()
 
-    silenced["crane"].set()
-    threads["crane"].join()
+    crews.silence("crane")
     time.sleep(LIFETIME)
     shown = send("display", "ask")
     assert (shown["pour"], shown["state"], shown["crane"]) == (pour, "waiting", "lapsed"), shown
@@ -97,9 +110,7 @@ def check_an_abort():
     time.sleep(0.3)  # The other two are still voting.
     shown = send("display", "ask")
     assert (shown["state"], shown["by"]) == ("aborted", "crane"), shown
-    for station in STATIONS:
-        silenced[station].set()
-        threads[station].join()
+    crews.silence_all()
 
 
 def start(poll):
@@ -115,7 +126,7 @@ def start(poll):
 
 
 def check_a_whole_pour():
-    poll, pour, threads, silenced = open_and_approve()
+    poll, pour, crews = open_and_approve()
     flood(sign("supervisor", "supervisor old ask"))
     time.sleep(LIFETIME)  # The stations make up for the gos that the flood cost them.
     first_start = start(poll)
@@ -128,30 +139,25 @@ def check_a_whole_pour():
     assert send("supervisor", first_start)["state"] == "halted"
     start(poll)
 
-    silenced["mold"].set()
-    threads["mold"].join()
+    crews.silence("mold")
     time.sleep(LIFETIME)
     shown = send("display", "ask")
     assert (shown["state"], shown["by"], shown["why"]) == ("halted", "mold", "lapsed"), shown
 
     assert send("supervisor", f"finish {poll}")["halts"] == "2"
     assert send("supervisor", f"cancel {poll}")["outcome"] == "ended"
-    for station in STATIONS:
-        silenced[station].set()
-        threads[station].join()
+    crews.silence_all()
 
 
 def check_the_longest_lifetime():
-    poll, _, threads, silenced = open_and_approve()
+    poll, _, crews = open_and_approve()
     room = 512 - len(sign("supervisor", f"supervisor {'t' * 64} lifetime {poll} "))
     assert send("supervisor", f"lifetime {poll} {'9' * room}")["outcome"] == "malformed"
     longest = f"lifetime {poll} {'60000'.zfill(room)}"
     reply = send("supervisor", longest)
     assert (reply["outcome"], reply["lifetime_ms"]) == ("ok", "60000"), reply
     start(poll)
-    for station in STATIONS:
-        silenced[station].set()
-        threads[station].join()
+    crews.silence_all()
 
     flood(sign("supervisor", f"supervisor old lifetime {poll} 500"))
     time.sleep(LIFETIME)  # The server's own lifetime would have halted the pour by now.
@@ -165,7 +171,7 @@ def check_the_longest_lifetime():
 
 
 def check_many_refusals():
-    poll, pour, threads, silenced = open_and_approve()
+    poll, pour, crews = open_and_approve()
     tags = [secrets.token_hex(32) for _ in range(5000)]
 
     def outcomes(command):
@@ -177,15 +183,12 @@ def check_many_refusals():
     assert outcomes(f"finish {poll}") == {"not_started"}
     assert send("supervisor", f"finish {poll}")["state"] == "finished"
     assert outcomes(f"open {poll} {pour}") == {"busy"}
-    for station in STATIONS:
-        silenced[station].set()
-        threads[station].join()
+    crews.silence_all()
 
 
 def check_unreadable_stops():
-    poll, _, threads, silenced = open_and_approve()
-    silenced["crane"].set()
-    threads["crane"].join()
+    poll, _, crews = open_and_approve()
+    crews.silence("crane")
     largest = f"crane t1 abort {poll} ".ljust(65_507 - len(sign("crane", "")), "x")  # as long as UDP allows
     for line in [largest, "crane t1 hold fuité", f"crane {'t' * 65} hold", "crane"]:
         while send("crane", f"go {poll} {send('crane', 'ask')['challenge']}")["crane"] != "go":
@@ -194,9 +197,7 @@ def check_unreadable_stops():
             client.sendto(sign("crane", line), address)
         shown = send("display", "ask")
         assert (shown["state"], shown["crane"]) == ("waiting", "hold"), shown
-    for station in STATIONS:
-        silenced[station].set()
-        threads[station].join()
+    crews.silence_all()
 
 
 check_bad_settings()
