@@ -1,22 +1,51 @@
 #!/usr/bin/env python3
 """Runs the built server on real sockets and a real clock, with a client written from README.md."""
+import contextlib
 import hmac
 import os
 import secrets
 import socket
 import subprocess
+import tempfile
 import threading
 import time
 
 STATIONS = ["furnace", "mold", "crane"]
 KEYS = {party: secrets.token_hex(16) for party in STATIONS + ["supervisor", "display"]}
 ENV = {**os.environ, **{f"{party.upper()}_KEY": key for party, key in KEYS.items()}}
-COMMAND = [os.environ["PROGRAM"], "--listen", "127.0.0.1:0"]
 LIFETIME = 1.0
 
 
+def command_line(port=0):
+    return [os.environ["PROGRAM"], "--listen", f"127.0.0.1:{port}"]
+
+
+@contextlib.contextmanager
+def running_server(flags=(), **variables):
+    """Runs a server at `address`, and checks that it stops cleanly afterward."""
+    global address
+    process = subprocess.Popen([*command_line(), *flags], env={**ENV, **variables}, stdout=subprocess.PIPE, text=True)
+    try:
+        address = ("127.0.0.1", int(process.stdout.readline().rpartition(":")[2]))
+        yield
+        process.terminate()
+        assert process.wait(20) == 0
+    finally:
+        process.kill()
+
+
+def exit_code(flags=(), port=0, **variables):
+    """Returns the exit code of a server that shouldn't start."""
+    command = [*command_line(port), *flags]
+    return subprocess.run(command, env={**ENV, **variables}, capture_output=True, timeout=20).returncode
+
+
+def sign_with(key, line):
+    return f"{line} {hmac.new(key.encode(), line.encode('latin-1'), 'sha256').hexdigest()}\n".encode("latin-1")
+
+
 def sign(party, line):
-    return f"{line} {hmac.new(KEYS[party].encode(), line.encode('latin-1'), 'sha256').hexdigest()}\n".encode("latin-1")
+    return sign_with(KEYS[party], line)
 
 
 def send(party, command, tag=None):
@@ -79,8 +108,42 @@ def flood(replayed):
 
 
 def check_bad_settings():
-    for env, flags in [({**ENV, "MOLD_KEY": "short"}, []), (ENV, ["--lifetime", "0s"])]:
-        assert subprocess.run(COMMAND + flags, env=env, capture_output=True, timeout=20).returncode == 2
+    assert exit_code(MOLD_KEY="short") == 2
+    assert exit_code(["--lifetime", "0s"]) == 2
+
+
+def check_cranes_key(right, wrong):
+    """Requests are answered in order, so a reply to the wrong key would come first."""
+    with socket.socket(socket.AF_INET, socket.SOCK_DGRAM) as client:
+        client.settimeout(20)
+        client.sendto(sign_with(wrong, "crane wrong ask"), address)
+        client.sendto(sign_with(right, "crane right ask"), address)
+        reply = client.recv(512)
+    assert reply == sign_with(right, f"server right ok poll={send('display', 'ask')['poll']} state=no_poll"), reply
+
+
+def check_a_key_in_hex():
+    key = "0123456789abcdef"
+    in_hex = "hex:30313233343536373839616263646566"
+    with running_server(CRANE_KEY=in_hex):
+        check_cranes_key(right=key, wrong=in_hex)
+    assert exit_code(CRANE_KEY=in_hex, MOLD_KEY=key) == 2
+
+
+def check_a_key_in_a_file():
+    key = secrets.token_hex(16)
+    with tempfile.TemporaryDirectory() as folder:
+        with open(os.path.join(folder, "CRANE_KEY"), "w") as file:
+            file.write(key)
+        with running_server(STET_KEYS=folder):
+            check_cranes_key(right=key, wrong=KEYS["crane"])
+
+
+def check_a_second_server():
+    poll = send("supervisor", f"open {send('supervisor', 'ask')['poll']} heat-42")["poll"]
+    assert exit_code(port=address[1]) == 1
+    shown = send("display", "ask")
+    assert (shown["outcome"], shown["poll"]) == ("ok", poll), shown
 
 
 def open_and_approve():
@@ -201,15 +264,13 @@ def check_unreadable_stops():
 
 
 check_bad_settings()
-process = subprocess.Popen(COMMAND + ["--lifetime", f"{LIFETIME}s"], env=ENV, stdout=subprocess.PIPE, text=True)
-try:
-    address = ("127.0.0.1", int(process.stdout.readline().rpartition(":")[2]))
+check_a_key_in_hex()
+check_a_key_in_a_file()
+with running_server():
+    check_a_second_server()
+with running_server(["--lifetime", f"{LIFETIME}s"]):
     check_an_abort()
     check_a_whole_pour()
     check_the_longest_lifetime()
     check_many_refusals()
     check_unreadable_stops()
-    process.terminate()
-    assert process.wait(20) == 0
-finally:
-    process.kill()
