@@ -315,6 +315,7 @@ pub fn Board.notice_lapse(edit self, now: MonotonicTime) {
   claim if (old self).all_approve(now) { identical(self, old self) }
   claim @id == old @id and identical(@ballots, old @ballots)
   claim @phase == (old self).phase_at(now)
+  claim @halts == old @halts + if @phase != old @phase { 1 } else { 0 }
 
   if @approval_left(now) is none { @start_challenges.withdraw_all() }
   if @phase_at(now) is :halted(station, cause) { @halt_if_pouring(station, cause) }

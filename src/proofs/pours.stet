@@ -30,6 +30,8 @@ pub fn break_ends_pouring(
       return true
     }
 
+    // The first request finds the break, and so withdraws every earlier challenge.
+    prove if index == 0 { not board.all_approve(arrival.now) } by { cases station }
     reply = play(edit board, arrival)
     if reply.status is :pouring(_) { return false }
     if is_supervisor and reply.challenge == some(arrival.unused_token) {
