@@ -3,7 +3,7 @@ part specs/lifetimes, specs/phases, specs/replies, specs/starts, specs/terms, sp
 part proofs/histories, proofs/lifetimes, proofs/pours, proofs/steps
 
 import ./ballots { Lifetime, Standing }
-import ./polls { Board, Phase, PollId, Refusal, Station }
+import ./polls { Board, Phase, PollId, Station }
 import ./protocol { Outcome, Reply, Request, Sender }
 
 // `unused_token` becomes the sender's next challenge, if it needs a new one.
@@ -42,7 +42,6 @@ pub fn run(edit board: Board, request: Request, unused_token: Str, now: Monotoni
 
   board.notice_lapse(now)
   outcome = apply(edit board, request, now) catch refusal { :refused(refusal) }
-  if outcome is :refused(:busy | :not_started) { board.remember_too_soon(request) }
   prove command_changes_little(old board, request, now, board)
 
   spec applied = board
@@ -71,14 +70,12 @@ fn apply(edit board: Board, request: Request, now: MonotonicTime) -> Outcome {
 
   match (request.sender, command) {
     (_, :ask) => {}
-    (:supervisor, :open(_, _)) if board.too_soon.has(request) => fail Refusal.busy
-    (:supervisor, :finish(_)) if board.too_soon.has(request) => fail Refusal.not_started
-    (:supervisor, :open(replaced, pour)) => board.open(replaced, pour)
+    (:supervisor, :open(replaced, pour)) => board.open(replaced, pour, request.tag)
     (:station(station), :go(poll, token)) => board.go(station, poll, token, now)
     (:station(station), :hold) => board.hold(station)
     (:station(station), :abort(poll)) => board.abort(station, poll)
     (:supervisor, :start(poll, token)) => board.start(poll, token, now)
-    (:supervisor, :finish(poll)) => board.finish(poll)
+    (:supervisor, :finish(poll)) => board.finish(poll, request.tag)
     (:supervisor, :cancel(poll)) => board.cancel(poll)
     (:supervisor, :lifetime(poll, lifetime)) => board.set_lifetime(poll, lifetime, now)
     (:station(station), :start(_, _) | :finish(_) | :cancel(_) | :lifetime(_, _)) => {

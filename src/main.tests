@@ -141,6 +141,14 @@ test "a repeated or late request to open a poll changes nothing" {
   })
 }
 
+test "an open that names the largest or the smallest number is only the wrong poll" {
+  with_server(() => {
+    poll = open_poll("heat-42")
+    far = "{poll.cut('-').0}-{each(Int.max_value(), Int.min_value())}"
+    expect send("supervisor", "open {far} heat-42").starts_with("wrong_poll poll={poll} ")
+  })
+}
+
 test "a request from before a restart can't open a poll after it" {
   with_server(() => {
     before = shown("poll")

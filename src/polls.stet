@@ -1,6 +1,5 @@
 // The current poll, and the rules for changing it.
 import ./ballots { Ballot, Lifetime }
-import ./protocol { Request }
 import ./starts { StartChallenges }
 
 // No reply says ready or pouring for longer than this, whatever the lifetime, since a display that
@@ -52,6 +51,9 @@ pub type Refusal =
   | not_started  // It would finish a pour that never began.
   | already_set  // It would change a lifetime that the supervisor has set.
 
+// A request to replace or finish the current poll. A copy has the same tag, and a new try doesn't.
+pub type Attempt = open(tag: Text?, pour: Pour) | finish(tag: Text?)
+
 pub type Board {
   pub readonly default_lifetime: Lifetime,
   pub readonly id: PollId,
@@ -62,23 +64,19 @@ pub type Board {
   pub readonly halts: Int = 0,  // how often it has gone from pouring to halted
   pub readonly start_challenges: StartChallenges = StartChallenges.new(),
 
-  // The requests that got `busy` or `not_started` in this poll. Unlike other refusals, those would
+  // The attempts that got `busy` or `not_started` in this poll. Unlike other refusals, those would
   // stop applying as the pour went on, and a late copy would then take effect.
-  pub readonly too_soon: Set<Request> = Set(),
+  pub readonly too_soon: Set<Attempt> = Set(),
 
   // The poll that this one replaced, for as long as no abort of it has arrived.
   pub readonly unaborted_previous: PollId? = none,
 }
-  claim if @pour is none { @phase is :polling }
+  claim @id.number >= 0
+  claim if @pour is none { @phase is :polling and @too_soon.is_empty() }
 
   // While a station is silent or on hold, nothing is pouring and the supervisor has no challenge.
   claim if @phase is :pouring or not @start_challenges.open.is_empty() {
     every ballot in @ballots { ballot.latest is :go(_) }
-  }
-
-  // Only an `open` or a `finish` of this very poll is remembered as too soon.
-  claim every request in @too_soon {
-    request.command is some(:open(poll, _) | :finish(poll)) and poll == @id
   }
 
   // An id is never used for a second poll.
@@ -329,41 +327,35 @@ fn Board.halt_if_pouring(edit self, station: Station, cause: Cause) {
 
 // Opens a poll in place of the current one, which the supervisor has to name. That's what stops a
 // late or repeated request from replacing a newer poll.
-pub fn Board.open(edit self, replaced: PollId, pour: Pour) {
-  claim if replaced == old @id and not (old @phase).is_under_way() {
+pub fn Board.open(edit self, replaced: PollId, pour: Pour, tag: Text?) {
+  claim if replaced == old @id
+      and not (old @phase).is_under_way()
+      and not (old @too_soon).has(:open(tag, pour)) {
     succeeds and @id.number == old @id.number + 1 and @pour == pour
   } else {
-    identical(self, old self)
+    identical(self, Board { ..old self, too_soon: @too_soon })
   }
 
   // Nothing carries over.
   claim if @id != old @id { @phase is :polling and @is_blank() }
 
-  if replaced == @id {
-    if @phase.is_under_way() { fail Refusal.busy }
-    @unaborted_previous = if @pour is none or @phase is :aborted(_) { none } else { @id }
-    @id.number += 1
-    @pour = pour
-    @own_lifetime = none
-    @ballots = blank_ballots()
-    @phase = :polling
-    @halts = 0
-    @start_challenges.withdraw_all()
-    @too_soon = Set()
-  }
-
   // A repeat of the request that opened the current poll succeeds too.
-  is_current = replaced.run == @id.run
-    and replaced.number < @id.number
-    and replaced.number + 1 == @id.number
-    and @pour == pour
-  if not is_current { fail Refusal.wrong_poll }
+  if replaced == PollId { ..@id, number: @id.number - 1 } and pour == @pour { return }
+  if replaced != @id { fail Refusal.wrong_poll }
+  if @refuses(:open(tag, pour), is_too_soon: @phase.is_under_way()) { fail Refusal.busy }
+
+  unaborted_previous: PollId? = if @pour is none or @phase is :aborted(_) { none } else { @id }
+  @id.number += 1
+  self = Board { default_lifetime: @default_lifetime, id: @id, pour, unaborted_previous }
 }
 
-pub fn Board.remember_too_soon(edit self, request: Request) {
-  proved require request.command is some(:open(poll, _) | :finish(poll)) and poll == @id
+// An attempt that comes too soon is refused, and so is every copy of it until the next poll.
+fn Board.refuses(edit self, take attempt: Attempt, is_too_soon: Bool) -> Bool {
+  proved require if is_too_soon { @pour is not none }
 
-  @too_soon.add(request)
+  if not is_too_soon { return @too_soon.has(attempt) }
+  @too_soon.add(attempt)
+  true
 }
 
 // Returns the token for a station's next go, or none if there's nothing to vote on.
@@ -457,9 +449,9 @@ pub fn Board.start(edit self, poll: PollId, token: Str, now: MonotonicTime) {
   @phase = :pouring
 }
 
-pub fn Board.finish(edit self, poll: PollId) {
+pub fn Board.finish(edit self, poll: PollId, tag: Text?) {
   @check_is_current(poll)
-  if @phase is :polling { fail Refusal.not_started }
+  if @refuses(:finish(tag), is_too_soon: @phase is :polling) { fail Refusal.not_started }
   if @phase.has_ended() and @phase is not :finished { fail Refusal.ended }
   @phase = :finished
 }

@@ -15,7 +15,7 @@ fn Board.start_challenge_at(edit self, time: Duration) -> Text {
 // Returns a board whose stations approved at these times.
 fn ready_board(times: [Duration; 3], lifetime: Lifetime = 2s) -> Board {
   var board = Board.new(1, lifetime)
-  board.open(board.id, "heat-42")
+  board.open(board.id, "heat-42", tag: "t1")
   for station in Station.all { board.approve_at(times[Int(station)], station) }
 
   board
@@ -144,7 +144,7 @@ test "no promise carries into a new poll" {
   var board = ready_board([0s, 0s, 0s])
   board.set_lifetime(board.id, 1m, at(0s))
   board.promise_display(at(0s))
-  board.open(board.id, "heat-43")
+  board.open(board.id, "heat-43", tag: "t2")
   board.set_lifetime(board.id, 1s, at(0s))
   for station in Station.all { board.approve_at(0s, station) }
 

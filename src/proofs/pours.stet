@@ -155,7 +155,7 @@ pub fn refusal_stands(edit board: Board, first: Arrival, later: [Arrival]) -> Bo
 
   for arrival in later {
     invariant board.id.number > answer.poll.number
-      or (board.id == answer.poll and board.too_soon.has(first.request))
+      or (board.id == answer.poll and came_too_soon(board, first.request))
 
     poll = board.id
     phase = board.phase_at(arrival.now)

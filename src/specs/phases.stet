@@ -26,7 +26,7 @@ spec fn opens_only_when_asked(before: Board, request: Request, after: Board) -> 
       and request.command is some(:open(replaced, pour))
       and replaced == before.id
       and before.phase is not :pouring | :halted(_, _)
-      and not before.too_soon.has(request) {
+      and not came_too_soon(before, request) {
     after.id.number == before.id.number + 1
       and after.pour == pour
       and after.phase is :polling
@@ -45,9 +45,9 @@ spec fn remembers_what_came_too_soon(
   after: Board,
 ) -> Bool {
   every other: Request {
-    after.too_soon.has(other)
+    came_too_soon(after, other)
       == (after.id == before.id
-        and (before.too_soon.has(other)
+        and (came_too_soon(before, other)
           or (other == request and reply.outcome is :refused(:busy | :not_started))))
   }
 }

@@ -12,7 +12,7 @@ spec fn right_outcome(board: Board, request: Request, now: MonotonicTime) -> Out
   }
 
   if not is_allowed { return :forbidden }
-  if board.too_soon.has(request) {
+  if came_too_soon(board, request) {
     if command is :open(_, _) { return :refused(:busy) }
     if command is :finish(_) { return :refused(:not_started) }
   }

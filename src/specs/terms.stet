@@ -10,6 +10,15 @@ spec fn counts_as_hold(request: Request) -> Bool {
       is some(:hold | :abort(_) | :start(_, _) | :finish(_) | :cancel(_) | :lifetime(_, _))
 }
 
+// Whether the board remembers that this very request got `busy` or `not_started`.
+spec fn came_too_soon(board: Board, request: Request) -> Bool {
+  request.sender is :supervisor and match request.command {
+    some(:open(poll, pour)) => poll == board.id and board.too_soon.has(:open(request.tag, pour))
+    some(:finish(poll)) => poll == board.id and board.too_soon.has(:finish(request.tag))
+    else => false
+  }
+}
+
 // The lifetime that the request gives to a poll that had none of its own.
 spec fn lifetime_set_by(before: Board, request: Request, now: MonotonicTime) -> Lifetime? {
   if request.command is some(:lifetime(_, asked))
