@@ -6,7 +6,7 @@ import ./ballots { Lifetime, challenge_interval, is_recent, time_left }
 
 // A challenge lasts no longer than this, whatever the lifetime, since the supervisor can't withdraw
 // a start that's held up on its way.
-const longest_lifetime: Lifetime = 2s
+const longest_start_delay: Lifetime = 2s
 
 pub data Challenge { token: Text, issued: MonotonicTime, last_given: MonotonicTime }
 
@@ -16,7 +16,7 @@ pub spec fn Challenge.is_fresh(self, now: MonotonicTime, lifetime: Lifetime) -> 
 }
 
 fn Challenge.has_run_out(self, now: MonotonicTime, lifetime: Lifetime) -> Bool {
-  time_left(@last_given, now, min(lifetime, longest_lifetime)) is none
+  time_left(@last_given, now, min(lifetime, longest_start_delay)) is none
 }
 
 pub type StartChallenges { pub readonly open: List<Challenge> = [] }
