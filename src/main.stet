@@ -15,7 +15,8 @@ import tasks
 import unix
 import ./ballots { Lifetime }
 import ./commands
-import ./polls { Board, Phase }
+import ./logbook { Logbook }
+import ./polls { Board }
 import ./protocol { Reply, Request }
 import ./signing { Keyring }
 
@@ -110,6 +111,7 @@ data Options is cli.Cli {
 type Server {
   keyring: Keyring,
   board: Board,
+  logbook: Logbook = Logbook.new(),
   next_warning: MonotonicTime = MonotonicTime.distant_past(),
 }
 
@@ -118,45 +120,12 @@ fn read_steady_clock() -> MonotonicTime {
   MonotonicTime.distant_past() + 1us * (Process.read_clock(:since_boot) / 1000)
 }
 
-fn log_change(poll_number: Int, before: Phase, after: Phase) {
-  if after == before { return }
-  match after {
-    :polling => {}  // A new poll has a line of its own.
-    :pouring => Log.line("poll {poll_number} started")
-    :halted(station, cause) =>
-      Log.line("poll {poll_number} halted by {station.name} ({cause.name})")
-    :finished => Log.line("poll {poll_number} finished")
-    :canceled => Log.line("poll {poll_number} canceled")
-    :aborted(station) => Log.line("poll {poll_number} aborted by {station.name}")
-  }
-}
-
 fn Server.carry_out(edit self, request: Request) -> Reply {
-  previous = @board.id
-  had_own_lifetime = @board.own_lifetime is not none
-  unaborted = @board.unaborted_previous
   token = codec.hex(Random.bytes(16))
   now = read_steady_clock()
-
-  // A lapse gets its line even if this very request ends the poll.
-  phase = @board.phase_at(now)
-  log_change(previous.number, @board.phase, phase)
+  @logbook.catch_up(@board, now)  // A lapse gets its line even if this very request ends the poll.
   reply = commands.run(edit @board, request, token, now)
-  if @board.id != previous and @board.pour is some(pour) {
-    Log.line("poll {@board.id.number} opened for {pour}")
-  }
-
-  if not had_own_lifetime and @board.own_lifetime is some(lifetime) {
-    Log.line("poll {@board.id.number} lifetime set to {lifetime.ms()} ms")
-  }
-
-  if unaborted is some(poll)
-      and @board.unaborted_previous is none
-      and request.sender is :station(station) {
-    Log.line("poll {poll.number} aborted late by {station.name}")
-  }
-
-  log_change(@board.id.number, phase, @board.phase)
+  @logbook.catch_up(@board, now)
   reply
 }
 

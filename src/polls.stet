@@ -54,6 +54,9 @@ pub type Refusal =
 // A request to replace or finish the current poll. A copy has the same tag, and a new try doesn't.
 pub type Attempt = open(tag: Text?, pour: Pour) | finish(tag: Text?)
 
+// An abort of the poll that the current one replaced.
+pub data LateAbort { poll: PollId, by: Station }
+
 pub type Board {
   pub readonly default_lifetime: Lifetime,
   pub readonly id: PollId,
@@ -68,8 +71,10 @@ pub type Board {
   // stop applying as the pour went on, and a late copy would then take effect.
   pub readonly too_soon: Set<Attempt> = Set(),
 
-  // The poll that this one replaced, for as long as no abort of it has arrived.
-  pub readonly unaborted_previous: PollId? = none,
+  // The poll that this one replaced, unless that was already aborted, and the first abort of it to
+  // arrive since. They're kept for the log.
+  pub readonly previous: PollId? = none,
+  pub readonly late_abort: LateAbort? = none,
 }
   claim @id.number >= 0
   claim if @pour is none { @phase is :polling and @too_soon.is_empty() }
@@ -147,7 +152,8 @@ pub spec fn Board.is_same_poll_as(self, other: Board) -> Bool {
     and @own_lifetime == other.own_lifetime
     and @phase == other.phase
     and @halts == other.halts
-    and @unaborted_previous == other.unaborted_previous
+    and @previous == other.previous
+    and @late_abort == other.late_abort
     and every station: Station { @ballot(station).is_same_vote_as(other.ballot(station)) }
 }
 
@@ -344,9 +350,9 @@ pub fn Board.open(edit self, replaced: PollId, pour: Pour, tag: Text?) {
   if replaced != @id { fail Refusal.wrong_poll }
   if @refuses(:open(tag, pour), is_too_soon: @phase.is_under_way()) { fail Refusal.busy }
 
-  unaborted_previous: PollId? = if @pour is none or @phase is :aborted(_) { none } else { @id }
+  previous: PollId? = if @pour is none or @phase is :aborted(_) { none } else { @id }
   @id.number += 1
-  self = Board { default_lifetime: @default_lifetime, id: @id, pour, unaborted_previous }
+  self = Board { default_lifetime: @default_lifetime, id: @id, pour, previous }
 }
 
 // An attempt that comes too soon is refused, and so is every copy of it until the next poll.
@@ -411,7 +417,7 @@ pub fn Board.abort(edit self, station: Station, poll: PollId) {
   claim if fails and old @phase is not :aborted(_) { @phase is not :aborted(_) }
 
   @hold(station)
-  if @unaborted_previous == poll { @unaborted_previous = none }
+  if poll == @previous and @late_abort is none { @late_abort = LateAbort { poll, by: station } }
   @check_is_current(poll)
   if @phase is not :aborted(_) { @phase = :aborted(station) }
 }
