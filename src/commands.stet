@@ -62,26 +62,18 @@ pub fn run(edit board: Board, request: Request, unused_token: Str, now: Monotoni
 }
 
 fn apply(edit board: Board, request: Request, now: MonotonicTime) -> Outcome {
-  command = request.command else {
-    // The crew may have been trying to stop the pour, so their last go can't stand.
-    if request.sender is :station(station) { board.hold(station) }
-    return :malformed
-  }
-
+  if request.held_station() is some(station) { board.hold(station) }
+  command = request.command else return :malformed
   match (request.sender, command) {
     (_, :ask) => {}
     (:supervisor, :open(replaced, pour)) => board.open(replaced, pour, request.tag)
     (:station(station), :go(poll, token)) => board.go(station, poll, token, now)
-    (:station(station), :hold) => board.hold(station)
+    (:station(_), :hold) => {}  // That's done above.
     (:station(station), :abort(poll)) => board.abort(station, poll)
     (:supervisor, :start(poll, token)) => board.start(poll, token, now)
     (:supervisor, :finish(poll)) => board.finish(poll, request.tag)
     (:supervisor, :cancel(poll)) => board.cancel(poll)
     (:supervisor, :lifetime(poll, lifetime)) => board.set_lifetime(poll, lifetime, now)
-    (:station(station), :start(_, _) | :finish(_) | :cancel(_) | :lifetime(_, _)) => {
-      board.hold(station)  // It's no go, and the crew may want the pour stopped.
-      return :forbidden
-    }
     else => return :forbidden
   }
 

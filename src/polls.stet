@@ -410,13 +410,12 @@ pub fn Board.hold(edit self, station: Station) {
 }
 
 // An abort counts however late it is. One that names another poll may be an old copy, so it doesn't
-// end this one. But the station may also have missed the change of poll, so it's taken as a hold.
+// end this one.
 pub fn Board.abort(edit self, station: Station, poll: PollId) {
   claim succeeds == (poll == old @id and old @pour is not none)
   claim if succeeds and old @phase is not :aborted(_) { @phase == :aborted(station) }
   claim if fails and old @phase is not :aborted(_) { @phase is not :aborted(_) }
 
-  @hold(station)
   if poll == @previous and @late_abort is none { @late_abort = LateAbort { poll, by: station } }
   @check_is_current(poll)
   if @phase is not :aborted(_) { @phase = :aborted(station) }

@@ -26,6 +26,21 @@ pub data Request {
   command: Command?,  // none if it's malformed
 }
 
+// Returns the station that this request puts on hold, whatever its outcome.
+pub fn Request.held_station(self) -> Station? {
+  :station(station) = @sender else return none
+  match @command {
+    some(:ask | :go(_, _) | :open(_, _)) => none
+    some(:hold) => station
+
+    // An abort of another poll may mean that the station has missed the change of poll.
+    some(:abort(_)) => station
+
+    // These can't be read or aren't allowed, but the crew may be trying to stop the pour.
+    none | some(:start(_, _) | :finish(_) | :cancel(_) | :lifetime(_, _)) => station
+  }
+}
+
 pub type Outcome = ok | refused(Refusal) | forbidden | malformed
 
 pub data Reply {

@@ -68,7 +68,7 @@ fn is_padded_into_hold(datagram: [u8], line: [u8]) -> Bool {
   datagram.trim_end().size < max_request_size < datagram.size
     and protocol.parse_request(line, max_request_size) is some(unpadded)
     and unpadded.sender is :station(_)
-    and unpadded.command is some(:ask | :go(_, _) | :open(_, _))
+    and unpadded.held_station() is none
 }
 
 // Returns the datagram's request, if the sender that it names has signed it.
