@@ -2,7 +2,7 @@
 import ./ballots { Lifetime, Standing }
 import ./polls { PollId, Pour, Refusal, Station, Status }
 
-pub const max_request_size = 512
+const max_request_size = 512
 
 pub type Sender = supervisor | display | station(Station)
 
@@ -25,6 +25,9 @@ pub data Request {
   tag: Tag?,          // none if a station's has no valid one, and so can't be answered
   command: Command?,  // none if it's malformed
 }
+
+// A datagram that has been taken apart, but whose signature hasn't been checked.
+pub data Unverified { request: Request, line: [u8], signature: [u8] }
 
 // Returns the station that this request puts on hold, whatever its outcome.
 pub fn Request.held_station(self) -> Station? {
@@ -71,23 +74,20 @@ fn parse_sender(word: [u8]) -> Sender? {
   }
 }
 
-// A line's tag is its second word.
-fn parse_tag(line: [u8]) -> Tag? {
-  claim every tag: Tag {
-    (result == tag) == (line.words().get(1) is some(word) and word == tag)
-  }
+fn parse_tag(word: [u8]) -> Tag? {
+  claim every tag: Tag { (result == tag) == (word == tag) }
 
-  Tag.of(try (try line.words().get(1)).utf8())
+  Tag.of(try word.utf8())
 }
 
-fn parse_poll_id(word: Str) -> PollId? {
+fn parse_poll_id(word: [u8]) -> PollId? {
   (run, number) = word.cut('-')
   PollId { run: try run.parse_digits(16), number: try (try number).to_int() }
 }
 
 fn format_poll_id(id: PollId) -> Text { "{id.run.hex(16)}-{id.number}" }
 
-fn parse_lifetime(word: Str) -> Lifetime? {
+fn parse_lifetime(word: [u8]) -> Lifetime? {
   claim every lifetime: Lifetime {
     (result == lifetime) == (word.parse_digits(10) is some(ms) and ms * 1000 == lifetime.micros())
   }
@@ -96,7 +96,7 @@ fn parse_lifetime(word: Str) -> Lifetime? {
 }
 
 // Whether these are a command's words in README.md's table.
-spec fn spells(words: [Str], command: Command) -> Bool {
+spec fn spells(words: [[u8]], command: Command) -> Bool {
   match command {
     :ask => words.size == 1 and words[0] == "ask"
     :open(replaced, pour) => words.size == 3
@@ -120,16 +120,16 @@ spec fn spells(words: [Str], command: Command) -> Bool {
   }
 }
 
-fn parse_command(words: [Str]) -> Command? {
+fn parse_command(words: [[u8]]) -> Command? {
   claim every command: Command { (result == command) == spells(words, command) }
 
   match words {
     ["ask"] => :ask
-    ["open", replaced, pour] => :open(try parse_poll_id(replaced), try Pour.of(pour))
-    ["go", poll, token] => :go(try parse_poll_id(poll), token)
+    ["open", replaced, pour] => :open(try parse_poll_id(replaced), try Pour.of(try pour.utf8()))
+    ["go", poll, token] => :go(try parse_poll_id(poll), try token.utf8())
     ["hold"] => :hold
     ["abort", poll] => :abort(try parse_poll_id(poll))
-    ["start", poll, token] => :start(try parse_poll_id(poll), token)
+    ["start", poll, token] => :start(try parse_poll_id(poll), try token.utf8())
     ["finish", poll] => :finish(try parse_poll_id(poll))
     ["cancel", poll] => :cancel(try parse_poll_id(poll))
     ["lifetime", poll, ms] => :lifetime(try parse_poll_id(poll), try parse_lifetime(ms))
@@ -137,7 +137,10 @@ fn parse_command(words: [Str]) -> Command? {
   }
 }
 
-// Reads the signed part of a datagram of `size` bytes. Returns none unless it begins with a
+// A line's tag is its second word.
+spec fn tag_of(line: [u8]) -> Tag? { parse_tag(try line.words().get(1)) }
+
+// Reads the signed part of a request of `size` bytes. Returns none unless it begins with a
 // station's name, or with another sender's and a tag. A reply never does, so two servers can't be
 // made to answer each other forever.
 pub fn parse_request(line: [u8], size: Int) -> Request? {
@@ -145,33 +148,43 @@ pub fn parse_request(line: [u8], size: Int) -> Request? {
     (result is some(request) and request.sender == sender)
       == (line.words().get(0) is some(name)
         and name == sender.name()
-        and (sender is :station(_) or parse_tag(line) is not none))
+        and (sender is :station(_) or tag_of(line) is not none))
   }
 
-  // No command is read from a datagram that's too long, isn't UTF-8 or has no valid tag.
+  // No command is read from a request that's too long, isn't UTF-8 or has no valid tag.
   claim if result is some(request) {
-    request.tag == parse_tag(line)
-      and if size <= 512
-          and request.tag is not none
-          and line.utf8() is some(text)
-          and text.words().list().size >= 2 {
-            request.command == parse_command(text.words().list()[2..])
-          } else {
-            request.command is none
-          }
+    request.tag == tag_of(line)
+      and if size <= 512 and request.tag is not none and line.utf8() is not none {
+        request.command == parse_command(line.words().list()[2..])
+      } else {
+        request.command is none
+      }
   }
 
-  sender = try parse_sender(try line.words().get(0))
-  tag = parse_tag(line)
+  var words = line.words()
+  sender = try parse_sender(try words.next())
+  tag = if words.next() is some(word) { parse_tag(word) } else { none }
   if tag is none and sender is not :station(_) { return none }
-  if size <= max_request_size and tag is not none and line.utf8() is some(text) {
-    words = text.words().list()
-    if words.size >= 2 {
-      return Request { sender, tag, command: parse_command(words[2..]) }
-    }
+  is_readable = size <= max_request_size and tag is not none and line.utf8() is not none
+  Request { sender, tag, command: if is_readable { parse_command(words.list()) } else { none } }
+}
+
+// Returns none if the datagram isn't a request followed by a signature, or if blanks after that
+// signature are all that would make it a station's hold.
+pub fn parse_datagram(datagram: [u8]) -> Unverified? {
+  trimmed = datagram.trim_end()
+  (line, signature) = trimmed.cut_last(' ')
+
+  // Anyone can add blanks after a signature. Only one newline is taken to be the sender's own.
+  own_size = min(datagram.size, trimmed.size + 1)
+  var request = try parse_request(line, own_size)
+  if datagram.size > max_request_size {
+    // It's malformed. But a stranger mustn't be able to hold a station by padding a copy of its go.
+    if request.sender is :station(_) and request.held_station() is none { return none }
+    request.command = none
   }
 
-  Request { sender, tag, command: none }
+  Unverified { request, line, signature: try signature }
 }
 
 // A reply's text, as README.md lays it out.

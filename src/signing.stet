@@ -4,7 +4,7 @@ import codec
 import keys { Key }
 import settings
 import ./polls { Station }
-import ./protocol { Request, Sender, max_request_size }
+import ./protocol { Request, Sender, Unverified }
 
 pub type Keyring { supervisor: Key, display: Key, furnace: Key, mold: Key, crane: Key }
 
@@ -61,17 +61,8 @@ spec fn Keyring.gives(self, sender: Sender, key: Key) -> Bool {
   }
 }
 
-// Anyone can add blanks after a signature. If that made a station's request too long, and so turned
-// it into a hold, a stranger could hold the station with a copy of its go. One newline is taken to
-// be the station's own.
-fn is_padded_into_hold(datagram: [u8], line: [u8]) -> Bool {
-  datagram.trim_end().size < max_request_size < datagram.size
-    and protocol.parse_request(line, max_request_size) is some(unpadded)
-    and unpadded.sender is :station(_)
-    and unpadded.held_station() is none
-}
-
-// Returns the datagram's request, if the sender that it names has signed it.
+// Returns the datagram's request, if the sender that it names has signed it. A station's request
+// that padding would turn into a hold is refused unchecked, as `protocol.parse_datagram` explains.
 pub fn Keyring.verified_request(self, datagram: [u8]) -> Request {
   // The whole request was read from bytes whose signature passed, under its own sender's key.
   claim if succeeds {
@@ -95,10 +86,8 @@ pub fn Keyring.verified_request(self, datagram: [u8]) -> Request {
   // Once its signature has passed, nothing else turns a request away.
   claim if keys.verify returned some(_) { succeeds }
 
-  (line, last_word) = datagram.trim_end().cut_last(' ')
-  request = protocol.parse_request(line, datagram.size) else fail Rejection.not_a_request
-  if is_padded_into_hold(datagram, line) { fail Rejection.not_a_request }
-  hex = last_word else fail Rejection.not_a_request
+  Unverified { request, line, signature: hex } =
+    protocol.parse_datagram(datagram) else fail Rejection.not_a_request
   signature = codec.from_hex(hex) else fail Rejection.bad_signature(request.sender)
   if keys.verify(@key_of(request.sender), line, signature) is none {
     fail Rejection.bad_signature(request.sender)
