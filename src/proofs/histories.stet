@@ -155,9 +155,15 @@ pub fn silence_ends_ready(
       if quoted.has(challenge.token) { challenge.issued <= silent_since }
     }
 
+    spec promised = board.ballot(station).promised_until
     reply = play(edit board, arrival)
     if reply.status is :ready(left) | :pouring(left) {
+      // The reply rests on a go from before the silence, or on what a display was promised.
       prove board.ballot(station).latest is :go(since) and since <= silent_since
+      prove arrival.now - silent_since <= board.lifetime() - left or left <= promised - arrival.now
+      prove promised <= told_until
+        or (reply.lifetime is some(own) and promised - silent_since <= own)
+      prove board.lifetime() == (reply.lifetime else lifetime)
       if reply.lifetime is some(own) {
         if arrival.now - silent_since > own - left and left > told_until - arrival.now {
           return false
