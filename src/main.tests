@@ -71,16 +71,15 @@ fn approve(station: Str, poll: Str) {
   expect send(station, new_go(station, poll)).starts_with("ok ")
 }
 
-fn ready_poll() -> Text {
-  poll = open_poll("heat-42")
-  for station in stations { approve(station, poll) }
-
-  expect shown("state") == "ready"
-  poll
-}
-
 fn approve_all(poll: Str) {
   for station in stations { approve(station, poll) }
+}
+
+fn ready_poll() -> Text {
+  poll = open_poll("heat-42")
+  approve_all(poll)
+  expect shown("state") == "ready"
+  poll
 }
 
 // Fetches a challenge, and returns a start that answers it.
@@ -96,8 +95,7 @@ fn start_pour(poll: Str) -> Text {
 }
 
 fn pouring_poll() -> Text {
-  poll = open_poll("heat-42")
-  approve_all(poll)
+  poll = ready_poll()
   _ = start_pour(poll)
   poll
 }
@@ -240,8 +238,7 @@ test "approvals and challenges run out while the server's machine is asleep"
     Process.time_asleep += each(2s, 1h)
     expect send("display", "ask").ends_with("state=waiting furnace=lapsed mold=lapsed crane=lapsed")
     expect send("mold", delayed).starts_with("stale ")
-    for station in stations { approve(station, poll) }
-
+    approve_all(poll)
     expect shown("state") == "ready"
   })
 }
@@ -505,8 +502,7 @@ test "any reply to the supervisor has a challenge while the poll is ready, and o
   with_server(() => {
     poll = open_poll("heat-42")
     expect not send("supervisor", "ask").contains("challenge=")
-    for station in stations { approve(station, poll) }
-
+    approve_all(poll)
     for command in ["ask", "hold", "ask now", "cancel 1-0"] {
       expect field(send("supervisor", command), "challenge").size == 32
     }
@@ -570,11 +566,11 @@ test "a lapse halts a pour, even if the next request is the go that ends it" {
     approve("furnace", poll)
     approve("crane", poll)
     since = checkpoint()
-    wait(1ms * (mold_began + 1500 - since.at))
+    wait_until(mold_began + 1500)
     delayed = new_go("mold", poll)
     approve("furnace", poll)
     approve("crane", poll)
-    wait(1ms * (mold_began + 2300 - checkpoint().at))
+    wait_until(mold_began + 2300)
     expect send("mold", delayed).starts_with(
       "ok poll={poll} pour=heat-42 state=halted by=mold why=lapsed furnace=go mold=go crane=go "
     )
@@ -621,8 +617,7 @@ test "a start's challenge is stale after 2 seconds, however long the lifetime" {
 
 test "whatever counts as a hold halts a pour at once" {
   with_server(() => {
-    poll = ready_poll()
-    _ = start_pour(poll)
+    poll = pouring_poll()
     station = each("furnace", "mold", "crane")
     command = each(
       "hold",
@@ -687,8 +682,7 @@ test "a hold wins a race with a start and its copy, though the station approves 
 test "no poll can replace one that's pouring or halted" {
   with_server(() => {
     before = open_poll("heat-41")
-    poll = ready_poll()
-    _ = start_pour(poll)
+    poll = pouring_poll()
     pouring = "poll={poll} pour=heat-42 state=pouring "
     expect send("supervisor", "open {poll} heat-43").starts_with("busy {pouring}")
     expect send("supervisor", "open {before} heat-42").starts_with("ok {pouring}")
@@ -795,8 +789,7 @@ test "a finished poll stays finished until the next one is opened" {
 
 test "a halted pour can be finished, and then aborted" {
   with_server(() => {
-    poll = ready_poll()
-    _ = start_pour(poll)
+    poll = pouring_poll()
     pour = "poll={poll} pour=heat-42"
     expect send("display", "cancel {poll}").starts_with("forbidden {pour} state=pouring ")
     expect send("crane", "cancel {poll}")
@@ -813,8 +806,7 @@ test "a halted pour can be finished, and then aborted" {
 test "each poll counts its own halts, and a lapse that only the finish notices is one" {
   with_server(() => {
     for number in 1..=2 {
-      poll = ready_poll()
-      _ = start_pour(poll)
+      poll = pouring_poll()
       for station in stations { _ = send(station, "hold") }
 
       approve_all(poll)
@@ -954,7 +946,7 @@ test "a longer lifetime applies at once in mid-pour" {
 test "a shorter lifetime applies at once too, and can halt the pour" {
   with_server(() => {
     poll = open_poll("heat-42")
-    approve_all(poll)
+    approve_all(poll)  // No display asks, since its answer would hold the lifetime off.
     command = start_pour(poll)
     wait(600ms)
     since = checkpoint()
@@ -1302,7 +1294,7 @@ test "a command that can't be read leaves an aborted poll as it is" {
   })
 }
 
-test "nobody else's mistake, and no command that's forbidden, puts a station on hold" {
+test "neither another party's mistake nor its own forbidden open puts a station on hold" {
   with_server(() => {
     poll = ready_poll()
     ready = "poll={poll} pour=heat-42 state=ready "
