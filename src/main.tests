@@ -9,42 +9,51 @@ import server/scenarios {
 
 with scenarios
 
-const senders: List<Text> = ["supervisor", "display", "furnace", "mold", "crane"]
-const stations: List<Text> = ["furnace", "mold", "crane"]
+table Party  | is_station: Bool {
+  supervisor | false
+  display    | false
+  furnace    | true
+  mold       | true
+  crane      | true
+}
+
+const stations: List<Party> = Party.all.filter(party => party.is_station)
 const default_lifetime_ms = 2000
 
-fn key_of(sender: Str) -> Text { "the test key of the {sender}" }
+fn Party.key(self) -> Text { "the test key of the {@name}" }
+
+fn Party.key_variable(self) -> Text { "{@name.upper_ascii()}_KEY" }
+
+const strangers_key = "the test key of a stranger"
 
 fn with_server(scenario: fn()) {
-  variables = senders.map(sender => "{sender.upper_ascii()}_KEY={key_of(sender)}")
+  variables = Party.all.map(party => "{party.key_variable()}={party.key()}")
   settings = ["--listen", "127.0.0.1:8090"] + variables.map(variable => variable[..])
   scenarios.run(main, settings: settings, () => {
-    for sender in senders { udp_connect_to(sender, 8090) }
+    for party in Party.all { udp_connect_to(party.name, 8090) }
 
     scenario()
   })
 }
 
-fn signed_by(sender: Str, line: Str) -> Text {
-  "{line} {codec.hex(sha256.hmac_bytes(key_of(sender), line))}\n"
-}
+fn signature(key: Str, line: [u8]) -> Text { codec.hex(sha256.hmac_bytes(key, line)) }
 
-fn signed_bytes(sender: Str, line: [u8]) -> List<u8> {
-  concat([line, " {codec.hex(sha256.hmac_bytes(key_of(sender), line))}\n"])
-}
+fn signed_with(key: Str, line: [u8]) -> List<u8> { concat([line, " {signature(key, line)}\n"]) }
 
-// Sends one datagram from the named client, and returns the reply, which is empty if none came.
-fn exchange(client: Str, datagram: [u8], timeout: Duration = 100ms) -> Text {
-  write_bytes(client, datagram, timeout).bytes().utf8_lossy()
+fn signed_by(party: Party, line: [u8]) -> List<u8> { signed_with(party.key(), line) }
+
+// Sends one datagram from the named socket, and returns the reply, which is empty if none came.
+fn exchange(socket: Str, datagram: [u8], timeout: Duration = 100ms) -> Text {
+  write_bytes(socket, datagram, timeout).bytes().utf8_lossy()
 }
 
 // Sends a command, and returns what the reply has between its tag and its signature. Sending it
 // again with the same tag makes a copy.
-fn send(sender: Str, command: Str, tag: Str = "t1") -> Text {
+fn send(sender: Party, command: Str, tag: Str = "t1") -> Text {
   // A simulation makes each of the server's steps a little late, which adds up if requests queue.
-  reply = exchange(sender, signed_by(sender, "{sender} {tag} {command}"), timeout: 1s)
+  reply = exchange(sender.name, signed_by(sender, "{sender.name} {tag} {command}"), timeout: 1s)
   (line, _) = reply.cut_last(' ')
-  expect reply == signed_by(sender, line)
+  expect reply.bytes == signed_by(sender, line)
   line.strip_prefix("server {tag} ") else panic("not a reply: {reply}")
 }
 
@@ -53,21 +62,21 @@ fn field(reply: Str, name: Str) -> Text {
     else panic("no {name} in {reply}")
 }
 
-fn shown(name: Str) -> Text { field(send("display", "ask"), name) }
+fn shown(name: Str) -> Text { field(send(:display, "ask"), name) }
 
 // Returns the new poll's id.
 fn open_poll(pour: Str) -> Text {
-  reply = send("supervisor", "open {shown("poll")} {pour}")
+  reply = send(:supervisor, "open {shown("poll")} {pour}")
   expect reply.starts_with("ok ")
   field(reply, "poll")
 }
 
 // Fetches a challenge, and returns a go that answers it.
-fn new_go(station: Str, poll: Str) -> Text {
+fn new_go(station: Party, poll: Str) -> Text {
   "go {poll} {field(send(station, "ask"), "challenge")}"
 }
 
-fn approve(station: Str, poll: Str) {
+fn approve(station: Party, poll: Str) {
   expect send(station, new_go(station, poll)).starts_with("ok ")
 }
 
@@ -84,13 +93,13 @@ fn ready_poll() -> Text {
 
 // Fetches a challenge, and returns a start that answers it.
 fn new_start(poll: Str) -> Text {
-  "start {poll} {field(send("supervisor", "ask"), "challenge")}"
+  "start {poll} {field(send(:supervisor, "ask"), "challenge")}"
 }
 
 // Returns the start that it sent.
 fn start_pour(poll: Str) -> Text {
   command = new_start(poll)
-  expect send("supervisor", command).starts_with("ok poll={poll} pour=heat-42 state=pouring ")
+  expect send(:supervisor, command).starts_with("ok poll={poll} pour=heat-42 state=pouring ")
   command
 }
 
@@ -107,7 +116,7 @@ fn poll_log(since: scenarios.Checkpoint) -> List<Text> {
 
 test "anyone may ask, and there's no poll at first" {
   with_server(() => {
-    for sender in senders {
+    for sender in Party.all {
       expect send(sender, "ask") == "ok poll={shown("poll")} state=no_poll"
     }
   })
@@ -118,11 +127,11 @@ test "the supervisor opens a poll, and nobody else can" {
     since = checkpoint()
     poll = open_poll("heat-42")
     expect since.was_logged("poll 1 opened for heat-42")
-    for sender in senders[1..] {
+    for sender in [Party.display] + stations {
       expect send(sender, "open {poll} heat-43").starts_with("forbidden ")
     }
 
-    expect send("display", "ask").starts_with("ok poll={poll} pour=heat-42 state=waiting")
+    expect send(:display, "ask").starts_with("ok poll={poll} pour=heat-42 state=waiting")
   })
 }
 
@@ -130,12 +139,12 @@ test "a repeated or late request to open a poll changes nothing" {
   with_server(() => {
     before = shown("poll")
     first = open_poll("heat-42")
-    expect send("supervisor", "open {before} heat-42").starts_with("ok poll={first} ")
-    expect send("supervisor", "open {before} heat-41").starts_with("wrong_poll poll={first} ")
+    expect send(:supervisor, "open {before} heat-42").starts_with("ok poll={first} ")
+    expect send(:supervisor, "open {before} heat-41").starts_with("wrong_poll poll={first} ")
 
     second = open_poll("heat-42")
     expect second != first
-    expect send("supervisor", "open {before} heat-42").starts_with("wrong_poll poll={second} ")
+    expect send(:supervisor, "open {before} heat-42").starts_with("wrong_poll poll={second} ")
   })
 }
 
@@ -143,7 +152,7 @@ test "an open that names the largest or the smallest number is only the wrong po
   with_server(() => {
     poll = open_poll("heat-42")
     far = "{poll.cut('-').0}-{each(Int.max_value(), Int.min_value())}"
-    expect send("supervisor", "open {far} heat-42").starts_with("wrong_poll poll={poll} ")
+    expect send(:supervisor, "open {far} heat-42").starts_with("wrong_poll poll={poll} ")
   })
 }
 
@@ -153,7 +162,7 @@ test "a request from before a restart can't open a poll after it" {
     first = open_poll("heat-42")
     kill()
     start([])
-    expect send("supervisor", "open {before} heat-42").starts_with("wrong_poll ")
+    expect send(:supervisor, "open {before} heat-42").starts_with("wrong_poll ")
     expect shown("state") == "no_poll"
     expect open_poll("heat-42") != first
   })
@@ -162,14 +171,14 @@ test "a request from before a restart can't open a poll after it" {
 test "ready takes a go from every station" {
   with_server(() => {
     poll = open_poll("heat-42")
-    last = each("furnace", "mold", "crane")
+    last = each(stations)
     for station in stations {
       if station != last { approve(station, poll) }
     }
 
-    expect shown("state") == "waiting" and shown(last) == "silent"
+    expect shown("state") == "waiting" and shown(last.name) == "silent"
     approve(last, poll)
-    reply = send("display", "ask")
+    reply = send(:display, "ask")
     left = field(reply, "for_ms")
     expect reply
       == "ok poll={poll} pour=heat-42 state=ready for_ms={left} furnace=go mold=go crane=go"
@@ -179,18 +188,18 @@ test "ready takes a go from every station" {
 test "a station that falls silent takes ready away, however often its last go is repeated" {
   with_server(() => {
     poll = ready_poll()
-    last_go = new_go("crane", poll)
-    expect send("crane", last_go).starts_with("ok ")
+    last_go = new_go(:crane, poll)
+    expect send(:crane, last_go).starts_with("ok ")
     move_clock(-1h)  // The date plays no part.
     for _ in 0..4 {
       wait(500ms)
-      approve("furnace", poll)
-      approve("mold", poll)
-      expect send("crane", last_go).starts_with("stale ")
+      approve(:furnace, poll)
+      approve(:mold, poll)
+      expect send(:crane, last_go).starts_with("stale ")
     }
 
-    expect send("display", "ask").ends_with("state=waiting furnace=go mold=go crane=lapsed")
-    approve("crane", poll)
+    expect send(:display, "ask").ends_with("state=waiting furnace=go mold=go crane=lapsed")
+    approve(:crane, poll)
     expect shown("state") == "ready"
   })
 }
@@ -205,7 +214,7 @@ test "a display is told just what's left of the oldest approval, up to 2 seconds
     lifetime_ms = each(500, 1777, default_lifetime_ms, 60_000)
     if lifetime_ms != default_lifetime_ms { restart_with_lifetime(lifetime_ms) }
     poll = open_poll("heat-42")
-    oldest = each("furnace", "mold", "crane")
+    oldest = each(stations)
     challenged_at = checkpoint().at
     approve(oldest, poll)
     for station in stations {
@@ -223,9 +232,9 @@ test "a display is told just what's left of the oldest approval, up to 2 seconds
 
 test "a go that's delayed for its whole lifetime is refused" {
   with_server(() => {
-    delayed = new_go("mold", open_poll("heat-42"))
+    delayed = new_go(:mold, open_poll("heat-42"))
     wait(2s)
-    expect send("mold", delayed).starts_with("stale ")
+    expect send(:mold, delayed).starts_with("stale ")
     expect shown("mold") == "silent"
   })
 }
@@ -234,10 +243,10 @@ test "approvals and challenges run out while the server's machine is asleep"
     with Process = unix.FakeProcess.new() {
   with_server(() => {
     poll = ready_poll()
-    delayed = new_go("mold", poll)
+    delayed = new_go(:mold, poll)
     Process.time_asleep += each(2s, 1h)
-    expect send("display", "ask").ends_with("state=waiting furnace=lapsed mold=lapsed crane=lapsed")
-    expect send("mold", delayed).starts_with("stale ")
+    expect send(:display, "ask").ends_with("state=waiting furnace=lapsed mold=lapsed crane=lapsed")
+    expect send(:mold, delayed).starts_with("stale ")
     approve_all(poll)
     expect shown("state") == "ready"
   })
@@ -268,22 +277,22 @@ test "challenges never repeat, and vary in all of their 128 bits" {
 test "a go that a hold overtook doesn't count" {
   with_server(() => {
     poll = ready_poll()
-    overtaken = new_go("mold", poll)
-    reply = send("mold", "hold")
+    overtaken = new_go(:mold, poll)
+    reply = send(:mold, "hold")
     expect field(reply, "state") == "waiting"
-    expect send("mold", overtaken).starts_with("stale ")
+    expect send(:mold, overtaken).starts_with("stale ")
     expect shown("mold") == "hold"
-    expect field(send("mold", "go {poll} {field(reply, "challenge")}"), "state") == "ready"
+    expect field(send(:mold, "go {poll} {field(reply, "challenge")}"), "state") == "ready"
   })
 }
 
 test "a go that a newer go overtook doesn't count, or shorten the approval" {
   with_server(() => {
     poll = open_poll("heat-42")
-    overtaken = new_go("mold", poll)
+    overtaken = new_go(:mold, poll)
     wait(1s)
-    approve("mold", poll)
-    expect send("mold", overtaken).starts_with("stale ")
+    approve(:mold, poll)
+    expect send(:mold, overtaken).starts_with("stale ")
     wait(1s)
     expect shown("mold") == "go"
   })
@@ -293,41 +302,41 @@ test "a hold wins a race with the go before it, while the others vote" {
   with_server(() => {
     poll = open_poll("heat-42")
     udp_connect_to("detour", 8090)
-    go = new_go("crane", poll)
+    go = new_go(:crane, poll)
     hold = each("hold", "hold gas-leak")
     simulate(only: [], () => {
       _ = tasks.all(
-        () => exchange("detour", signed_by("crane", "crane t0 {go}")),
-        () => send("crane", hold),
-        () => approve("furnace", poll),
-        () => approve("mold", poll),
+        () => exchange("detour", signed_by(:crane, "crane t0 {go}")),
+        () => send(:crane, hold),
+        () => approve(:furnace, poll),
+        () => approve(:mold, poll),
       )
     })
 
-    expect send("display", "ask").ends_with("state=waiting furnace=go mold=go crane=hold")
+    expect send(:display, "ask").ends_with("state=waiting furnace=go mold=go crane=hold")
   })
 }
 
 test "no approval carries into a new poll" {
   with_server(() => {
     first = ready_poll()
-    old_token = field(send("crane", "ask"), "challenge")
+    old_token = field(send(:crane, "ask"), "challenge")
     second = open_poll("heat-42")
-    expect send("crane", "go {first} {old_token}").starts_with("wrong_poll ")
-    expect send("crane", "go {second} {old_token}").starts_with("stale ")
-    expect send("crane", new_go("crane", first)).starts_with("wrong_poll ")
-    expect send("display", "ask").ends_with("state=waiting furnace=silent mold=silent crane=silent")
+    expect send(:crane, "go {first} {old_token}").starts_with("wrong_poll ")
+    expect send(:crane, "go {second} {old_token}").starts_with("stale ")
+    expect send(:crane, new_go(:crane, first)).starts_with("wrong_poll ")
+    expect send(:display, "ask").ends_with("state=waiting furnace=silent mold=silent crane=silent")
   })
 }
 
 test "an abort from any station ends the poll, whatever arrives afterward" {
   with_server(() => {
-    aborter = each("furnace", "mold", "crane")
+    aborter = each(stations)
     before = shown("poll")
     poll = ready_poll()
     gos = stations.map(station => new_go(station, poll))
     since = checkpoint()
-    aborted = "poll={poll} pour=heat-42 state=aborted by={aborter}"
+    aborted = "poll={poll} pour=heat-42 state=aborted by={aborter.name}"
     expect send(aborter, "abort {poll}") == "ok {aborted}"
     for index, station in stations {
       expect send(station, gos[index]) == "ended {aborted}"
@@ -335,10 +344,10 @@ test "an abort from any station ends the poll, whatever arrives afterward" {
       expect send(station, "abort {poll}") == "ok {aborted}"
     }
 
-    expect send("supervisor", "open {before} heat-42") == "ok {aborted}"
+    expect send(:supervisor, "open {before} heat-42") == "ok {aborted}"
     wait(1h)
-    expect send("display", "ask") == "ok {aborted}"
-    expect since.log_lines().count(line => line.contains("poll 1 aborted by {aborter}")) == 1
+    expect send(:display, "ask") == "ok {aborted}"
+    expect since.log_lines().count(line => line.contains("poll 1 aborted by {aborter.name}")) == 1
     _ = ready_poll()
   })
 }
@@ -347,9 +356,9 @@ test "an abort for an earlier poll is only a hold in this one" {
   with_server(() => {
     first = open_poll("heat-41")
     second = ready_poll()
-    expect send("mold", "abort {first}").starts_with("wrong_poll poll={second} ")
+    expect send(:mold, "abort {first}").starts_with("wrong_poll poll={second} ")
     expect shown("state") == "waiting" and shown("mold") == "hold"
-    approve("mold", second)
+    approve(:mold, second)
     expect shown("state") == "ready"
   })
 }
@@ -357,15 +366,15 @@ test "an abort for an earlier poll is only a hold in this one" {
 test "the first abort of the poll that was just replaced is logged" {
   with_server(() => {
     poll = pouring_poll()
-    expect send("supervisor", "finish {poll}").starts_with("ok ")
+    expect send(:supervisor, "finish {poll}").starts_with("ok ")
     next = open_poll("heat-43")
     since = checkpoint()
     waiting = "wrong_poll poll={next} pour=heat-43 state=waiting furnace=silent mold=hold"
     for _ in 0..2 {
-      expect send("mold", "abort {poll}").starts_with("{waiting} crane=silent ")
+      expect send(:mold, "abort {poll}").starts_with("{waiting} crane=silent ")
     }
 
-    expect send("crane", "abort {poll}").starts_with("{waiting} crane=hold ")
+    expect send(:crane, "abort {poll}").starts_with("{waiting} crane=hold ")
     expect poll_log(since) == ["poll 1 aborted late by mold"]
   })
 }
@@ -373,12 +382,12 @@ test "the first abort of the poll that was just replaced is logged" {
 test "a late abort is logged before the halt that it causes" {
   with_server(() => {
     first = open_poll("heat-42")
-    expect send("supervisor", "cancel {first}").starts_with("ok ")
+    expect send(:supervisor, "cancel {first}").starts_with("ok ")
     second = open_poll("heat-43")
     approve_all(second)
-    expect send("supervisor", new_start(second)).contains(" state=pouring ")
+    expect send(:supervisor, new_start(second)).contains(" state=pouring ")
     since = checkpoint()
-    expect send("mold", "abort {first}")
+    expect send(:mold, "abort {first}")
       .starts_with("wrong_poll poll={second} pour=heat-43 state=halted by=mold why=hold ")
     expect poll_log(since) == ["poll 1 aborted late by mold", "poll 2 halted by mold (hold)"]
   })
@@ -389,9 +398,9 @@ test "a late abort that can't be read isn't logged, and the next one is" {
     first = open_poll("heat-42")
     waiting = "poll={open_poll("heat-43")} pour=heat-43 state=waiting furnace=silent mold=hold"
     since = checkpoint()
-    expect send("mold", "abort {first} runout").starts_with("malformed {waiting} crane=silent ")
+    expect send(:mold, "abort {first} runout").starts_with("malformed {waiting} crane=silent ")
     expect poll_log(since).is_empty()
-    expect send("crane", "abort {first}").starts_with("wrong_poll {waiting} crane=hold ")
+    expect send(:crane, "abort {first}").starts_with("wrong_poll {waiting} crane=hold ")
     expect poll_log(since) == ["poll 1 aborted late by crane"]
   })
 }
@@ -401,8 +410,8 @@ test "no abort is logged as late if the replaced poll was already aborted, or th
     no_poll = shown("poll")
     first = open_poll("heat-41")
     since = checkpoint()
-    expect send("crane", "abort {no_poll}").starts_with("wrong_poll ")
-    expect send("mold", "abort {first}").starts_with("ok ")
+    expect send(:crane, "abort {no_poll}").starts_with("wrong_poll ")
+    expect send(:mold, "abort {first}").starts_with("ok ")
     _ = open_poll("heat-42")
     for station in stations {
       expect send(station, "abort {first}").starts_with("wrong_poll ")
@@ -429,15 +438,15 @@ test "the log has one line for each poll's first abort, while it's current or wa
       poll = "{run}-{number}"
       match step {
         :open => {
-          reply = send("supervisor", "open {poll} heat-42", tag: "t{index}")
+          reply = send(:supervisor, "open {poll} heat-42", tag: "t{index}")
           if reply.starts_with("ok ") { number += 1 }
         }
         :pour => if shown("state") == "waiting" {
           approve_all(poll)
           _ = start_pour(poll)
         }
-        :finish => _ = send("supervisor", "finish {poll}", tag: "t{index}")
-        :cancel => _ = send("supervisor", "cancel {poll}")
+        :finish => _ = send(:supervisor, "finish {poll}", tag: "t{index}")
+        :cancel => _ = send(:supervisor, "cancel {poll}")
         :abort(sender, aim) => {
           (named_run, named) = match aim {
             :current => (run[..], number)
@@ -446,7 +455,7 @@ test "the log has one line for each poll's first abort, while it's current or wa
             :other_run => ("0", number - 1)
           }
 
-          _ = send(sender.name, "abort {named_run}-{named}")
+          _ = send(sender, "abort {named_run}-{named}")
           if sender.is_station
               and aim is :current | :replaced
               and named > 0
@@ -465,8 +474,8 @@ test "the log has one line for each poll's first abort, while it's current or wa
 test "there's nothing to vote on before the first poll" {
   with_server(() => {
     poll = shown("poll")
-    expect send("mold", "abort {poll}") == "wrong_poll poll={poll} state=no_poll"
-    expect send("mold", "go {poll} 00") == "wrong_poll poll={poll} state=no_poll"
+    expect send(:mold, "abort {poll}") == "wrong_poll poll={poll} state=no_poll"
+    expect send(:mold, "go {poll} 00") == "wrong_poll poll={poll} state=no_poll"
     _ = ready_poll()
   })
 }
@@ -475,13 +484,13 @@ test "a restart doesn't bring back an aborted poll or its approvals" {
   with_server(() => {
     poll = ready_poll()
     gos = stations.map(station => new_go(station, poll))
-    _ = send("crane", "abort {poll}")
+    _ = send(:crane, "abort {poll}")
     kill()
     start([])
     expect open_poll("heat-42") != poll
     for index, station in stations { expect send(station, gos[index]).starts_with("wrong_poll ") }
 
-    expect send("display", "ask").ends_with("state=waiting furnace=silent mold=silent crane=silent")
+    expect send(:display, "ask").ends_with("state=waiting furnace=silent mold=silent crane=silent")
   })
 }
 
@@ -501,15 +510,15 @@ test "the ids of different runs never repeat, and vary in 63 bits" {
 test "any reply to the supervisor has a challenge while the poll is ready, and only then" {
   with_server(() => {
     poll = open_poll("heat-42")
-    expect not send("supervisor", "ask").contains("challenge=")
+    expect not send(:supervisor, "ask").contains("challenge=")
     approve_all(poll)
     for command in ["ask", "hold", "ask now", "cancel 1-0"] {
-      expect field(send("supervisor", command), "challenge").size == 32
+      expect field(send(:supervisor, command), "challenge").size == 32
     }
 
-    expect not send("display", "ask").contains("challenge=")
+    expect not send(:display, "ask").contains("challenge=")
     wait(2s)
-    expect not send("supervisor", "ask").contains("challenge=")
+    expect not send(:supervisor, "ask").contains("challenge=")
   })
 }
 
@@ -519,7 +528,7 @@ test "the supervisor starts a pour, and a copy of the start changes nothing" {
     command = new_start(poll)
     since = checkpoint()
     for start in [command, command, "start {poll} c0de"] {
-      reply = send("supervisor", start)
+      reply = send(:supervisor, start)
       left = field(reply, "for_ms")
       expect reply
         == "ok poll={poll} pour=heat-42 state=pouring for_ms={left} furnace=go mold=go crane=go"
@@ -538,19 +547,19 @@ test "a hold halts a pour until a start that was sent after all approve again" {
     since = checkpoint()
     first_start = start_pour(poll)
     halted = "poll={poll} pour=heat-42 state=halted by=crane why=hold furnace=go"
-    expect send("crane", "hold gas-leak")
+    expect send(:crane, "hold gas-leak")
       .starts_with("malformed {halted} mold=go crane=hold challenge=")
-    expect send("supervisor", first_start) == "not_ready {halted} mold=go crane=hold"
-    expect send("mold", "hold").starts_with("ok {halted} mold=hold crane=hold ")
+    expect send(:supervisor, first_start) == "not_ready {halted} mold=go crane=hold"
+    expect send(:mold, "hold").starts_with("ok {halted} mold=hold crane=hold ")
     approve_all(poll)
-    expect send("display", "ask") == "ok {halted} mold=go crane=go"
+    expect send(:display, "ask") == "ok {halted} mold=go crane=go"
 
-    reply = send("supervisor", first_start)
+    reply = send(:supervisor, first_start)
     challenge = field(reply, "challenge")
     expect reply == "stale {halted} mold=go crane=go challenge={challenge}"
-    expect send("supervisor", "start {poll} {challenge}")
+    expect send(:supervisor, "start {poll} {challenge}")
       .starts_with("ok poll={poll} pour=heat-42 state=pouring ")
-    expect send("supervisor", "finish {poll}")
+    expect send(:supervisor, "finish {poll}")
       == "ok poll={poll} pour=heat-42 state=finished halts=1"
     expect poll_log(since)
       == ["poll 1 started", "poll 1 halted by crane (hold)", "poll 1 started", "poll 1 finished"]
@@ -561,17 +570,17 @@ test "a lapse halts a pour, even if the next request is the go that ends it" {
   with_server(() => {
     poll = ready_poll()
     mold_began = checkpoint().at
-    approve("mold", poll)
+    approve(:mold, poll)
     _ = start_pour(poll)
-    approve("furnace", poll)
-    approve("crane", poll)
+    approve(:furnace, poll)
+    approve(:crane, poll)
     since = checkpoint()
     wait_until(mold_began + 1500)
-    delayed = new_go("mold", poll)
-    approve("furnace", poll)
-    approve("crane", poll)
+    delayed = new_go(:mold, poll)
+    approve(:furnace, poll)
+    approve(:crane, poll)
     wait_until(mold_began + 2300)
-    expect send("mold", delayed).starts_with(
+    expect send(:mold, delayed).starts_with(
       "ok poll={poll} pour=heat-42 state=halted by=mold why=lapsed furnace=go mold=go crane=go "
     )
     expect poll_log(since) == ["poll 1 halted by mold (lapsed)"]
@@ -582,43 +591,43 @@ test "a start's challenge is stale after a break, or after a lifetime without on
   with_server(() => {
     poll = ready_poll()
     before_break = new_start(poll)
-    _ = send("furnace", "hold")
-    approve("furnace", poll)
+    _ = send(:furnace, "hold")
+    approve(:furnace, poll)
     stale = "stale poll={poll} pour=heat-42 state=ready "
-    reply = send("supervisor", before_break)
+    reply = send(:supervisor, before_break)
     expect reply.starts_with(stale)
 
     given_at = checkpoint().at
     while checkpoint().at < given_at + 2000 { approve_all(poll) }
 
-    later = send("supervisor", "start {poll} {field(reply, "challenge")}")
+    later = send(:supervisor, "start {poll} {field(reply, "challenge")}")
     expect later.starts_with(stale)
-    expect send("supervisor", "start {poll} {field(later, "challenge")}").starts_with("ok ")
+    expect send(:supervisor, "start {poll} {field(later, "challenge")}").starts_with("ok ")
   })
 }
 
 test "a start's challenge is stale after 2 seconds, however long the lifetime" {
   with_server(() => {
     poll = open_poll("heat-42")
-    expect send("supervisor", "lifetime {poll} 60000").starts_with("ok ")
+    expect send(:supervisor, "lifetime {poll} 60000").starts_with("ok ")
     approve_all(poll)
     given_at = checkpoint().at
     delayed = new_start(poll)
     wait_until(given_at + 2200)
-    reply = send("supervisor", delayed)
+    reply = send(:supervisor, delayed)
     pour = "poll={poll} pour=heat-42 lifetime_ms=60000"
     expect reply.starts_with("stale {pour} state=ready for_ms=2000 ")
     challenge = field(reply, "challenge")
     expect not delayed.contains(challenge)
     wait_until(given_at + 3700)
-    expect send("supervisor", "start {poll} {challenge}").starts_with("ok {pour} state=pouring ")
+    expect send(:supervisor, "start {poll} {challenge}").starts_with("ok {pour} state=pouring ")
   })
 }
 
 test "whatever counts as a hold halts a pour at once" {
   with_server(() => {
     poll = pouring_poll()
-    station = each("furnace", "mold", "crane")
+    station = each(stations)
     command = each(
       "hold",
       "abort",
@@ -631,7 +640,7 @@ test "whatever counts as a hold halts a pour at once" {
       "lifetime P 499",
     )
     expect send(station, command.replace("P", poll))
-      .contains(" state=halted by={station} why=hold ")
+      .contains(" state=halted by={station.name} why=hold ")
   })
 }
 
@@ -641,8 +650,8 @@ test "an abort ends a pour at once, and no start brings it back" {
     command = start_pour(poll)
     since = checkpoint()
     aborted = "poll={poll} pour=heat-42 state=aborted by=mold"
-    expect send("mold", "abort {poll}") == "ok {aborted}"
-    expect send("supervisor", command) == "ended {aborted}"
+    expect send(:mold, "abort {poll}") == "ok {aborted}"
+    expect send(:supervisor, command) == "ended {aborted}"
     expect poll_log(since) == ["poll 1 aborted by mold"]
     _ = ready_poll()
   })
@@ -654,11 +663,11 @@ test "a pour halts while the server's machine is asleep" with Process = unix.Fak
     command = start_pour(poll)
     Process.time_asleep += each(2s, 1h)
     since = checkpoint()
-    expect send("display", "ask")
+    expect send(:display, "ask")
       .ends_with("state=halted by=furnace why=lapsed furnace=lapsed mold=lapsed crane=lapsed")
     expect poll_log(since) == ["poll 1 halted by furnace (lapsed)"]
     approve_all(poll)
-    expect send("supervisor", command).starts_with("stale poll={poll} pour=heat-42 state=halted ")
+    expect send(:supervisor, command).starts_with("stale poll={poll} pour=heat-42 state=halted ")
   })
 }
 
@@ -669,13 +678,13 @@ test "a hold wins a race with a start and its copy, though the station approves 
     command = new_start(poll)
     simulate(only: [], () => {
       _ = tasks.all(
-        () => exchange("detour", signed_by("supervisor", "supervisor t0 {command}")),
-        () => send("supervisor", command),
-        () => send("crane", "go {poll} {field(send("crane", "hold"), "challenge")}"),
+        () => exchange("detour", signed_by(:supervisor, "supervisor t0 {command}")),
+        () => send(:supervisor, command),
+        () => send(:crane, "go {poll} {field(send(:crane, "hold"), "challenge")}"),
       )
     })
 
-    expect send("supervisor", command).starts_with("stale ")
+    expect send(:supervisor, command).starts_with("stale ")
   })
 }
 
@@ -684,15 +693,15 @@ test "no poll can replace one that's pouring or halted" {
     before = open_poll("heat-41")
     poll = pouring_poll()
     pouring = "poll={poll} pour=heat-42 state=pouring "
-    expect send("supervisor", "open {poll} heat-43").starts_with("busy {pouring}")
-    expect send("supervisor", "open {before} heat-42").starts_with("ok {pouring}")
-    expect send("supervisor", "open {before} heat-43").starts_with("wrong_poll {pouring}")
+    expect send(:supervisor, "open {poll} heat-43").starts_with("busy {pouring}")
+    expect send(:supervisor, "open {before} heat-42").starts_with("ok {pouring}")
+    expect send(:supervisor, "open {before} heat-43").starts_with("wrong_poll {pouring}")
 
     halted = "poll={poll} pour=heat-42 state=halted by=furnace why=hold "
-    expect send("furnace", "abort {before}").starts_with("wrong_poll {halted}")
-    expect send("supervisor", "open {poll} heat-43").starts_with("busy {halted}")
-    expect send("supervisor", "cancel {poll}") == "ok poll={poll} pour=heat-42 state=canceled"
-    expect send("supervisor", "open {poll} heat-43", tag: "t2").starts_with("ok ")
+    expect send(:furnace, "abort {before}").starts_with("wrong_poll {halted}")
+    expect send(:supervisor, "open {poll} heat-43").starts_with("busy {halted}")
+    expect send(:supervisor, "cancel {poll}") == "ok poll={poll} pour=heat-42 state=canceled"
+    expect send(:supervisor, "open {poll} heat-43", tag: "t2").starts_with("ok ")
   })
 }
 
@@ -700,20 +709,20 @@ test "a copy of a refused finish or open is refused again, and a new one is judg
   with_server(() => {
     poll = open_poll("heat-42")
     pour = "poll={poll} pour=heat-42"
-    expect send("supervisor", "finish {poll}").starts_with("not_started ")
+    expect send(:supervisor, "finish {poll}").starts_with("not_started ")
     approve_all(poll)
     _ = start_pour(poll)
-    expect send("supervisor", "open {poll} heat-43").starts_with("busy ")
+    expect send(:supervisor, "open {poll} heat-43").starts_with("busy ")
 
-    expect send("supervisor", "finish {poll}").starts_with("not_started {pour} state=pouring ")
+    expect send(:supervisor, "finish {poll}").starts_with("not_started {pour} state=pouring ")
     line = "supervisor t1 finish {poll}"
-    in_capitals = line + signed_by("supervisor", line)[line.size..].upper_ascii()
+    in_capitals = "{line} {signature(Party.supervisor.key(), line).upper_ascii()}\n"
     expect exchange("supervisor", in_capitals)
       .starts_with("server t1 not_started {pour} state=pouring ")
-    expect send("supervisor", "finish {poll}", tag: "t2") == "ok {pour} state=finished halts=0"
+    expect send(:supervisor, "finish {poll}", tag: "t2") == "ok {pour} state=finished halts=0"
 
-    expect send("supervisor", "open {poll} heat-43") == "busy {pour} state=finished halts=0"
-    reply = send("supervisor", "open {poll} heat-43", tag: "t2")
+    expect send(:supervisor, "open {poll} heat-43") == "busy {pour} state=finished halts=0"
+    reply = send(:supervisor, "open {poll} heat-43", tag: "t2")
     expect reply.starts_with("ok ") and reply.contains(" pour=heat-43 state=waiting ")
   })
 }
@@ -721,27 +730,27 @@ test "a copy of a refused finish or open is refused again, and a new one is judg
 test "a refusal is only of that command, and lasts as long as its poll" {
   with_server(() => {
     first = pouring_poll()
-    expect send("supervisor", "open {first} heat-43").starts_with("busy ")
-    _ = send("crane", "abort {first}")
-    expect send("supervisor", "open {first} heat-43")
+    expect send(:supervisor, "open {first} heat-43").starts_with("busy ")
+    _ = send(:crane, "abort {first}")
+    expect send(:supervisor, "open {first} heat-43")
       == "busy poll={first} pour=heat-42 state=aborted by=crane"
 
     second = open_poll("heat-44")
-    expect send("supervisor", "open {first} heat-43").starts_with("wrong_poll poll={second} ")
+    expect send(:supervisor, "open {first} heat-43").starts_with("wrong_poll poll={second} ")
   })
 }
 
 test "a refused finish doesn't end the next poll, and its tag is free again there" {
   with_server(() => {
     first = open_poll("heat-42")
-    expect send("supervisor", "finish {first}", tag: "t1").starts_with("not_started ")
+    expect send(:supervisor, "finish {first}", tag: "t1").starts_with("not_started ")
     second = open_poll("heat-43")
     approve_all(second)
-    expect send("supervisor", new_start(second)).contains(" state=pouring ")
+    expect send(:supervisor, new_start(second)).contains(" state=pouring ")
     pour = "poll={second} pour=heat-43"
-    expect send("supervisor", "finish {first}", tag: "t1")
+    expect send(:supervisor, "finish {first}", tag: "t1")
       .starts_with("wrong_poll {pour} state=pouring ")
-    expect send("supervisor", "finish {second}", tag: "t1") == "ok {pour} state=finished halts=0"
+    expect send(:supervisor, "finish {second}", tag: "t1") == "ok {pour} state=finished halts=0"
   })
 }
 
@@ -751,11 +760,11 @@ test "a finish that races with its copy and the start gets one outcome" {
     udp_connect_to("detour", 8090)
     udp_connect_to("echo", 8090)
     command = new_start(poll)
-    finish = signed_by("supervisor", "supervisor t0 finish {poll}")
+    finish = signed_by(:supervisor, "supervisor t0 finish {poll}")
     simulate(only: [], () => {
       (first, _, second) = tasks.all(
         () => exchange("detour", finish, timeout: 1s),
-        () => send("supervisor", command),
+        () => send(:supervisor, command),
         () => exchange("echo", finish, timeout: 1s),
       )
       outcome: Text = if shown("state") == "finished" { "ok" } else { "not_started" }
@@ -769,18 +778,16 @@ test "a finished poll stays finished until the next one is opened" {
   with_server(() => {
     poll = ready_poll()
     command = start_pour(poll)
-    go = new_go("crane", poll)
+    go = new_go(:crane, poll)
     since = checkpoint()
     finished = "poll={poll} pour=heat-42 state=finished halts=0"
-    for _ in 0..2 {
-      expect send("supervisor", "finish {poll}") == "ok {finished}"
-    }
+    for _ in 0..2 { expect send(:supervisor, "finish {poll}") == "ok {finished}" }
 
-    expect send("crane", go) == "ended {finished}"
-    expect send("supervisor", command) == "ended {finished}"
-    expect send("supervisor", "cancel {poll}") == "ended {finished}"
-    expect send("mold", "hold") == "ok {finished}"
-    reply = send("supervisor", "open {poll} heat-43")
+    expect send(:crane, go) == "ended {finished}"
+    expect send(:supervisor, command) == "ended {finished}"
+    expect send(:supervisor, "cancel {poll}") == "ended {finished}"
+    expect send(:mold, "hold") == "ok {finished}"
+    reply = send(:supervisor, "open {poll} heat-43")
     expect reply
       == "ok poll={field(reply, "poll")} pour=heat-43 state=waiting furnace=silent mold=silent crane=silent"
     expect poll_log(since) == ["poll 1 finished", "poll 2 opened for heat-43"]
@@ -791,14 +798,14 @@ test "a halted pour can be finished, and then aborted" {
   with_server(() => {
     poll = pouring_poll()
     pour = "poll={poll} pour=heat-42"
-    expect send("display", "cancel {poll}").starts_with("forbidden {pour} state=pouring ")
-    expect send("crane", "cancel {poll}")
+    expect send(:display, "cancel {poll}").starts_with("forbidden {pour} state=pouring ")
+    expect send(:crane, "cancel {poll}")
       .starts_with("forbidden {pour} state=halted by=crane why=hold furnace=go mold=go crane=hold ")
-    expect send("supervisor", "finish {poll}") == "ok {pour} state=finished halts=1"
+    expect send(:supervisor, "finish {poll}") == "ok {pour} state=finished halts=1"
 
     since = checkpoint()
-    expect send("crane", "abort {poll}") == "ok {pour} state=aborted by=crane"
-    expect send("supervisor", "finish {poll}") == "ended {pour} state=aborted by=crane"
+    expect send(:crane, "abort {poll}") == "ok {pour} state=aborted by=crane"
+    expect send(:supervisor, "finish {poll}") == "ended {pour} state=aborted by=crane"
     expect poll_log(since) == ["poll 1 aborted by crane"]
   })
 }
@@ -813,7 +820,7 @@ test "each poll counts its own halts, and a lapse that only the finish notices i
       _ = start_pour(poll)
       since = checkpoint()
       wait(2s)
-      expect send("supervisor", "finish {poll}")
+      expect send(:supervisor, "finish {poll}")
         == "ok poll={poll} pour=heat-42 state=finished halts=2"
       expect poll_log(since)
         == ["poll {number} halted by furnace (lapsed)", "poll {number} finished"]
@@ -828,7 +835,7 @@ test "a pour from before a restart can't be started, finished or canceled" {
     kill()
     start([])
     for command in [old_start, "finish {poll}", "cancel {poll}"] {
-      expect send("supervisor", command) == "wrong_poll poll={shown("poll")} state=no_poll"
+      expect send(:supervisor, command) == "wrong_poll poll={shown("poll")} state=no_poll"
     }
   })
 }
@@ -836,25 +843,23 @@ test "a pour from before a restart can't be started, finished or canceled" {
 test "the supervisor cancels a poll, which only an abort can then change" {
   with_server(() => {
     poll = ready_poll()
-    go = new_go("crane", poll)
+    go = new_go(:crane, poll)
     late_start = new_start(poll)
     since = checkpoint()
-    expect send("supervisor", "finish {poll}")
+    expect send(:supervisor, "finish {poll}")
       .starts_with("not_started poll={poll} pour=heat-42 state=ready ")
     canceled = "poll={poll} pour=heat-42 state=canceled"
-    for _ in 0..2 {
-      expect send("supervisor", "cancel {poll}") == "ok {canceled}"
-    }
+    for _ in 0..2 { expect send(:supervisor, "cancel {poll}") == "ok {canceled}" }
 
-    expect send("crane", go) == "ended {canceled}"
-    expect send("supervisor", "finish {poll}", tag: "t2") == "ended {canceled}"
-    expect send("supervisor", "finish {poll}") == "not_started {canceled}"
-    expect send("supervisor", late_start) == "ended {canceled}"
-    expect send("crane", "hold") == "ok {canceled}"
+    expect send(:crane, go) == "ended {canceled}"
+    expect send(:supervisor, "finish {poll}", tag: "t2") == "ended {canceled}"
+    expect send(:supervisor, "finish {poll}") == "not_started {canceled}"
+    expect send(:supervisor, late_start) == "ended {canceled}"
+    expect send(:crane, "hold") == "ok {canceled}"
 
     aborted = "poll={poll} pour=heat-42 state=aborted by=mold"
-    expect send("mold", "abort {poll}") == "ok {aborted}"
-    expect send("supervisor", "cancel {poll}") == "ended {aborted}"
+    expect send(:mold, "abort {poll}") == "ok {aborted}"
+    expect send(:supervisor, "cancel {poll}") == "ended {aborted}"
     expect poll_log(since) == ["poll 1 canceled", "poll 1 aborted by mold"]
   })
 }
@@ -863,11 +868,11 @@ test "the supervisor's commands have to name the current poll" {
   with_server(() => {
     command = each("start P c0de", "finish P", "cancel P", "lifetime P 4000")
     before = shown("poll")
-    expect send("supervisor", command.replace("P", before))
+    expect send(:supervisor, command.replace("P", before))
       == "wrong_poll poll={before} state=no_poll"
     first = open_poll("heat-41")
     second = ready_poll()
-    expect send("supervisor", command.replace("P", first))
+    expect send(:supervisor, command.replace("P", first))
       .starts_with("wrong_poll poll={second} pour=heat-42 state=ready ")
   })
 }
@@ -878,12 +883,12 @@ test "the supervisor's commands are forbidden to others, and are a station's hol
     poll = ready_poll()
     command = each("start P c0de", "finish P", "cancel P", "lifetime P 4000")
       .replace("P", each(poll, first))
-    expect send("display", command).starts_with("forbidden poll={poll} pour=heat-42 state=ready ")
+    expect send(:display, command).starts_with("forbidden poll={poll} pour=heat-42 state=ready ")
 
-    overtaken = new_go("crane", poll)
+    overtaken = new_go(:crane, poll)
     held = "poll={poll} pour=heat-42 state=waiting furnace=go mold=go crane=hold "
-    expect send("crane", command).starts_with("forbidden {held}")
-    expect send("crane", overtaken).starts_with("stale {held}")
+    expect send(:crane, command).starts_with("forbidden {held}")
+    expect send(:crane, overtaken).starts_with("stale {held}")
   })
 }
 
@@ -894,16 +899,16 @@ test "a poll's own lifetime is how long its gos last, and is in every reply" {
   with_server(() => {
     poll = open_poll("heat-42")
     pour = "poll={poll} pour=heat-42 lifetime_ms=4000"
-    expect send("supervisor", "lifetime {poll} 4000")
+    expect send(:supervisor, "lifetime {poll} 4000")
       == "ok {pour} state=waiting furnace=silent mold=silent crane=silent"
     began = checkpoint().at
     approve_all(poll)
     wait_until(began + 3000)
-    expect send("display", "ask") == "ok {pour} state=ready for_ms=1000 furnace=go mold=go crane=go"
+    expect send(:display, "ask") == "ok {pour} state=ready for_ms=1000 furnace=go mold=go crane=go"
     wait_until(began + 4200)
-    expect send("display", "ask")
+    expect send(:display, "ask")
       == "ok {pour} state=waiting furnace=lapsed mold=lapsed crane=lapsed"
-    for sender in senders {
+    for sender in Party.all {
       expect send(sender, "ask now").starts_with("malformed {pour} state=")
     }
   })
@@ -912,7 +917,7 @@ test "a poll's own lifetime is how long its gos last, and is in every reply" {
 test "a short lifetime ends gos and challenges sooner" {
   with_server(() => {
     poll = open_poll("heat-42")
-    expect send("supervisor", "lifetime {poll} 500").starts_with("ok ")
+    expect send(:supervisor, "lifetime {poll} 500").starts_with("ok ")
     began = checkpoint().at
     approve_all(poll)
     wait_until(began + 200)
@@ -921,9 +926,9 @@ test "a short lifetime ends gos and challenges sooner" {
     expect shown("state") == "waiting"
 
     issued = checkpoint().at
-    delayed = new_go("mold", poll)
+    delayed = new_go(:mold, poll)
     wait_until(issued + 600)
-    expect send("mold", delayed).starts_with("stale ")
+    expect send(:mold, delayed).starts_with("stale ")
   })
 }
 
@@ -934,12 +939,12 @@ test "a longer lifetime applies at once in mid-pour" {
     approve_all(poll)
     _ = start_pour(poll)
     wait_until(began + 1000)
-    expect send("supervisor", "lifetime {poll} 5000")
+    expect send(:supervisor, "lifetime {poll} 5000")
       .starts_with("ok poll={poll} pour=heat-42 lifetime_ms=5000 state=pouring for_ms=2000 ")
     wait_until(began + 3000)
     expect shown("state") == "pouring"
     wait_until(began + 5200)
-    expect send("display", "ask").contains(" state=halted by=furnace why=lapsed ")
+    expect send(:display, "ask").contains(" state=halted by=furnace why=lapsed ")
   })
 }
 
@@ -951,11 +956,11 @@ test "a shorter lifetime applies at once too, and can halt the pour" {
     wait(600ms)
     since = checkpoint()
     halted = "poll={poll} pour=heat-42 lifetime_ms=500 state=halted by=furnace why=lapsed"
-    expect send("supervisor", "lifetime {poll} 500")
+    expect send(:supervisor, "lifetime {poll} 500")
       == "ok {halted} furnace=lapsed mold=lapsed crane=lapsed"
     expect poll_log(since) == ["poll 1 lifetime set to 500 ms", "poll 1 halted by furnace (lapsed)"]
     approve_all(poll)
-    expect send("supervisor", command).starts_with("stale {halted} furnace=go mold=go crane=go ")
+    expect send(:supervisor, command).starts_with("stale {halted} furnace=go mold=go crane=go ")
   })
 }
 
@@ -970,9 +975,9 @@ test "a shorter lifetime ends no approval before the answer that a display has" 
     expect shown("for_ms") == "1000"
 
     pour = "ok poll={poll} pour=heat-42 lifetime_ms=500"
-    expect send("supervisor", "lifetime {poll} 500").starts_with("{pour} state={state} for_ms=500 ")
+    expect send(:supervisor, "lifetime {poll} 500").starts_with("{pour} state={state} for_ms=500 ")
     wait_until(began + 1800)
-    expect send("display", "ask").starts_with("{pour} state={state} for_ms=200 ")
+    expect send(:display, "ask").starts_with("{pour} state={state} for_ms=200 ")
     wait_until(began + 2000)
     expect shown("state") == after
   })
@@ -981,17 +986,17 @@ test "a shorter lifetime ends no approval before the answer that a display has" 
 test "a display is told 2 seconds at most, though the gos last longer" {
   with_server(() => {
     poll = open_poll("heat-42")
-    expect send("supervisor", "lifetime {poll} 4000").starts_with("ok ")
+    expect send(:supervisor, "lifetime {poll} 4000").starts_with("ok ")
     began = checkpoint().at
     approve_all(poll)
-    expect send("supervisor", new_start(poll)).contains(" state=pouring for_ms=2000 ")
-    expect send("display", "ask").contains(" state=pouring for_ms=2000 ")
+    expect send(:supervisor, new_start(poll)).contains(" state=pouring for_ms=2000 ")
+    expect send(:display, "ask").contains(" state=pouring for_ms=2000 ")
     wait_until(began + 1000)
-    expect send("display", "ask").contains(" state=pouring for_ms=2000 ")
+    expect send(:display, "ask").contains(" state=pouring for_ms=2000 ")
     wait_until(began + 3000)
-    expect send("display", "ask").contains(" state=pouring for_ms=1000 ")
+    expect send(:display, "ask").contains(" state=pouring for_ms=1000 ")
     wait_until(began + 4200)
-    expect send("display", "ask").contains(" state=halted by=furnace why=lapsed ")
+    expect send(:display, "ask").contains(" state=halted by=furnace why=lapsed ")
   })
 }
 
@@ -1001,23 +1006,23 @@ test "a shorter lifetime waits 2 seconds at most, however long the server's is" 
     poll = pouring_poll()
     told = checkpoint().at
     expect shown("for_ms") == "2000"
-    expect send("supervisor", "lifetime {poll} 500").starts_with("ok ")
+    expect send(:supervisor, "lifetime {poll} 500").starts_with("ok ")
     wait_until(told + 1500)
     expect shown("state") == "pouring"
     wait_until(told + 2300)
-    expect send("display", "ask").contains(" state=halted by=furnace why=lapsed ")
+    expect send(:display, "ask").contains(" state=halted by=furnace why=lapsed ")
   })
 }
 
 test "a longer lifetime brings back no go or challenge that has run out" {
   with_server(() => {
     poll = ready_poll()
-    delayed = new_go("mold", poll)
+    delayed = new_go(:mold, poll)
     wait(2s)
-    approve("crane", poll)
+    approve(:crane, poll)
     standing = "lifetime_ms=60000 state=waiting furnace=lapsed mold=lapsed crane=go"
-    expect send("supervisor", "lifetime {poll} 60000") == "ok poll={poll} pour=heat-42 {standing}"
-    expect send("mold", delayed).starts_with("stale poll={poll} pour=heat-42 {standing} ")
+    expect send(:supervisor, "lifetime {poll} 60000") == "ok poll={poll} pour=heat-42 {standing}"
+    expect send(:mold, delayed).starts_with("stale poll={poll} pour=heat-42 {standing} ")
     approve_all(poll)
     expect shown("state") == "ready"
   })
@@ -1030,11 +1035,11 @@ test "a longer lifetime doesn't cover up a lapse that no request arrived during"
     wait(2s)
     since = checkpoint()
     halted = "poll={poll} pour=heat-42 lifetime_ms=60000 state=halted by=furnace why=lapsed "
-    expect send("supervisor", "lifetime {poll} 60000").starts_with("ok {halted}")
+    expect send(:supervisor, "lifetime {poll} 60000").starts_with("ok {halted}")
     expect poll_log(since)
       == ["poll 1 halted by furnace (lapsed)", "poll 1 lifetime set to 60000 ms"]
     approve_all(poll)
-    expect send("supervisor", command).starts_with("stale {halted}")
+    expect send(:supervisor, command).starts_with("stale {halted}")
   })
 }
 
@@ -1044,23 +1049,23 @@ test "a lifetime is set once, and only for its own poll" {
     since = checkpoint()
     pour = "poll={first} pour=heat-42 lifetime_ms=4000 "
     for _ in 0..2 {
-      expect send("supervisor", "lifetime {first} 4000").starts_with("ok {pour}")
+      expect send(:supervisor, "lifetime {first} 4000").starts_with("ok {pour}")
     }
 
-    expect send("supervisor", "lifetime {first} 8000").starts_with("already_set {pour}")
-    reply = send("supervisor", "open {first} heat-43")
+    expect send(:supervisor, "lifetime {first} 8000").starts_with("already_set {pour}")
+    reply = send(:supervisor, "open {first} heat-43")
     second = field(reply, "poll")
     blank = "poll={second} pour=heat-43 state=waiting furnace=silent mold=silent crane=silent"
     expect reply == "ok {blank}"
-    expect send("supervisor", "lifetime {first} 4000") == "wrong_poll {blank}"
+    expect send(:supervisor, "lifetime {first} 4000") == "wrong_poll {blank}"
     began = checkpoint().at
     approve_all(second)
     wait_until(began + 1000)
     expect shown("for_ms") == "1000"
 
     own = "ok poll={second} pour=heat-43 lifetime_ms=8000 "
-    expect send("supervisor", "lifetime {second} 8000").starts_with(own)
-    expect send("supervisor", "open {first} heat-43").starts_with(own)  // It's a late copy.
+    expect send(:supervisor, "lifetime {second} 8000").starts_with(own)
+    expect send(:supervisor, "open {first} heat-43").starts_with(own)  // It's a late copy.
     expect poll_log(since) == [
       "poll 1 lifetime set to 4000 ms",
       "poll 2 opened for heat-43",
@@ -1078,10 +1083,10 @@ test "of two lifetimes that race while the stations vote, just one is set" {
       (first, second, _) = tasks.all(
         () => exchange(
           "detour",
-          signed_by("supervisor", "supervisor t0 lifetime {poll} 4000"),
+          signed_by(:supervisor, "supervisor t0 lifetime {poll} 4000"),
           timeout: 1s,
         ),
-        () => send("supervisor", "lifetime {poll} 8000"),
+        () => send(:supervisor, "lifetime {poll} 8000"),
         () => approve_all(poll),
       )
       winner = shown("lifetime_ms")
@@ -1099,11 +1104,11 @@ test "a lifetime has to be digits alone, from 500 to 60000" {
     poll = open_poll("heat-42")
     blank = "state=waiting furnace=silent mold=silent crane=silent"
     for rest in [" 499", " 60001", " 4s", " +4000", "", " 4000 ms"] {
-      expect send("supervisor", "lifetime {poll}{rest}")
+      expect send(:supervisor, "lifetime {poll}{rest}")
         == "malformed poll={poll} pour=heat-42 {blank}"
     }
 
-    expect send("supervisor", "lifetime {poll} 60000")
+    expect send(:supervisor, "lifetime {poll} 60000")
       == "ok poll={poll} pour=heat-42 lifetime_ms=60000 {blank}"
   })
 }
@@ -1112,18 +1117,18 @@ test "the server's own lifetime can be set too, and an ended poll's can't" {
   with_server(() => {
     poll = open_poll("heat-42")
     pour = "poll={poll} pour=heat-42 lifetime_ms=2000"
-    expect send("supervisor", "lifetime {poll} 2000").starts_with("ok {pour} ")
-    expect send("supervisor", "lifetime {poll} 4000").starts_with("already_set {pour} ")
-    expect send("supervisor", "cancel {poll}") == "ok {pour} state=canceled"
-    expect send("supervisor", "lifetime {poll} {each(2000, 4000)}") == "ended {pour} state=canceled"
+    expect send(:supervisor, "lifetime {poll} 2000").starts_with("ok {pour} ")
+    expect send(:supervisor, "lifetime {poll} 4000").starts_with("already_set {pour} ")
+    expect send(:supervisor, "cancel {poll}") == "ok {pour} state=canceled"
+    expect send(:supervisor, "lifetime {poll} {each(2000, 4000)}") == "ended {pour} state=canceled"
   })
 }
 
 test "a challenge is for one station, and only stations vote" {
   with_server(() => {
-    go = new_go("crane", open_poll("heat-42"))
-    expect send("mold", go).starts_with("stale ")
-    for sender in ["supervisor", "display"] {
+    go = new_go(:crane, open_poll("heat-42"))
+    expect send(:mold, go).starts_with("stale ")
+    for sender in [Party.supervisor, :display] {
       expect send(sender, go).starts_with("forbidden ")
       expect send(sender, "hold").starts_with("forbidden ")
       expect send(sender, "abort {shown("poll")}").starts_with("forbidden ")
@@ -1134,16 +1139,16 @@ test "a challenge is for one station, and only stations vote" {
 test "nobody can speak for anyone else" {
   with_server(() => {
     poll = open_poll("heat-42")
-    for sender in senders {
+    for sender in Party.all {
       command = match sender {
-        "supervisor" => "open {poll} heat-43"
-        "display" => "ask"
+        :supervisor => "open {poll} heat-43"
+        :display => "ask"
         else => "abort {poll}"
       }
 
-      for signer in senders + ["stranger"] {
-        if signer == sender { continue }
-        expect exchange(sender, signed_by(signer, "{sender} t1 {command}")) == ""
+      for key in Party.all.map(party => party.key()) + [strangers_key] {
+        if key == sender.key() { continue }
+        expect exchange(sender.name, signed_with(key, "{sender.name} t1 {command}")) == ""
       }
     }
 
@@ -1153,8 +1158,8 @@ test "nobody can speak for anyone else" {
 
 test "a request that's unsigned or altered is ignored, and doesn't flood the log" {
   with_server(() => {
-    line = "crane t1 {new_go("crane", open_poll("heat-42"))}"
-    signed = signed_by("crane", line)
+    line = "crane t1 {new_go(:crane, open_poll("heat-42"))}"
+    signed = signed_by(:crane, line).utf8_lossy()
     since = checkpoint()
     for datagram in [
       line,
@@ -1174,12 +1179,12 @@ test "a request that's unsigned or altered is ignored, and doesn't flood the log
 
 test "a forger learns neither the key nor the right signature" {
   with_server(() => {
-    sender = each("supervisor", "display", "furnace", "mold", "crane")
-    line = "{sender} t1 hold"
+    sender = each(Party.all)
+    line = "{sender.name} t1 hold"
     since = checkpoint()
-    expect exchange(sender, signed_by("stranger", line)) == ""
-    expect since.was_logged("bad signature") and since.was_logged(sender)
-    for secret in [key_of(sender), codec.hex(sha256.hmac_bytes(key_of(sender), line))] {
+    expect exchange(sender.name, signed_with(strangers_key, line)) == ""
+    expect since.was_logged("bad signature") and since.was_logged(sender.name)
+    for secret in [sender.key(), signature(sender.key(), line)] {
       expect since.places_reached(secret).is_empty()
     }
   })
@@ -1187,7 +1192,7 @@ test "a forger learns neither the key nor the right signature" {
 
 test "the server won't start without every key" {
   with_server(() => {
-    name = each("SUPERVISOR_KEY", "DISPLAY_KEY", "FURNACE_KEY", "MOLD_KEY", "CRANE_KEY")
+    name = each(Party.all).key_variable()
     kill()
     since = checkpoint()
     start(["{name}="])
@@ -1197,14 +1202,15 @@ test "the server won't start without every key" {
 
 test "the server won't start if two parties have the same key" {
   with_server(() => {
-    first = each(0..4)
-    second = each(first + 1..5)
+    index = each(0..4)
+    first = Party.all[index]
+    second = Party.all[each(index + 1..5)]
     kill()
     since = checkpoint()
-    start(["{senders[second].upper_ascii()}_KEY={key_of(senders[first])}"])
+    start(["{second.key_variable()}={first.key()}"])
     expect since.exit_codes() == [2]
-    expect since.was_logged(senders[first]) and since.was_logged(senders[second])
-    expect since.places_reached(key_of(senders[first])).is_empty()
+    expect since.was_logged(first.name) and since.was_logged(second.name)
+    expect since.places_reached(first.key()).is_empty()
   })
 }
 
@@ -1219,9 +1225,9 @@ test "the server won't start with a lifetime that's out of range" {
 test "a request can have 512 bytes, and no more" {
   with_server(() => {
     line = "display t1 ask"
-    longest = line + " ".repeat(512 - signed_by("display", line).size)
-    expect exchange("display", signed_by("display", longest)).starts_with("server t1 ok ")
-    expect exchange("display", signed_by("display", "{longest} "))
+    longest = line + " ".repeat(512 - signed_by(:display, line).size)
+    expect exchange("display", signed_by(:display, longest)).starts_with("server t1 ok ")
+    expect exchange("display", signed_by(:display, "{longest} "))
       .starts_with("server t1 malformed ")
   })
 }
@@ -1229,13 +1235,13 @@ test "a request can have 512 bytes, and no more" {
 test "any blanks can part a request's words, and it needs no newline" {
   with_server(() => {
     poll = open_poll("heat-42")
-    approve("furnace", poll)
-    approve("mold", poll)
-    go = new_go("crane", poll).replace("go ", "go  ")
+    approve(:furnace, poll)
+    approve(:mold, poll)
+    go = new_go(:crane, poll).replace("go ", "go  ")
     ready = "server t1 ok poll={poll} pour=heat-42 state=ready "
-    expect exchange("crane", "{signed_by("crane", "crane  t1\t{go}").trim_end()}\r\n")
+    expect exchange("crane", signed_by(:crane, "crane  t1\t{go}").replace("\n", "\r\n"))
       .starts_with(ready)
-    expect exchange("display", signed_by("display", "display t1 ask").trim_end()).starts_with(ready)
+    expect exchange("display", signed_by(:display, "display t1 ask").trim_end()).starts_with(ready)
   })
 }
 
@@ -1246,7 +1252,7 @@ test "a command that can't be read is reported" {
       "hold on", "abort", "cancel", "cancel 1", "cancel 1-0 now", "finish", "finish 1-0 now",
       "start 1-0", "start 1 c0de",
     ] {
-      expect send("display", command).starts_with("malformed ")
+      expect send(:display, command).starts_with("malformed ")
     }
   })
 }
@@ -1256,41 +1262,41 @@ test "a station's command that can't be read is its hold, and doesn't end the po
     poll = ready_poll()
     command =
       each("abort", "abort P ladle-leak", "abort 7", "hold gas-leak", "HOLD", "go P", "ask now", "")
-    reply = send("crane", command.replace("P", poll))
+    reply = send(:crane, command.replace("P", poll))
     standing = "poll={poll} pour=heat-42 state=waiting furnace=go mold=go crane=hold"
     challenge = field(reply, "challenge")
     expect reply == "malformed {standing} challenge={challenge}"
-    expect send("display", "ask") == "ok {standing}"
-    expect field(send("crane", "go {poll} {challenge}"), "state") == "ready"
+    expect send(:display, "ask") == "ok {standing}"
+    expect field(send(:crane, "go {poll} {challenge}"), "state") == "ready"
   })
 }
 
 test "a request that ends at its tag is a hold too" {
   with_server(() => {
     _ = ready_poll()
-    expect exchange("crane", signed_by("crane", "crane t1")).starts_with("server t1 malformed ")
-    expect send("display", "ask").ends_with("state=waiting furnace=go mold=go crane=hold")
+    expect exchange("crane", signed_by(:crane, "crane t1")).starts_with("server t1 malformed ")
+    expect send(:display, "ask").ends_with("state=waiting furnace=go mold=go crane=hold")
   })
 }
 
 test "a command that can't be read withdraws its station's challenges" {
   with_server(() => {
     poll = ready_poll()
-    before = field(send("mold", "ask"), "challenge")
-    reply = send("mold", "hold gas-leak")
+    before = field(send(:mold, "ask"), "challenge")
+    reply = send(:mold, "hold gas-leak")
     after = field(reply, "challenge")
     expect reply.starts_with("malformed ") and after != before
-    expect send("mold", "go {poll} {before}")
+    expect send(:mold, "go {poll} {before}")
       .starts_with("stale poll={poll} pour=heat-42 state=waiting furnace=go mold=hold crane=go ")
-    expect send("mold", "go {poll} {after}").starts_with("ok poll={poll} pour=heat-42 state=ready ")
+    expect send(:mold, "go {poll} {after}").starts_with("ok poll={poll} pour=heat-42 state=ready ")
   })
 }
 
 test "a command that can't be read leaves an aborted poll as it is" {
   with_server(() => {
     poll = ready_poll()
-    _ = send("mold", "abort {poll}")
-    expect send("crane", "abort") == "malformed poll={poll} pour=heat-42 state=aborted by=mold"
+    _ = send(:mold, "abort {poll}")
+    expect send(:crane, "abort") == "malformed poll={poll} pour=heat-42 state=aborted by=mold"
   })
 }
 
@@ -1298,12 +1304,12 @@ test "neither another party's mistake nor its own forbidden open puts a station 
   with_server(() => {
     poll = ready_poll()
     ready = "poll={poll} pour=heat-42 state=ready "
-    expect send("supervisor", "abort").starts_with("malformed {ready}")
-    expect send("display", "HOLD").starts_with("malformed {ready}")
-    expect exchange("crane", signed_by("mold", "crane t1 abort")) == ""
-    expect send("display", "ask").starts_with("ok {ready}")
+    expect send(:supervisor, "abort").starts_with("malformed {ready}")
+    expect send(:display, "HOLD").starts_with("malformed {ready}")
+    expect exchange("crane", signed_by(:mold, "crane t1 abort")) == ""
+    expect send(:display, "ask").starts_with("ok {ready}")
 
-    reply = send("furnace", "open {poll} heat-43")
+    reply = send(:furnace, "open {poll} heat-43")
     expect reply.starts_with("forbidden {ready}") and field(reply, "furnace") == "go"
   })
 }
@@ -1324,7 +1330,7 @@ fn untagged_stops() -> List<List<u8>> {
 test "a station's datagram that's too long or isn't UTF-8 is malformed, and halts the pour" {
   with_server(() => {
     poll = pouring_poll()
-    expect exchange("crane", signed_bytes("crane", unreadable_stops(poll)[each(0..3)]))
+    expect exchange("crane", signed_by(:crane, unreadable_stops(poll)[each(0..3)]))
       .starts_with("server t1 malformed poll={poll} pour=heat-42 state=halted by=crane why=hold ")
   })
 }
@@ -1332,8 +1338,8 @@ test "a station's datagram that's too long or isn't UTF-8 is malformed, and halt
 test "a station's datagram with no valid tag gets no reply, and halts the pour" {
   with_server(() => {
     _ = pouring_poll()
-    expect exchange("crane", signed_bytes("crane", untagged_stops()[each(0..2)])) == ""
-    expect send("display", "ask").contains(" state=halted by=crane why=hold ")
+    expect exchange("crane", signed_by(:crane, untagged_stops()[each(0..2)])) == ""
+    expect send(:display, "ask").contains(" state=halted by=crane why=hold ")
   })
 }
 
@@ -1341,22 +1347,14 @@ test "nobody else's unreadable datagram halts the pour" {
   with_server(() => {
     poll = pouring_poll()
     for line in unreadable_stops(poll) + untagged_stops() {
-      expect exchange("crane", signed_bytes("mold", line)) == ""
+      expect exchange("crane", signed_by(:mold, line)) == ""
     }
 
-    expect exchange("crane", exchange("crane", signed_by("crane", "crane t1 ask"))) == ""
-    expect send("supervisor", "finish {poll} {"x".repeat(500)}").starts_with("malformed ")
-    reply = send("display", "ask")
+    expect exchange("crane", exchange("crane", signed_by(:crane, "crane t1 ask"))) == ""
+    expect send(:supervisor, "finish {poll} {"x".repeat(500)}").starts_with("malformed ")
+    reply = send(:display, "ask")
     expect field(reply, "state") == "pouring" and reply.ends_with(" furnace=go mold=go crane=go")
   })
-}
-
-table Party  | is_station: Bool {
-  supervisor | false
-  display    | false
-  furnace    | true
-  mold       | true
-  crane      | true
 }
 
 type UdpSize = Int where 513 <= it <= 65_507
@@ -1371,15 +1369,15 @@ type Flaw =
 
 fn Flaw.keeps_tag(self) -> Bool { self is :too_long(_, _) | :not_utf8(_) }
 
-fn Flaw.line(self, sender: Str, command: Str) -> List<u8> {
-  whole = "{sender} t1 {command}"
+fn Flaw.line(self, sender: Party, command: Str) -> List<u8> {
+  whole = "{sender.name} t1 {command}"
   match self {
     :too_long(size, filler) =>
       concat([whole, " ", List.filled(size - signed_by(sender, "{whole} ").size, filler)])
     :not_utf8(reason) => concat([whole, [0xff], reason])
-    :long_tag => concat([sender, " ", "t".repeat(65), " ", command])
-    :unprintable_tag(tail) => concat([sender, " t", [0x7f], tail, " ", command])
-    :name_alone => copy sender.bytes
+    :long_tag => concat([sender.name, " ", "t".repeat(65), " ", command])
+    :unprintable_tag(tail) => concat([sender.name, " t", [0x7f], tail, " ", command])
+    :name_alone => copy sender.name.bytes
   }
 }
 
@@ -1392,10 +1390,7 @@ test "an unreadable datagram is a hold just when a station signed it, and does n
     poll = pouring_poll()
     command = sim.one_of(["ask", "hold", "abort P", "go P c0de", "finish P", "cancel P"])
     signer = forger else sender
-    reply = exchange(
-      sender.name,
-      signed_bytes(signer.name, flaw.line(sender.name, command.replace("P", poll))),
-    )
+    reply = exchange(sender.name, signed_by(signer, flaw.line(sender, command.replace("P", poll))))
     state: Text = if signer == sender and sender.is_station {
       " state=halted by={sender.name} why=hold "
     } else {
@@ -1408,20 +1403,20 @@ test "an unreadable datagram is a hold just when a station signed it, and does n
       expect reply == ""
     }
 
-    expect send("display", "ask").contains(state)
+    expect send(:display, "ask").contains(state)
   })
 }
 
 // Returns the crane's request with blanks after its signature, which anyone could have added.
 fn padded(command: Str) -> Text {
-  signed_by("crane", "crane t1 {command}").pad_end(each(513, 65_507), each(' ', '\n'))
+  signed_by(:crane, "crane t1 {command}").utf8_lossy().pad_end(each(513, 65_507), each(' ', '\n'))
 }
 
 test "padding a station's request can't turn it into a hold" {
   with_server(() => {
     poll = pouring_poll()
-    longest_ask = "ask".pad_end(512 - signed_by("crane", "crane t1 ").size)
-    command = each("ask", longest_ask, new_go("crane", poll), "open {poll} heat-43")
+    longest_ask = "ask".pad_end(512 - signed_by(:crane, "crane t1 ").size)
+    command = each("ask", longest_ask, new_go(:crane, poll), "open {poll} heat-43")
     expect exchange("crane", padded(command)) == ""
     expect shown("state") == "pouring"
   })
@@ -1430,7 +1425,7 @@ test "padding a station's request can't turn it into a hold" {
 test "a station's request that fills 512 bytes with no newline is a hold once it has one" {
   with_server(() => {
     pour = "poll={pouring_poll()} pour=heat-42"
-    too_long = signed_by("crane", "crane t1 ask".pad_end(513 - signed_by("crane", "").size))
+    too_long = signed_by(:crane, "crane t1 ask".pad_end(513 - signed_by(:crane, "").size))
     expect too_long.size == 513 and too_long.trim_end().size == 512
     expect exchange("crane", too_long.trim_end()).starts_with("server t1 ok {pour} state=pouring ")
     expect exchange("crane", too_long)
@@ -1451,11 +1446,11 @@ test "a padded stop is still a hold, and doesn't end the poll" {
 test "a datagram that isn't a request gets no reply" {
   with_server(() => {
     for line in ["display", "ladle t1 ask", "server t1 ok", "display {"t".repeat(65)} ask"] {
-      expect exchange("display", signed_by("display", line)) == ""
+      expect exchange("display", signed_by(:display, line)) == ""
     }
 
     expect exchange("display", [0xff, 0]) == ""
-    expect send("display", "ask").starts_with("ok ")
+    expect send(:display, "ask").starts_with("ok ")
   })
 }
 
