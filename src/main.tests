@@ -9,24 +9,24 @@ import server/scenarios {
 
 with scenarios
 
-table Party  | is_station: Bool {
-  supervisor | false
-  display    | false
-  furnace    | true
-  mold       | true
-  crane      | true
+pub table Party | is_station: Bool {
+  supervisor    | false
+  display       | false
+  furnace       | true
+  mold          | true
+  crane         | true
 }
 
-const stations: List<Party> = Party.all.filter(party => party.is_station)
+pub const stations: List<Party> = Party.all.filter(party => party.is_station)
 const default_lifetime_ms = 2000
 
-fn Party.key(self) -> Text { "the test key of the {@name}" }
+pub fn Party.key(self) -> Text { "the test key of the {@name}" }
 
-fn Party.key_variable(self) -> Text { "{@name.upper_ascii()}_KEY" }
+pub fn Party.key_variable(self) -> Text { "{@name.upper_ascii()}_KEY" }
 
-const strangers_key = "the test key of a stranger"
+pub const strangers_key = "the test key of a stranger"
 
-fn with_server(scenario: fn()) {
+pub fn with_server(scenario: fn()) {
   variables = Party.all.map(party => "{party.key_variable()}={party.key()}")
   settings = ["--listen", "127.0.0.1:8090"] + variables.map(variable => variable[..])
   scenarios.run(main, settings: settings, () => {
@@ -36,20 +36,28 @@ fn with_server(scenario: fn()) {
   })
 }
 
-fn signature(key: Str, line: [u8]) -> Text { codec.hex(sha256.hmac_bytes(key, line)) }
+pub fn restart_with_lifetime(lifetime_ms: Int) {
+  kill()
+  start(["--listen", "127.0.0.1:8090", "--lifetime", "{lifetime_ms}ms"])
+}
 
-fn signed_with(key: Str, line: [u8]) -> List<u8> { concat([line, " {signature(key, line)}\n"]) }
+// Lets the clock reach a time that's counted as a checkpoint's is.
+pub fn wait_until(ms: Int) { wait(1ms * (ms - checkpoint().at)) }
 
-fn signed_by(party: Party, line: [u8]) -> List<u8> { signed_with(party.key(), line) }
+pub fn signature(key: Str, line: [u8]) -> Text { codec.hex(sha256.hmac_bytes(key, line)) }
+
+pub fn signed_with(key: Str, line: [u8]) -> List<u8> { concat([line, " {signature(key, line)}\n"]) }
+
+pub fn signed_by(party: Party, line: [u8]) -> List<u8> { signed_with(party.key(), line) }
 
 // Sends one datagram from the named socket, and returns the reply, which is empty if none came.
-fn exchange(socket: Str, datagram: [u8], timeout: Duration = 100ms) -> Text {
+pub fn exchange(socket: Str, datagram: [u8], timeout: Duration = 100ms) -> Text {
   write_bytes(socket, datagram, timeout).bytes().utf8_lossy()
 }
 
 // Sends a command, and returns what the reply has between its tag and its signature. Sending it
 // again with the same tag makes a copy.
-fn send(sender: Party, command: Str, tag: Str = "t1") -> Text {
+pub fn send(sender: Party, command: Str, tag: Str = "t1") -> Text {
   // A simulation makes each of the server's steps a little late, which adds up if requests queue.
   reply = exchange(sender.name, signed_by(sender, "{sender.name} {tag} {command}"), timeout: 1s)
   (line, _) = reply.cut_last(' ')
@@ -57,34 +65,34 @@ fn send(sender: Party, command: Str, tag: Str = "t1") -> Text {
   line.strip_prefix("server {tag} ") else panic("not a reply: {reply}")
 }
 
-fn field(reply: Str, name: Str) -> Text {
+pub fn field(reply: Str, name: Str) -> Text {
   reply.words().filter_map(word => word.strip_prefix("{name}=")).first()
     else panic("no {name} in {reply}")
 }
 
-fn shown(name: Str) -> Text { field(send(:display, "ask"), name) }
+pub fn shown(name: Str) -> Text { field(send(:display, "ask"), name) }
 
 // Returns the new poll's id.
-fn open_poll(pour: Str) -> Text {
+pub fn open_poll(pour: Str) -> Text {
   reply = send(:supervisor, "open {shown("poll")} {pour}")
   expect reply.starts_with("ok ")
   field(reply, "poll")
 }
 
 // Fetches a challenge, and returns a go that answers it.
-fn new_go(station: Party, poll: Str) -> Text {
+pub fn new_go(station: Party, poll: Str) -> Text {
   "go {poll} {field(send(station, "ask"), "challenge")}"
 }
 
-fn approve(station: Party, poll: Str) {
+pub fn approve(station: Party, poll: Str) {
   expect send(station, new_go(station, poll)).starts_with("ok ")
 }
 
-fn approve_all(poll: Str) {
+pub fn approve_all(poll: Str) {
   for station in stations { approve(station, poll) }
 }
 
-fn ready_poll() -> Text {
+pub fn ready_poll() -> Text {
   poll = open_poll("heat-42")
   approve_all(poll)
   expect shown("state") == "ready"
@@ -92,26 +100,39 @@ fn ready_poll() -> Text {
 }
 
 // Fetches a challenge, and returns a start that answers it.
-fn new_start(poll: Str) -> Text {
+pub fn new_start(poll: Str) -> Text {
   "start {poll} {field(send(:supervisor, "ask"), "challenge")}"
 }
 
 // Returns the start that it sent.
-fn start_pour(poll: Str) -> Text {
+pub fn start_pour(poll: Str) -> Text {
   command = new_start(poll)
   expect send(:supervisor, command).starts_with("ok poll={poll} pour=heat-42 state=pouring ")
   command
 }
 
-fn pouring_poll() -> Text {
+pub fn pouring_poll() -> Text {
   poll = ready_poll()
   _ = start_pour(poll)
   poll
 }
 
 // Returns what the log has said about polls.
-fn poll_log(since: scenarios.Checkpoint) -> List<Text> {
+pub fn poll_log(since: scenarios.Checkpoint) -> List<Text> {
   since.log_lines().filter_map(line => "poll {try line.cut_text("poll ").1}")
+}
+
+// Counts the bits that aren't the same in all of these hex numbers, which have to be equally long.
+pub fn count_varying_bits(numbers: [Text]) -> Int {
+  samples = numbers.map(number => codec.from_hex(number) else panic("not hex: {number}"))
+  var count = 0
+  for index, first in samples[0] {
+    for bit in 0..8 {
+      if samples.any(sample => ((sample[index] ^ first) >> bit) & 1 == 1) { count += 1 }
+    }
+  }
+
+  count
 }
 
 test "anyone may ask, and there's no poll at first" {
@@ -204,11 +225,6 @@ test "a station that falls silent takes ready away, however often its last go is
   })
 }
 
-fn restart_with_lifetime(lifetime_ms: Int) {
-  kill()
-  start(["--listen", "127.0.0.1:8090", "--lifetime", "{lifetime_ms}ms"])
-}
-
 test "a display is told just what's left of the oldest approval, up to 2 seconds" {
   with_server(() => {
     lifetime_ms = each(500, 1777, default_lifetime_ms, 60_000)
@@ -250,19 +266,6 @@ test "approvals and challenges run out while the server's machine is asleep"
     approve_all(poll)
     expect shown("state") == "ready"
   })
-}
-
-// Counts the bits that aren't the same in all of these hex numbers, which have to be equally long.
-fn count_varying_bits(numbers: [Text]) -> Int {
-  samples = numbers.map(number => codec.from_hex(number) else panic("not hex: {number}"))
-  var count = 0
-  for index, first in samples[0] {
-    for bit in 0..8 {
-      if samples.any(sample => ((sample[index] ^ first) >> bit) & 1 == 1) { count += 1 }
-    }
-  }
-
-  count
 }
 
 test "challenges never repeat, and vary in all of their 128 bits" {
@@ -891,9 +894,6 @@ test "the supervisor's commands are forbidden to others, and are a station's hol
     expect send(:crane, overtaken).starts_with("stale {held}")
   })
 }
-
-// Lets the clock reach a time that's counted as a checkpoint's is.
-fn wait_until(ms: Int) { wait(1ms * (ms - checkpoint().at)) }
 
 test "a poll's own lifetime is how long its gos last, and is in every reply" {
   with_server(() => {
