@@ -1,11 +1,10 @@
-// These tests run the real main on a simulated network and clock.
+// The helpers for scenes, which run the real main on a simulated network and clock. The scenes
+// about starting and stopping are here, and the rest are in scenes/, with a file for each subject.
 import sha256
 import sim
 import tasks
 import unix
-import server/scenarios {
-  checkpoint, kill, move_clock, send_sigterm, start, udp_connect_to, wait, write_bytes,
-}
+import server/scenarios { checkpoint, kill, send_sigterm, start, udp_connect_to, wait, write_bytes }
 
 with scenarios
 
@@ -18,7 +17,6 @@ pub table Party | is_station: Bool {
 }
 
 pub const stations: List<Party> = Party.all.filter(party => party.is_station)
-const default_lifetime_ms = 2000
 
 pub fn Party.key(self) -> Text { "the test key of the {@name}" }
 
@@ -133,203 +131,6 @@ pub fn count_varying_bits(numbers: [Text]) -> Int {
   }
 
   count
-}
-
-test "anyone may ask, and there's no poll at first" {
-  with_server(() => {
-    for sender in Party.all {
-      expect send(sender, "ask") == "ok poll={shown("poll")} state=no_poll"
-    }
-  })
-}
-
-test "the supervisor opens a poll, and nobody else can" {
-  with_server(() => {
-    since = checkpoint()
-    poll = open_poll("heat-42")
-    expect since.was_logged("poll 1 opened for heat-42")
-    for sender in [Party.display] + stations {
-      expect send(sender, "open {poll} heat-43").starts_with("forbidden ")
-    }
-
-    expect send(:display, "ask").starts_with("ok poll={poll} pour=heat-42 state=waiting")
-  })
-}
-
-test "a repeated or late request to open a poll changes nothing" {
-  with_server(() => {
-    before = shown("poll")
-    first = open_poll("heat-42")
-    expect send(:supervisor, "open {before} heat-42").starts_with("ok poll={first} ")
-    expect send(:supervisor, "open {before} heat-41").starts_with("wrong_poll poll={first} ")
-
-    second = open_poll("heat-42")
-    expect second != first
-    expect send(:supervisor, "open {before} heat-42").starts_with("wrong_poll poll={second} ")
-  })
-}
-
-test "an open that names the largest or the smallest number is only the wrong poll" {
-  with_server(() => {
-    poll = open_poll("heat-42")
-    far = "{poll.cut('-').0}-{each(Int.max_value(), Int.min_value())}"
-    expect send(:supervisor, "open {far} heat-42").starts_with("wrong_poll poll={poll} ")
-  })
-}
-
-test "a request from before a restart can't open a poll after it" {
-  with_server(() => {
-    before = shown("poll")
-    first = open_poll("heat-42")
-    kill()
-    start([])
-    expect send(:supervisor, "open {before} heat-42").starts_with("wrong_poll ")
-    expect shown("state") == "no_poll"
-    expect open_poll("heat-42") != first
-  })
-}
-
-test "ready takes a go from every station" {
-  with_server(() => {
-    poll = open_poll("heat-42")
-    last = each(stations)
-    for station in stations {
-      if station != last { approve(station, poll) }
-    }
-
-    expect shown("state") == "waiting" and shown(last.name) == "silent"
-    approve(last, poll)
-    reply = send(:display, "ask")
-    left = field(reply, "for_ms")
-    expect reply
-      == "ok poll={poll} pour=heat-42 state=ready for_ms={left} furnace=go mold=go crane=go"
-  })
-}
-
-test "a station that falls silent takes ready away, however often its last go is repeated" {
-  with_server(() => {
-    poll = ready_poll()
-    last_go = new_go(:crane, poll)
-    expect send(:crane, last_go).starts_with("ok ")
-    move_clock(-1h)  // The date plays no part.
-    for _ in 0..4 {
-      wait(500ms)
-      approve(:furnace, poll)
-      approve(:mold, poll)
-      expect send(:crane, last_go).starts_with("stale ")
-    }
-
-    expect send(:display, "ask").ends_with("state=waiting furnace=go mold=go crane=lapsed")
-    approve(:crane, poll)
-    expect shown("state") == "ready"
-  })
-}
-
-test "a display is told just what's left of the oldest approval, up to 2 seconds" {
-  with_server(() => {
-    lifetime_ms = each(500, 1777, default_lifetime_ms, 60_000)
-    if lifetime_ms != default_lifetime_ms { restart_with_lifetime(lifetime_ms) }
-    poll = open_poll("heat-42")
-    oldest = each(stations)
-    challenged_at = checkpoint().at
-    approve(oldest, poll)
-    for station in stations {
-      if station != oldest { approve(station, poll) }
-    }
-
-    asked_at = checkpoint().at
-    expect shown("for_ms") == "{min(lifetime_ms - (asked_at - challenged_at), 2000)}"
-    if lifetime_ms > 2000 {
-      wait_until(challenged_at + lifetime_ms - 1999)
-      expect shown("for_ms") == "1999"
-    }
-  })
-}
-
-test "a go that's delayed for its whole lifetime is refused" {
-  with_server(() => {
-    delayed = new_go(:mold, open_poll("heat-42"))
-    wait(2s)
-    expect send(:mold, delayed).starts_with("stale ")
-    expect shown("mold") == "silent"
-  })
-}
-
-test "approvals and challenges run out while the server's machine is asleep"
-    with Process = unix.FakeProcess.new() {
-  with_server(() => {
-    poll = ready_poll()
-    delayed = new_go(:mold, poll)
-    Process.time_asleep += each(2s, 1h)
-    expect send(:display, "ask").ends_with("state=waiting furnace=lapsed mold=lapsed crane=lapsed")
-    expect send(:mold, delayed).starts_with("stale ")
-    approve_all(poll)
-    expect shown("state") == "ready"
-  })
-}
-
-test "challenges never repeat, and vary in all of their 128 bits" {
-  with_server(() => {
-    _ = open_poll("heat-42")
-    challenges = List.filled_by(48, index => field(send(stations[index % 3], "hold"), "challenge"))
-    expect Set.of(challenges).size == 48
-    expect count_varying_bits(challenges) == 128
-  })
-}
-
-test "a go that a hold overtook doesn't count" {
-  with_server(() => {
-    poll = ready_poll()
-    overtaken = new_go(:mold, poll)
-    reply = send(:mold, "hold")
-    expect field(reply, "state") == "waiting"
-    expect send(:mold, overtaken).starts_with("stale ")
-    expect shown("mold") == "hold"
-    expect field(send(:mold, "go {poll} {field(reply, "challenge")}"), "state") == "ready"
-  })
-}
-
-test "a go that a newer go overtook doesn't count, or shorten the approval" {
-  with_server(() => {
-    poll = open_poll("heat-42")
-    overtaken = new_go(:mold, poll)
-    wait(1s)
-    approve(:mold, poll)
-    expect send(:mold, overtaken).starts_with("stale ")
-    wait(1s)
-    expect shown("mold") == "go"
-  })
-}
-
-test "a hold wins a race with the go before it, while the others vote" {
-  with_server(() => {
-    poll = open_poll("heat-42")
-    udp_connect_to("detour", 8090)
-    go = new_go(:crane, poll)
-    hold = each("hold", "hold gas-leak")
-    simulate(only: [], () => {
-      _ = tasks.all(
-        () => exchange("detour", signed_by(:crane, "crane t0 {go}")),
-        () => send(:crane, hold),
-        () => approve(:furnace, poll),
-        () => approve(:mold, poll),
-      )
-    })
-
-    expect send(:display, "ask").ends_with("state=waiting furnace=go mold=go crane=hold")
-  })
-}
-
-test "no approval carries into a new poll" {
-  with_server(() => {
-    first = ready_poll()
-    old_token = field(send(:crane, "ask"), "challenge")
-    second = open_poll("heat-42")
-    expect send(:crane, "go {first} {old_token}").starts_with("wrong_poll ")
-    expect send(:crane, "go {second} {old_token}").starts_with("stale ")
-    expect send(:crane, new_go(:crane, first)).starts_with("wrong_poll ")
-    expect send(:display, "ask").ends_with("state=waiting furnace=silent mold=silent crane=silent")
-  })
 }
 
 test "an abort from any station ends the poll, whatever arrives afterward" {
@@ -474,15 +275,6 @@ test "the log has one line for each poll's first abort, while it's current or wa
   })
 }
 
-test "there's nothing to vote on before the first poll" {
-  with_server(() => {
-    poll = shown("poll")
-    expect send(:mold, "abort {poll}") == "wrong_poll poll={poll} state=no_poll"
-    expect send(:mold, "go {poll} 00") == "wrong_poll poll={poll} state=no_poll"
-    _ = ready_poll()
-  })
-}
-
 test "a restart doesn't bring back an aborted poll or its approvals" {
   with_server(() => {
     poll = ready_poll()
@@ -494,19 +286,6 @@ test "a restart doesn't bring back an aborted poll or its approvals" {
     for index, station in stations { expect send(station, gos[index]).starts_with("wrong_poll ") }
 
     expect send(:display, "ask").ends_with("state=waiting furnace=silent mold=silent crane=silent")
-  })
-}
-
-test "the ids of different runs never repeat, and vary in 63 bits" {
-  with_server(() => {
-    runs = List.filled_by(48, _ => {
-      kill()
-      start([])
-      copy shown("poll").cut('-').0
-    })
-
-    expect Set.of(runs).size == 48
-    expect count_varying_bits(runs) == 63
   })
 }
 
@@ -867,34 +646,6 @@ test "the supervisor cancels a poll, which only an abort can then change" {
   })
 }
 
-test "the supervisor's commands have to name the current poll" {
-  with_server(() => {
-    command = each("start P c0de", "finish P", "cancel P", "lifetime P 4000")
-    before = shown("poll")
-    expect send(:supervisor, command.replace("P", before))
-      == "wrong_poll poll={before} state=no_poll"
-    first = open_poll("heat-41")
-    second = ready_poll()
-    expect send(:supervisor, command.replace("P", first))
-      .starts_with("wrong_poll poll={second} pour=heat-42 state=ready ")
-  })
-}
-
-test "the supervisor's commands are forbidden to others, and are a station's hold" {
-  with_server(() => {
-    first = open_poll("heat-41")
-    poll = ready_poll()
-    command = each("start P c0de", "finish P", "cancel P", "lifetime P 4000")
-      .replace("P", each(poll, first))
-    expect send(:display, command).starts_with("forbidden poll={poll} pour=heat-42 state=ready ")
-
-    overtaken = new_go(:crane, poll)
-    held = "poll={poll} pour=heat-42 state=waiting furnace=go mold=go crane=hold "
-    expect send(:crane, command).starts_with("forbidden {held}")
-    expect send(:crane, overtaken).starts_with("stale {held}")
-  })
-}
-
 test "a poll's own lifetime is how long its gos last, and is in every reply" {
   with_server(() => {
     poll = open_poll("heat-42")
@@ -1121,18 +872,6 @@ test "the server's own lifetime can be set too, and an ended poll's can't" {
     expect send(:supervisor, "lifetime {poll} 4000").starts_with("already_set {pour} ")
     expect send(:supervisor, "cancel {poll}") == "ok {pour} state=canceled"
     expect send(:supervisor, "lifetime {poll} {each(2000, 4000)}") == "ended {pour} state=canceled"
-  })
-}
-
-test "a challenge is for one station, and only stations vote" {
-  with_server(() => {
-    go = new_go(:crane, open_poll("heat-42"))
-    expect send(:mold, go).starts_with("stale ")
-    for sender in [Party.supervisor, :display] {
-      expect send(sender, go).starts_with("forbidden ")
-      expect send(sender, "hold").starts_with("forbidden ")
-      expect send(sender, "abort {shown("poll")}").starts_with("forbidden ")
-    }
   })
 }
 
