@@ -21,7 +21,7 @@ Blanks after a signature aren't signed, so rule 6 comes before rule 7 for a stat
 - An abort in mid-pour ends the poll without halting it first.
 - A halt names the station whose go ran out first, however late the server notices. A go that runs out just as a hold arrives comes before that hold. A longer lifetime never undoes a break.
 - A display's answer that holds off a shorter lifetime covers a station's later gos too, until that station holds.
-- A station that asks again within 100 ms may get the same challenge, so its go can last that much less. So may the supervisor, whose challenge lasts from the last reply that had it.
+- A station that asks again within 100 ms may get the same challenge, so its go can last that much less. The supervisor may get the same one too, but loses no time by it.
 - The log has a line when a poll is opened, started, halted, finished, canceled or aborted, one with the number when its lifetime is set, and at most one every 10 seconds about a bad signature. A lapse's line waits for the next signed request.
 - The first abort of the poll that the current one replaced logs `poll N aborted late by STATION`. No later one does, even if the first came before the poll was replaced, and nor does an abort of an older poll.
 - The exit code is 0 after a stop signal, 2 for a bad option or key, and 1 if the server can't listen.

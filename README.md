@@ -40,6 +40,9 @@ This plays every part of a whole pour, in the same bash shell:
 - **Anyone can turn a station's longest request into a hold.** If an `ask`, `go` or `open` fills all 512 bytes with no newline, a copy with a blank added is too long, and counts as that station's hold. So a station ends each request with a newline, within the 512 bytes.
 
 ## The protocol
+This part is for the author of a station, a display or the supervisor's program.
+
+### Requests and replies
 A request is one datagram of up to 512 bytes, and gets one reply. Both are a line of ASCII words:
 
     SENDER TAG COMMAND SIGNATURE
@@ -57,7 +60,7 @@ SENDER is `supervisor`, `display`, `furnace`, `mold` or `crane`. TAG is any word
 | `lifetime POLL MS` | the supervisor | Sets how long gos and challenges last in POLL, once, though the supervisor's challenge never lasts over 2 seconds. MS is from 500 to 60000 milliseconds, in digits alone. Repeating the same number gets `ok`, and changes nothing. |
 | `go POLL CHALLENGE` | a station | Approves POLL. |
 | `hold` | a station | Withdraws its approval, and every challenge that it has been given. |
-| `abort POLL` | a station | Ends POLL for good, even if it was finished or canceled. If that isn't the current poll, it counts as a hold, and it's logged if it's the first abort of the poll that the current one replaced. |
+| `abort POLL` | a station | Ends POLL for good, even if it was finished or canceled. If that isn't the current poll, it counts as a hold. |
 
 | Outcome | Meaning |
 |-|-|
@@ -69,7 +72,7 @@ SENDER is `supervisor`, `display`, `furnace`, `mold` or `crane`. TAG is any word
 | `not_started` | The finish came before any start, or is a copy of one that did. |
 | `busy` | The open would replace a poll that's pouring or halted, or is a copy of one that would have. |
 | `already_set` | The poll's lifetime has been set to another number. |
-| `forbidden` | This sender can't give that command. A station's `start`, `finish`, `cancel` or `lifetime` counts as a hold. |
+| `forbidden` | This sender can't give that command. A station's `start`, `finish`, `cancel` or `lifetime` counts as a hold, but its `open` doesn't. |
 | `malformed` | The command is missing or can't be read, or the datagram is over 512 bytes or isn't UTF-8. From a station, it counts as a hold. |
 
 Whatever the outcome, the reply says how things now stand:
@@ -83,29 +86,49 @@ Whatever the outcome, the reply says how things now stand:
     poll=ID pour=heat-42 state=canceled
     poll=ID pour=heat-42 state=aborted by=mold
 
-Once a poll's lifetime has been set, every reply about it has `lifetime_ms=MS` straight after `pour`. A station that hasn't voted is `silent`, and one whose go has run out is `lapsed`. A poll is open until it's finished, canceled or aborted. While it's open, a reply to a station also has `challenge=TOKEN`. So does a reply to the supervisor while the poll is ready, or is halted with all three approving.
+A poll is *open* until it's finished, canceled or aborted. A station that hasn't voted is `silent`, and one whose go has run out is `lapsed`. `for_ms` is the time until the first of the three gos runs out, or the lifetime, or 2000, whichever is least, and it's rounded down. If several stations abort, `by` names the first. Once a poll's lifetime has been set, every reply about it has `lifetime_ms=MS` straight after `pour`.
 
-**A break halts the pour.** A *break* is any moment when some station has no recent go, even if no request arrives during it. The poll stays halted until a new start, and never shows ready or waiting again. `by` names the station that caused the break, and in a tie the first of furnace, mold and crane. `why` is `lapsed`, or `hold` for anything that counts as one. Neither changes during that halt. `halts` counts the times that the poll went from pouring to halted. Before the first start, a break only means waiting.
+### Challenges
+While a poll is open, a reply to a station also has `challenge=TOKEN`. So does a reply to the supervisor while the poll is ready, or is halted with all three approving.
 
-**How a go proves that it's recent.** A challenge is random, so a go that quotes one was sent after the server issued it. The go's lifetime runs from that moment, on the server's own steady clock, so a delay only shortens it. That clock is the time since its machine started, which goes on counting while the machine is suspended. After a hold, a go needs a challenge that was issued after the hold arrived, so it can't be the older of the two.
+A challenge is random, so a go that quotes one was sent after the server issued it. The go's lifetime runs from that moment, on the server's own steady clock, so a delay only shortens it. That clock is the time since its machine started, which goes on counting while the machine is suspended.
 
-**A poll's own lifetime** can be set while it's waiting, ready, pouring or halted, and the next poll starts with the server's again. It applies at once to the gos and challenges that are already there, so the crews needn't approve again. A shorter one can halt the pour, if a go is already older than that. There are two exceptions:
-- **A shorter lifetime doesn't cut off an answer that a display has been given,** since the display may hear nothing more. The approvals last until that answer's `for_ms` has run out, which is at most 2 seconds later. A hold or an abort still counts at once, and no new `for_ms` is more than MS. For a short lifetime to apply throughout, set it before the poll is first ready.
+A go that counts uses up its challenge and all of that station's older ones. A go that's refused leaves the station's vote as it was. After a hold, a go needs a challenge that was issued after the hold arrived, so it can't be the older of the two.
+
+### Breaks and halts
+A *break* is any moment when some station has no recent go, even if no request arrives during it. Before the first start, a break only means waiting. After that it halts the pour. The poll stays halted until a new start, and never shows ready or waiting again.
+
+`by` names the station that caused the break, and in a tie the first of furnace, mold and crane. `why` is `lapsed`, or `hold` for anything that counts as one. Neither changes during that halt. `halts` counts the times that the poll went from pouring to halted.
+
+### A poll's own lifetime
+The supervisor can set the lifetime of an open poll, and the next poll starts with the server's again. It applies at once to the gos and challenges that are already there, so the crews needn't approve again. A shorter one can halt the pour, if a go is already older than that. There are two exceptions:
+- **A shorter lifetime doesn't cut off an answer that a display has been given,** since the display may hear nothing more. The approvals last until that answer's `for_ms` has run out, which is at most 2 seconds later. Until then, replies can say ready or pouring, and a start can succeed, on gos that are older than `lifetime_ms`. Those gos run out together, so a halt counts them as a tie. A hold or an abort still counts at once. For a short lifetime to apply throughout, set it before the poll is first ready.
 - **A longer lifetime doesn't bring back a go or a challenge that has run out.** That station stays `lapsed` until its next go.
 
-**The supervisor** starts with a challenge that it was given in this poll, with no break since. The challenge lasts 2 seconds or the lifetime, whichever is less, so a start that's held up for longer gets `stale`. No late or repeated start resumes a halted pour. A `stale` reply has a new challenge, but the supervisor's program mustn't answer it by itself: there may have been a break, and a person has to decide whether to carry on. While it waits for a reply, it repeats the same start.
+Only a display can rely on `for_ms` in that way. A shorter lifetime can cut off the one in a reply to a station or the supervisor.
 
-**A `finish` that got `not_started`, or an `open` that got `busy`, stays refused.** A copy, which has the same tag and command, gets that same outcome for as long as its poll is current, and changes nothing. So to try again, the supervisor uses a new tag. There's no limit on how many are remembered. Each takes about 250 bytes until the next poll is opened, and only the supervisor can add one.
+### Writing a station
+A station sends its crew's current vote several times in each lifetime, with the challenge from its latest reply, and keeps on while the poll is pouring or halted. Every 250 ms suits the default lifetime, and `lifetime_ms` says if the poll has another.
 
-**A station** sends its crew's current vote several times in each lifetime (every 250 ms suits the default, and `lifetime_ms` says if the poll has another), with the challenge from its latest reply, and keeps on while the poll is pouring or halted. A go or an abort names the poll that the crew decided on. When the id changes, the station holds until the crew approves the new poll. It repeats an abort until a reply says `aborted` *of that poll*, since a late reply may be about an earlier one. If a reply shows another poll while the danger lasts, it aborts that too.
+A go or an abort names the poll that the crew decided on. When the id changes, the station holds until the crew approves the new poll. It repeats an abort until a reply says `aborted` *of that poll*, since a late reply may be about an earlier one. If a reply shows another poll while the danger lasts, it aborts that too.
 
-**A station's `malformed` request counts as its `hold`,** since the crew may have been trying to stop the pour. The server doesn't guess at the words, so `abort`, `hold gas-leak`, `HOLD`, `go POLL` and `ask now` all withdraw the station's approval and every challenge that it has been given. Only the outcome differs from the reply to a hold. The station can approve again, with the challenge in that reply or a later one. Such a request never ends the poll, even `abort POLL ladle-leak`, so an abort has to be exactly `abort POLL`. A malformed request from the supervisor or a display does no more than an `ask`.
+**A station's `malformed` request counts as its `hold`,** since the crew may have been trying to stop the pour. The server doesn't guess at the words, so `abort`, `hold gas-leak`, `HOLD`, `go POLL` and `ask now` all withdraw the station's approval and every challenge that it has been given. Only the outcome differs from the reply to a hold. The station can approve again, with the challenge in that reply or a later one. Such a request never ends the poll, even `abort POLL ladle-leak`, so an abort has to be exactly `abort POLL`.
 
 **A datagram with no valid tag gets no reply,** but it's a hold too if its first word is a station's name and that station has signed it. Nothing is changed by one that's badly signed or names no sender. Anyone can add blanks after a signature, so a station's `ask`, `go` or `open` is ignored if it's over 512 bytes only by those, apart from one newline.
 
-**A display** asks at least every 250 ms, whatever the lifetime, and uses only the first reply to its latest question. It shows ready, beside the pour's name, for no more than `for_ms` from when it *sent* that question. So if the server or the network goes quiet, ready goes out by itself. A hold or an abort reaches the display with the next reply. If those are lost, ready still goes out within 2 seconds, since `for_ms` is never more than 2000.
+### Writing a display
+A display asks at least every 250 ms, whatever the lifetime, and uses only the first reply to its latest question. It shows ready, beside the pour's name, for no more than `for_ms` from when it *sent* that question. So if the server or the network goes quiet, ready goes out by itself. A hold or an abort reaches the display with the next reply. If those are lost, ready still goes out within 2 seconds, since `for_ms` is never more than 2000.
 
 **Pouring runs out just as ready does, and the display then has to show stop.** It shows pouring for no more than `for_ms` from when it sent the question. If no newer reply says pouring by then, it shows stop, without waiting to be told `halted`: the server or the network may be down while metal is moving. It shows stop at once if a reply says anything else of that pour, or is about another poll, as after a restart.
+
+### Writing the supervisor's program
+The supervisor starts with a challenge that it was given in this poll, with no break since. The challenge lasts 2 seconds or the lifetime, whichever is less, from the last reply that had it. A start that's held up for longer gets `stale`. While the program waits for a reply, it repeats the same start.
+
+**The program mustn't answer a `stale` reply by itself,** though that reply has a new challenge. There may have been a break, and a person has to decide whether to carry on.
+
+**A `finish` that got `not_started`, or an `open` that got `busy`, stays refused.** A copy, which has the same tag and command, gets that same outcome for as long as its poll is current, and changes nothing. So to try again, the supervisor uses a new tag. There's no limit on how many are remembered. Each takes up to about 250 bytes until the next poll is opened, and only the supervisor can add one.
+
+Of the supervisor's commands, only a start has to be recent. Apart from those copies, a late `open`, `finish`, `cancel` or `lifetime` takes effect if it names the current poll and is allowed by then.
 
 ## What's proved
 The numbers are those of the rules in NOTES.md. A go is *recent* until it *runs out*, which is a lifetime after its challenge was issued.
