@@ -38,6 +38,39 @@ This plays every part of a whole pour, in the same bash shell:
 - **The server belongs on a closed network.** A stranger needs no key to flood its port. The server then loses datagrams, holds and aborts included, and the gos that it loses can halt a pour.
 - **A key in a file silently wins over the variable.** The server first looks for a file with the variable's name, such as CRANE_KEY, in the folder that `STET_KEYS` names, or else in the runtime's default one, /run/secrets. So when you replace a key, check that no file still holds the old one.
 - **Anyone can turn a station's longest request into a hold.** If an `ask`, `go` or `open` fills all 512 bytes with no newline, a copy with a blank added is too long, and counts as that station's hold. So a station ends each request with a newline, within the 512 bytes.
+- **The server can't tell that its virtual machine was paused or restored.** Its clock may stop during a pause, so old gos would seem recent. A snapshot would bring back the poll as it then was, even one that has since been aborted. So stop the server before you do either.
+
+## What's proved
+The compiler proves these rules for any number of requests, however they're delayed, repeated or reordered. The numbers are those of the rules in NOTES.md.
+
+- **Ready takes a recent go from all three stations.** A reply says ready or pouring exactly when the poll hasn't ended or been halted, and each station's latest counted vote is a recent go. So a station that falls silent takes both away within a lifetime. (1)
+- **A late or repeated go is no fresher for it.** It never replaces a newer go, or undoes a hold that its station sent later. (2)
+- **An abort from any station is final.** Every later reply about that poll says that it's aborted. Nor does a finished or canceled poll ever show ready or pouring again. (3)
+- **No approval carries into a new poll.** Each station has to send a go that names that very poll. (4)
+- **A hold or a go that runs out halts the pour, and only the supervisor can resume it.** That takes a start that was sent after the halt. A station's request that the server can't read counts as its hold. (7, 8)
+- **No answer keeps a display on ready or pouring for too long.** Each one ends by the time that a go behind it runs out, and within 2 seconds of any hold or abort that arrives after it. (5)
+- **Nobody can speak for anyone else.** A request counts only if it's signed with its own sender's key. Only the supervisor can open, start, finish or cancel a poll, or set its lifetime. (6, 9)
+
+"Recent" has one exception. When the supervisor shortens a poll's lifetime, the gos still last as long as the answers that a display already has, which is up to 2 seconds more.
+
+Much of the protocol below is proved too, including each request's outcome, the reply's fields and layout, and who gets a challenge and how long it lasts. A poll's lifetime never changes once it's set, and never applies in another poll (9). A copy of a request that got `not_started` or `busy` never takes effect (10). The server sends nothing but each request's own signed reply, to the address that asked. The exact claims are in src/specs/ for one request, in src/proofs/ for a series of them, and beside the code.
+
+### Where the proofs stop
+- A hold or an abort counts only once it has arrived and passed the signature check. One that's lost changes nothing, and the station's last go stands until it runs out.
+- The rules are about the server's replies. A display that misses them can still show ready or pouring for up to 2 seconds, even after a hold, an abort or the end of the poll.
+- Stations, displays and the supervisor's program aren't part of this program, and the rules depend on their following the protocol.
+- The server trusts the runtime's HMAC, and that its own clock keeps time and never goes backward. It trusts the system's random numbers to make challenges that never repeat and can't be guessed, and ids that differ after a restart.
+
+## What's only tested
+- A properly signed request does pass the signature check, and its reply does get sent.
+- Blanks after a signature don't hide a station's stop, or turn its `ask`, `go` or `open` into one, apart from the limit above.
+- Polls' ids and the parties' names are written and read correctly, and each party's key comes from its own variable.
+- The lifetime is 2 seconds by default, and a poll's own has to be from 500 to 60000 ms.
+- The server won't start unless every key is set, is long enough and differs from the others, and the lifetime is in range.
+- A restart brings back no poll or approval, and the log and the exit codes are as NOTES.md says.
+- A flood doesn't grow the lists of challenges.
+
+Tests also run the protocol over a network that loses, repeats and reorders datagrams, and judge each answer by what the crews and the supervisor really sent. A script runs the built server through floods, a whole pour and a change of lifetime. To check it all, run `stet prove --thorough` and then `stet test --thorough --scripts`.
 
 ## The protocol
 This part is for the author of a station, a display or the supervisor's program.
@@ -129,72 +162,3 @@ The supervisor starts with a challenge that it was given in this poll, with no b
 **A `finish` that got `not_started`, or an `open` that got `busy`, stays refused.** A copy, which has the same tag and command, gets that same outcome for as long as its poll is current, and changes nothing. So to try again, the supervisor uses a new tag. There's no limit on how many are remembered. Each takes up to about 250 bytes until the next poll is opened, and only the supervisor can add one.
 
 Of the supervisor's commands, only a start has to be recent. Apart from those copies, a late `open`, `finish`, `cancel` or `lifetime` takes effect if it names the current poll and is allowed by then.
-
-## What's proved
-The numbers are those of the rules in NOTES.md. A go is *recent* until it *runs out*, which is a lifetime after its challenge was issued.
-
-**There's one exception to that, and the rules below all allow for it.** After a shorter lifetime is set, no go runs out before the answers that a display already has. That's at most 2 seconds later, and a hold still counts at once. Until then, new replies can still say ready or pouring, and a start can succeed, on gos that are older than `lifetime_ms`. Gos that are kept in this way run out together, so a halt counts them as a tie.
-
-**For every request** (src/commands.stet, src/polls.stet, src/ballots.stet and src/starts.stet):
-- The answer is ready or pouring exactly when a poll is open and isn't halted, and each station's latest counted vote is a recent go. `for_ms` is the time until the first of the three runs out, or a lifetime, or 2000, whichever is least. (1, 5)
-- A go counts exactly when it names the open poll, and quotes one of its station's challenges that hasn't run out, been used or been withdrawn. It's dated from that challenge, and uses up that one and all that are older. A station's challenge is never given a new date or brought back. (2)
-- A station's hold, abort, start, finish, cancel, lifetime or malformed request takes ready or pouring away, and withdraws all of its earlier challenges. (1, 2, 7)
-- A station's malformed request has just the effect of its hold, and the same reply but for the outcome (src/proofs/histories.stet). (7)
-- A poll shows as aborted exactly when a station has aborted it. It stays so, naming the first to do it, until a new poll replaces it. No id is used twice while the server runs. (3)
-- A poll is opened exactly when the supervisor's `open` names the current one, that isn't pouring or halted, and the request hasn't got `busy` before. The new poll has no approvals, challenges, halts or lifetime of its own. (4, 6, 9)
-- A poll is started, finished or canceled exactly when the supervisor's command for that gets `ok`. (6)
-- A poll's lifetime is the server's until the supervisor's `lifetime` gets `ok`. Gos and the stations' challenges keep their dates, and are then judged by the new lifetime. No go or challenge that had run out comes back. (9)
-- A pour is halted exactly when there's a break. The halt names the station whose go ran out first, or else the one that held, and it's counted once. (1, 8)
-- A break withdraws all of the supervisor's challenges. Without a break, each lasts in its poll for 2 seconds or the lifetime, whichever is less, from the last reply that had it. (8)
-- Only a station's own go can give it an approval. Within a poll, nobody else can change its vote or its challenges, except the supervisor by setting the lifetime. Its own question, refused go or forbidden `open` leaves its vote as it was. (6)
-- A display's request changes nothing, but the server remembers how long it told the display to show ready or pouring. A request that the supervisor is turned down for changes nothing, but its reply may have a challenge, and a `busy` or a `not_started` is remembered. (6)
-- The reply has the outcome in the table above and the right word for each station.
-- While a poll is open, a station gets a challenge that it can answer and that's under 100 ms old. The supervisor gets one exactly when the poll is ready, or is halted with all three approving. Nobody gets one at any other time.
-
-**For any number of requests, in any order** (src/proofs/):
-- If a station falls silent, no reply lets a display show ready or pouring for more than a lifetime after that, however its gos are delayed or repeated. That's the reply's `lifetime_ms`, or else the server's lifetime. (1, 2, 5, 9)
-- Once a request that counts as a station's hold has arrived, nothing that the station sent earlier makes any poll ready or pouring. (1, 2, 7)
-- No reply lets a display show ready or pouring more than 2 seconds after a hold or an abort has arrived, unless that station has approved again. (5)
-- Once a station has been answered `malformed`, no poll is ready or pouring until it sends a go with a challenge that it was given in that reply or a later one. (7)
-- Once a station's go has run out, no poll is ready or pouring until another of its gos arrives and counts, whatever lifetime is set. That may be a delayed go, if its challenge hasn't run out. (1)
-- No go runs out while a display's answer that rests on it still has time left, whatever lifetime is set. This doesn't cover the `for_ms` in a reply to a station or the supervisor. (5)
-- An approval is never replaced by an older one. (2)
-- After an abort, every reply about that poll says so. (3)
-- A poll is never ready or pouring unless each station has itself sent a go that names it. (4, 6)
-- After a break, even one that no request arrived during, no poll is pouring until the supervisor sends a start with a challenge that was first issued after it. (8)
-- No start begins or resumes a pour once 2 seconds have passed since the last reply that had its challenge, whatever lifetime is set.
-- A halt shows, with the same station and cause, until the supervisor starts the pour again or the poll ends. (8)
-- Once a poll has shown pouring, it never shows ready or waiting.
-- Once a poll has shown finished, canceled or aborted, every reply about it says the same or says aborted, and has no challenge. (3)
-- A copy of a request that got `not_started` or `busy` never takes effect, however many others are refused. It gets that same outcome for as long as its poll is current. (10)
-- A poll is never pouring, finished or canceled unless the supervisor has sent that very command and named the poll in it. (6)
-- A reply about a poll has no `lifetime_ms` until the supervisor's `lifetime` for that poll has got `ok`. From then on, every reply about it has that very number. (9)
-
-**From the socket to the rules, and back** (src/main.stet, src/signing.stet and src/protocol.stet):
-- A request is carried out exactly when it passes the signature check. It passes only if all of it is signed with its own sender's key, and it's read just as its words spell it. (6)
-- No datagram is dropped for its size. One that begins with a station's name and ends with a signature has that checked, unless it's too long only by blanks after it. If it passes, and is too long, isn't UTF-8 or has no valid tag, it's carried out as that station's malformed request. (7)
-- A new challenge is 16 random bytes, and the clock counts any time that the machine was asleep. Both are read after the request has arrived. (2)
-- Each time the server starts, its ids begin with one of 2^63 - 1 random numbers. It starts with no poll and with the lifetime that it was given, and nothing but a request changes what it has recorded. (3, 4)
-- A reply's text is laid out as above, with its request's tag, and `for_ms` is rounded down. (5)
-- No datagram is sent but that text, signed for the party that asked, to the address that it asked from. Nothing is signed for a request that fails the check, and the compiler keeps the program from reading a key.
-
-**Where the proofs stop.**
-- A hold or an abort counts only once it has arrived and passed the signature check. One that's lost changes nothing, and the station's last go stands until it runs out.
-- The rules are about the server's replies. A display that misses them can still show ready or pouring for the rest of its `for_ms`, which is up to 2 seconds, even after a hold, an abort or the end of the poll.
-- Only a go and a start have to be recent. A late `open`, `finish`, `cancel` or `lifetime` takes effect if it names the current poll and is allowed by then, unless it has already got `busy` or `not_started`.
-- That a challenge never repeats and can't be guessed, and that ids differ after a restart, rest on the system's random numbers. The HMAC is the runtime's, and is trusted.
-- Freshness rests on the steady clock keeping time, and never going backward. A virtual machine's may stop while it's paused, and restoring a snapshot would bring back the poll as it then was, even one that has since been aborted. So stop the server before you do either.
-- Stations, displays and the supervisor's program aren't part of this program, and the rules depend on their doing as described above.
-
-## What's checked at the start
-The server exits unless every key is set, is long enough and differs from the others, and the lifetime is in range. These checks are tested, and not proved.
-
-## What's only tested
-- That a properly signed request does pass the check, and that its reply does get sent.
-- That blanks after a signature neither hide a station's stop nor turn its `ask`, `go` or `open` into one.
-- Writing and reading a poll's id, the parties' names, and which variable holds whose key.
-- That the lifetime is 2s by default, and that a poll's own has to be from 500 to 60000 ms.
-- That a flood doesn't grow the lists of challenges.
-- Restarts, the log and the exit codes.
-
-Tests run the protocol over a network that loses, repeats and reorders datagrams, with stations that garble some commands and a supervisor that sets lifetimes, and judge each answer, and a display, by what the crews and the supervisor really sent. A script runs the built server through floods, a whole pour and a change of lifetime.
