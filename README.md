@@ -1,16 +1,19 @@
 # Pour poll
-A UDP server that collects the votes of a foundry's furnace, mold and crane stations, and tells a display whether the pour is ready. It's ready only while all three have a recent go, and an abort from any of them ends the poll. The supervisor then starts the pour, and any break in their approval halts it until the supervisor starts it again. NOTES.md has the rules.
+Before molten metal is poured in a foundry, the crews at the furnace, the mold and the crane must all agree that it's safe. This server collects their votes over UDP, and tells a display whether the pour is ready.
 
-## Running it
-Each party shares a key of at least 16 bytes with the server. The server won't start if two parties have the same one. Don't reuse them on another server.
+A supervisor opens a *poll* for one pour. Each crew's *station* then keeps sending its vote: *go* to approve, *hold* to wait, or *abort* to end the poll for good. A go is *recent* only for a short *lifetime*, and the poll is ready only while all three stations have a recent go. The supervisor then starts the pour, and any break in their approval halts it until the supervisor starts it again.
+
+## Running a pour
+The supervisor, the display and each station share a key of at least 16 bytes with the server. The server won't start if two parties have the same one, and you shouldn't reuse them on another server. In bash, these commands build the server, make the keys and start it:
 
     stet build
     for party in SUPERVISOR DISPLAY FURNACE MOLD CRANE; do export ${party}_KEY=$(openssl rand -hex 16); done
     tmp/main --listen 127.0.0.1:9000 &
+    sleep 1                       # while it starts listening
 
 `--lifetime` sets how long a go lasts, from 500ms to 1m, and is 2s by default. The supervisor can give one poll a different lifetime. Nothing is saved, so a restart ends the poll, even in mid-pour.
 
-This plays every part of a whole pour, in the same bash shell:
+The next commands play every part of a whole pour. `say` signs a request, sends it and prints the reply. A go or a start shows that it's recent by quoting a *challenge*, which is a random word from an earlier reply. Paste them all at once into the same shell, since the gos here last only 4 seconds:
 
     say() {
       local key=${1^^}_KEY line="$1 $(openssl rand -hex 8) ${*:2}"
